@@ -1,0 +1,22 @@
+# Notes
+
+## Open questions about the spec
+- **Which cells are "valid"?** The spec doesn't say. Here a cell is valid unless its elevation is
+  NaN or the job's own no-data value.
+- **Is the rim of a gap in the data an edge?** Here it is, since such a gap is most often the sea.
+  So a stray gap inland swallows the river that runs into it, unless the job patches it first.
+- **Does water always leave at the first edge cell that it meets?** Here it doesn't. The spec gives
+  "every cell a downhill neighbor", so an edge cell is an outlet only if no neighbor is lower.
+- **What are elevations and cells like?** Here elevations are 32-bit floats, and cells are square,
+  with eight neighbors each.
+
+## Rules that must always hold
+1. No cell is lowered.
+2. No cell is raised higher than it needs to drain.
+3. Every valid cell sends its water to a valid neighbor that's no higher, or else is an outlet, and
+   only an edge cell or a marked sink is an outlet.
+4. Following the directions always reaches an outlet without looping, and it's the one that the
+   outlet grid names.
+5. A cell's count is the land that drains through it, so the counts at all outlets add up to exactly
+   the number of valid cells.
+6. A terrain that's refused leaves my grids as they were, and no terrain crashes my job.

@@ -1,0 +1,1 @@
+// Fills the false pits in an elevation grid, and works out where its water goes.
