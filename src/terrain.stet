@@ -1,0 +1,72 @@
+// Checks the terrain that a job passes in, and finds the cells where water can leave it.
+
+import ./grid { Cell, Grid, directions, max_cells }
+
+// An elevation grid, with square cells.
+pub data Terrain {
+  width: Int,
+  height: Int,
+  // The width * height elevations, row by row from the northwest corner. NaN means no data.
+  elevations: [F32],
+  // Another elevation that means no data, such as -9999.
+  no_data: F32? = none,
+  // The cells that really swallow water, each as row * width + column, in any order.
+  sinks: [u32] = [],
+}
+
+// Why a terrain was refused. A case that holds a number names the cell at fault.
+pub type Problem =
+  | negative_size
+  // The grid, or one of its sides, has more than max_cells.
+  | too_many_cells
+  // One of the grids doesn't have width * height cells.
+  | wrong_grid_size
+  | infinite_elevation(u32)
+  | sink_outside_grid(u32)
+  | sink_without_data(u32)
+
+// An edge cell is on the grid's border or beside a missing cell. An inland one has eight valid
+// neighbors. A marked sink counts as neither, wherever it is.
+pub type Kind = missing | sink | edge | inland
+
+// A terrain that has been checked, with the kind of each cell.
+pub type Land {
+  pub readonly grid: Grid,
+  pub readonly elevations: [F32],
+  pub readonly kinds: List<Kind>,
+}
+
+pub fn Land.new(terrain: Terrain) -> Land fails Problem {
+  grid = terrain.grid()
+  var kinds = List.filled(grid.size, Kind.missing)
+  for cell, elevation in terrain.elevations {
+    if terrain.is_missing(cell) { continue }
+    if not elevation.is_finite() { fail :infinite_elevation(u32(cell)) }
+    kinds[cell] = if terrain.is_surrounded(grid, cell) { :inland } else { :edge }
+  }
+
+  for sink in terrain.sinks {
+    if sink >= grid.size { fail :sink_outside_grid(sink) }
+    if kinds[sink] is :missing { fail :sink_without_data(sink) }
+    kinds[sink] = :sink
+  }
+
+  Land { grid, elevations: terrain.elevations, kinds }
+}
+
+fn Terrain.grid(self) -> Grid fails Problem {
+  if @width < 0 or @height < 0 { fail :negative_size }
+  if max(@width, @height) > max_cells or i128(@width) * @height > max_cells { fail :too_many_cells }
+  if @elevations.size != @width * @height { fail :wrong_grid_size }
+  Grid { width: @width, size: @elevations.size }
+}
+
+fn Terrain.is_missing(self, cell: Cell) -> Bool {
+  @elevations[cell].is_nan() or @no_data == @elevations[cell]
+}
+
+fn Terrain.is_surrounded(self, grid: Grid, cell: Cell) -> Bool {
+  directions.all(direction => {
+    grid.has_neighbor(cell, direction) and not @is_missing(grid.step(cell, direction))
+  })
+}
