@@ -1,0 +1,122 @@
+// Terrains for tests, and a slow, plain model of the spec that shares no code with the library.
+
+import random
+import ./terrain { Terrain }
+
+pub type Side = Int where 0 <= it <= 14
+pub type Percent = Int where 0 <= it <= 12
+
+// Few heights make many ties and wide flats. The extreme ones try the ends of a float's range.
+pub type Relief = two_heights | four_heights | rough | extreme
+
+pub data Sample {
+  width: Side,
+  height: Side,
+  relief: Relief,
+  gaps: Percent,
+  sinks: Percent,
+  seed: u32,
+}
+
+// A terrain that owns its lists.
+pub data Survey { width: Int, height: Int, elevations: List<F32>, sinks: List<u32> = [] }
+
+const no_data = F32(-9999)
+
+const extremes = [
+  -F32.max_value(),
+  F32(-1),
+  F32(-0.0),
+  F32(0),
+  F32.from_bits(1),
+  F32(1),
+  F32(1).nextafter(2.0),
+  F32.max_value(),
+]
+
+pub fn Sample.survey(self) -> Survey { @survey_of_size(@width, @height) }
+
+pub fn Sample.survey_of_size(self, width: Size, height: Size) -> Survey {
+  var rng = random.new(@seed), survey = Survey { width, height, elevations: [] }
+  for cell in 0..width * height {
+    if rng.below(100) < @gaps {
+      survey.elevations.push(if rng.below(2) == 0 { F32.nan() } else { no_data })
+      continue
+    }
+
+    if rng.below(100) < @sinks { survey.sinks.push(u32(cell)) }
+    survey.elevations.push(match @relief {
+      :two_heights => F32(rng.below(2))
+      :four_heights => F32(rng.below(4))
+      :rough => F32(rng.below(2000) - 1000) / 8.0
+      :extreme => extremes[rng.below(extremes.size)]
+    })
+  }
+
+  survey
+}
+
+// Reads a picture in which a digit is an elevation, `.` is a gap and `o` is a sink at 0.
+pub fn drawn(rows: [Str]) -> Survey {
+  var survey = Survey { width: rows[0].size, height: rows.size, elevations: [] }
+  for cell, letter in rows.join("").bytes {
+    if letter == 'o' { survey.sinks.push(u32(cell)) }
+    survey.elevations.push(match letter {
+      '.' => no_data
+      'o' => 0.0
+      else => F32(letter - '0')
+    })
+  }
+
+  survey
+}
+
+pub fn Survey.terrain(self) -> Terrain {
+  Terrain { width: @width, height: @height, elevations: @elevations, no_data, sinks: @sinks }
+}
+
+pub fn Survey.is_valid(self, cell: Int) -> Bool {
+  not @elevations[cell].is_nan() and @elevations[cell] != no_data
+}
+
+pub fn Survey.valid_cells(self) -> List<Int> {
+  List.filled_by(@elevations.size, cell => cell).filter(cell => @is_valid(cell))
+}
+
+// How far each direction goes to the east and to the south.
+const compass = [(1, 0), (1, 1), (0, 1), (-1, 1), (-1, 0), (-1, -1), (0, -1), (1, -1)]
+
+// Returns the valid cell that a direction leads to, if there is one.
+pub fn Survey.neighbor(self, cell: Int, direction: Int) -> Int? {
+  (eastward, southward) = try compass.get(direction)
+  (column, row) = (cell % @width + eastward, cell / @width + southward)
+  if not (0 <= column < @width and 0 <= row < @height) { return none }
+  if @is_valid(row * @width + column) { row * @width + column } else { none }
+}
+
+pub fn Survey.neighbors(self, cell: Int) -> List<Int> {
+  List.filled_by(8, direction => @neighbor(cell, direction)).filter_map(neighbor => neighbor)
+}
+
+pub fn Survey.is_exit(self, cell: Int) -> Bool {
+  @sinks.has(u32(cell)) or @neighbors(cell).size < 8
+}
+
+// Drowns all of the land, and then lets the water run off until no more will.
+pub fn Survey.spill_levels(self) -> List<F32> {
+  var levels = copy @elevations, is_draining = true
+  inland = @valid_cells().filter(cell => not @is_exit(cell))
+  for cell in inland { levels[cell] = F32.infinity() }
+
+  while is_draining {
+    is_draining = false
+    for cell in inland {
+      for neighbor in @neighbors(cell) {
+        level = max(@elevations[cell], levels[neighbor])
+        if level < levels[cell] { (levels[cell], is_draining) = (level, true) }
+      }
+    }
+  }
+
+  levels
+}
