@@ -120,3 +120,16 @@ pub fn Survey.spill_levels(self) -> List<F32> {
 
   levels
 }
+
+// Returns the drop from a cell to a neighbor, over the distance between them.
+pub fn Survey.slope(self, levels: [F32], cell: Int, direction: Int) -> F64? {
+  neighbor = try @neighbor(cell, direction)
+  (eastward, southward) = compass[direction]
+  (F64(levels[cell]) - F64(levels[neighbor])) / F64(eastward).hypot(F64(southward))
+}
+
+// Draws directions as on a numeric keypad, where 8 is north and 3 is southeast. E is an outlet on
+// an edge, S is a sink and `.` is a gap.
+pub fn Survey.draw(self, flows: [u8]) -> List<Text> {
+  flows.chunks(@width).map(row => row.map(flow => "63214789ES.?"[flow..flow + 1]).join(""))
+}

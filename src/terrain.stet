@@ -1,6 +1,6 @@
 // Checks the terrain that a job passes in, and finds the cells where water can leave it.
 
-import ./grid { Cell, Grid, directions, max_cells }
+import ./grid { Cell, Direction, Grid, directions, max_cells }
 
 // An elevation grid, with square cells.
 pub data Terrain {
@@ -52,6 +52,13 @@ pub fn Land.new(terrain: Terrain) -> Land fails Problem {
   }
 
   Land { grid, elevations: terrain.elevations, kinds }
+}
+
+// Returns the valid cell that a direction leads to, if there is one.
+pub fn Land.neighbor(self, cell: Cell, direction: Direction) -> Cell? {
+  if not @grid.has_neighbor(cell, direction) { return none }
+  neighbor = @grid.step(cell, direction)
+  if @kinds[neighbor] is :missing { none } else { neighbor }
 }
 
 fn Terrain.grid(self) -> Grid fails Problem {

@@ -1,0 +1,50 @@
+import ./model { Sample, Survey, drawn }
+
+fn flows_of(survey: Survey) -> List<u8> {
+  var flows = List.filled(survey.elevations.size, u8(255))
+  follow_slopes(Land.new(survey.terrain()), survey.elevations, edit flows)
+  flows
+}
+
+fn arrows(rows: [Str]) -> List<Text> { drawn(rows).draw(flows_of(drawn(rows))) }
+
+test "a corner has to be lower by more than its extra distance" {
+  expect arrows(["999", "996", "995"])[1] == "E62"
+  expect arrows(["999", "996", "994"])[1] == "E32"
+}
+
+test "a tie goes to the first direction clockwise from east" {
+  expect arrows(["919", "151", "919"]) == ["6E2", "E6E", "6E4"]
+}
+
+test "a river along an edge leaves at its lowest cell, and not into a gap's no-data value" {
+  expect arrows(["4321."]) == ["666E."]
+}
+
+test "a sink keeps its water, even above lower ground" {
+  survey = Survey { ..drawn(["321"]), sinks: [1] }
+  expect survey.draw(flows_of(survey)) == ["6SE"]
+}
+
+test "no neighbor is steeper than the one that's taken" (sample: Sample) {
+  survey = sample.survey()
+  for cell, flow in flows_of(survey) {
+    if not survey.is_valid(cell) {
+      expect flow == no_flow
+      continue
+    }
+
+    slopes = directions.map(direction => survey.slope(survey.elevations, cell, direction) else 0.0)
+    expected = if survey.sinks.has(u32(cell)) {
+      into_sink
+    } else if slopes.any(slope => slope > 0.0) {
+      u8(slopes.find_where(slope => slopes.all(other => other <= slope)) else panic("no steepest"))
+    } else if survey.is_exit(cell) {
+      off_edge
+    } else {
+      on_flat
+    }
+
+    expect flow == expected
+  }
+}
