@@ -1,0 +1,62 @@
+import ./fill { fill_hollows }
+import ./model { Sample, Survey, drawn }
+import ./slopes { follow_slopes }
+import ./terrain { Land }
+
+data Routed { filled: List<F32>, before: List<u8>, after: List<u8> }
+
+fn route(survey: Survey) -> Routed {
+  land = Land.new(survey.terrain())
+  var filled = List.filled(land.grid.size, F32(0)), flows = List.filled(land.grid.size, u8(0))
+  var distances = List.filled(land.grid.size, u32(7))
+  fill_hollows(land, edit filled)
+  follow_slopes(land, filled, edit flows)
+  before = copy flows
+  cross_flats(land.grid, filled, edit flows, edit distances)
+  Routed { filled, before, after: flows }
+}
+
+fn arrows(rows: [Str]) -> List<Text> { drawn(rows).draw(route(drawn(rows)).after) }
+
+test "a flat with two outfalls is split between them" {
+  expect arrows(["999999", "555555", "999999"])[1] == "E4466E"
+}
+
+test "water crosses a filled hollow, whatever the shape of its old floor" {
+  expect arrows(["999999", "912345", "999999"])[1] == "66666E"
+}
+
+test "water follows a level channel around its bend" {
+  expect arrows(["99999", "55559", "99959", "95559", "99999"])[1..4] == ["E4444", "82674", "66984"]
+}
+
+test "a level floor drains to its sink" {
+  expect arrows(["99999", "90009", "90o09", "90009", "99999"])[1..4] == ["63214", "66S44", "69874"]
+}
+
+test "each flat cell leaves its flat in the fewest steps, and no other changes" (sample: Sample) {
+  survey = sample.survey()
+  Routed { filled, before, after } = route(survey)
+
+  var steps = before.map(flow => if flow == on_flat { before.size } else { 0 }), is_shrinking = true
+  while is_shrinking {
+    is_shrinking = false
+    for cell in survey.valid_cells() {
+      for neighbor in survey.neighbors(cell) {
+        if filled[neighbor] == filled[cell] and steps[neighbor] + 1 < steps[cell] {
+          (steps[cell], is_shrinking) = (steps[neighbor] + 1, true)
+        }
+      }
+    }
+  }
+
+  for cell, flow in after {
+    if before[cell] == on_flat {
+      expect survey.neighbor(cell, flow) is some(next)
+        and filled[next] == filled[cell]
+        and steps[next] == steps[cell] - 1
+    } else {
+      expect flow == before[cell]
+    }
+  }
+}
