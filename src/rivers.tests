@@ -1,0 +1,42 @@
+import ./grid { east, north, northwest, south, west }
+import ./slopes { into_sink, off_edge }
+
+const two_basins = [
+  south,
+  no_flow,
+  south,
+  west,
+  off_edge,
+  west,
+  into_sink,
+  north,
+  north,
+  north,
+  northwest,
+  north,
+]
+
+test "a count includes the cell itself, and all of its tributaries" {
+  var counts = List.filled(12, u32(99))
+  count_upstream(Grid { width: 4, size: 12 }, two_basins, edit counts)
+  expect counts == [1, 0, 4, 3, 6, 3, 5, 2, 1, 1, 1, 1]
+}
+
+test "each cell gets the outlet of its own basin" {
+  var outlets = List.filled(12, u32(99))
+  find_outlets(Grid { width: 4, size: 12 }, two_basins, edit outlets)
+  expect outlets == [4, no_outlet, 6, 6, 4, 4, 6, 6, 4, 4, 4, 6]
+}
+
+test "a long river is counted whichever way it runs" {
+  size = 100_000
+  (flow, mouth) = each((east, size - 1), (west, 0))
+  flows = List.filled_by(size, cell => if cell == mouth { off_edge } else { flow })
+
+  var counts = List.filled(size, u32(0)), outlets = List.filled(size, u32(0))
+  count_upstream(Grid { width: size, size }, flows, edit counts)
+  find_outlets(Grid { width: size, size }, flows, edit outlets)
+  for cell in 0..size {
+    expect counts[cell] == size - (cell - mouth).abs() and outlets[cell] == mouth
+  }
+}
