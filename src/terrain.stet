@@ -25,6 +25,18 @@ pub type Problem =
   | sink_outside_grid(u32)
   | sink_without_data(u32)
 
+// Says what's wrong, in words.
+export fn Problem.message(self) -> Str {
+  match self {
+    :negative_size => "the width or the height is negative"
+    :too_many_cells => "the grid has more than 4,294,967,295 cells"
+    :wrong_grid_size => "a grid doesn't have width * height cells"
+    :infinite_elevation(_) => "an elevation is infinite"
+    :sink_outside_grid(_) => "a sink is outside the grid"
+    :sink_without_data(_) => "a sink is on a cell that has no data"
+  }
+}
+
 // An edge cell is on the grid's border or beside a missing cell. An inland one has eight valid
 // neighbors. A marked sink counts as neither, wherever it is.
 pub type Kind = missing | sink | edge | inland

@@ -1,0 +1,103 @@
+import ./src/model { Relief, Sample, Survey, drawn }
+import ./src/rivers { no_outlet }
+import ./src/slopes { into_sink, no_flow, off_edge }
+
+data Grids { filled: List<F32>, flows: List<u8>, counts: List<u32>, outlets: List<u32> }
+
+// The grids start full of junk, as they may in C.
+fn Grids.new(size: Size) -> Grids {
+  Grids {
+    filled: List.filled(size, F32(77)),
+    flows: List.filled(size, u8(77)),
+    counts: List.filled(size, u32(77)),
+    outlets: List.filled(size, u32(77)),
+  }
+}
+
+fn Grids.drain(edit self, terrain: Terrain) {
+  drain(terrain, edit @filled, edit @flows, edit @counts, edit @outlets)
+}
+
+fn drained(survey: Survey) -> Grids {
+  var grids = Grids(survey.elevations.size)
+  grids.drain(survey.terrain())
+  grids
+}
+
+// Lets a drop of rain fall on each valid cell, and follows it to its outlet.
+fn expect_every_rule(survey: Survey) {
+  Grids { filled, flows, counts, outlets } = drained(survey)
+  (valid, spill_levels) = (survey.valid_cells(), survey.spill_levels())
+
+  var drops = List.filled(flows.size, u32(0))
+  for source in valid {
+    expect filled[source] >= survey.elevations[source] and filled[source] == spill_levels[source]
+
+    var cell = source, steps = 0
+    while survey.neighbor(cell, flows[cell]) is some(next) {
+      expect filled[next] <= filled[cell] and steps < valid.size
+      drops[cell] += 1
+      (cell, steps) = (next, steps + 1)
+    }
+
+    drops[cell] += 1
+    expect survey.is_exit(cell) and outlets[source] == cell
+    expect flows[cell] == if survey.sinks.has(u32(cell)) { into_sink } else { off_edge }
+  }
+
+  expect counts == drops
+  expect valid.filter(cell => outlets[cell] == cell).sum(cell => Int(counts[cell])) == valid.size
+  expect survey.sinks.all(sink => outlets[sink] == sink)
+
+  for cell, elevation in survey.elevations {
+    if survey.is_valid(cell) { continue }
+    expect filled[cell].bits() == elevation.bits()
+    expect flows[cell] == no_flow and outlets[cell] == no_outlet
+  }
+}
+
+test "a generated terrain keeps every rule" (sample: Sample) { expect_every_rule(sample.survey()) }
+
+test "a larger terrain keeps every rule" {
+  (gaps, sinks) = each((0, 0), (1, 0), (0, 1))
+  sample = Sample { width: 0, height: 0, relief: each(Relief.all), gaps, sinks, seed: 2 }
+  expect_every_rule(sample.survey_of_size(29, 41))
+}
+
+test "every floor of a small basin keeps every rule" {
+  floor = List.filled_by(6, _ => each("1", "2", "3")).join("")
+  expect_every_rule(drawn(["33333", "2{floor[..3]}3", "3{floor[3..]}3", "33331"]))
+}
+
+test "so does a terrain with no inland cells, or no valid ones" {
+  rows = each<List<Str>>([""], ["5"], ["31213"], ["3", "1", "3"], ["11", "11"], ["...", "..."])
+  expect_every_rule(drawn(rows))
+}
+
+test "a terrain that has been filled drains as it did before" (sample: Sample) {
+  survey = sample.survey()
+  grids = drained(survey)
+  again = drained(Survey { ..survey, elevations: grids.filled })
+  expect again.filled.map(level => level.bits()) == grids.filled.map(level => level.bits())
+  expect again.flows == grids.flows
+}
+
+test "a refused terrain leaves the grids as they were" {
+  var grids = Grids(2)
+  expect grids.drain(Survey { ..drawn(["1."]), sinks: [1] }.terrain()) fails :sink_without_data(1)
+  expect grids == Grids(2)
+}
+
+test "each of the grids has to be the terrain's size" {
+  other = Grids(each(1, 3))
+  before = each(
+    Grids { ..Grids(2), filled: other.filled },
+    Grids { ..Grids(2), flows: other.flows },
+    Grids { ..Grids(2), counts: other.counts },
+    Grids { ..Grids(2), outlets: other.outlets },
+  )
+
+  var grids = copy before
+  expect grids.drain(drawn(["12"]).terrain()) fails :wrong_grid_size
+  expect grids == before
+}

@@ -1,0 +1,87 @@
+// Calls the library as a C job would, and checks what crosses the boundary in each direction.
+#include "drainage.h"
+#include <assert.h>
+#include <math.h>
+#include <stdio.h>
+#include <string.h>
+
+enum { width = 5, height = 3, size = width * height };
+
+static float filled[size];
+static uint8_t flows[size];
+static uint32_t counts[size], outlets[size];
+
+static const float valley[size] = {
+  9, 9, 9, 9, 9,
+  9, 1, 5, 2, 3,
+  9, 9, 9, 9, 9,
+};
+
+static drainage_Terrain terrain_of(const float *elevations) {
+  return (drainage_Terrain){.width = width, .height = height, .elevations = {elevations, size}};
+}
+
+static drainage_NothingOrProblem drain(drainage_Terrain terrain) {
+  memset(flows, 0xAB, sizeof flows);
+  return drainage_drain(&terrain, (drainage_MutableF32Slice){filled, size},
+                        (drainage_MutableBytes){flows, size}, (drainage_MutableU32Slice){counts, size},
+                        (drainage_MutableU32Slice){outlets, size});
+}
+
+static void test_false_pits_are_filled(void) {
+  assert(drain(terrain_of(valley)).kind == drainage_NothingOrProblem_ok);
+  assert(filled[6] == 5 && filled[7] == 5 && filled[8] == 3);
+  assert(flows[6] == drainage_east && flows[9] == drainage_off_edge && counts[9] == size);
+  for (int cell = 0; cell < size; cell++) assert(outlets[cell] == 9);
+}
+
+static void test_a_sink_keeps_its_water(void) {
+  drainage_Terrain terrain = terrain_of(valley);
+  terrain.sinks = (drainage_U32Slice){(const uint32_t[]){6}, 1};
+  assert(drain(terrain).kind == drainage_NothingOrProblem_ok);
+  assert(filled[6] == 1 && flows[6] == drainage_into_sink && outlets[7] == 6);
+  assert(counts[6] + counts[9] == size);
+}
+
+static void test_gaps_are_left_out(void) {
+  float elevations[size];
+  memcpy(elevations, valley, sizeof valley);
+  elevations[0] = NAN;
+  elevations[10] = -9999;
+
+  drainage_Terrain terrain = terrain_of(elevations);
+  terrain.no_data = (drainage_F32OrNone){.is_some = true, .value = -9999};
+  assert(drain(terrain).kind == drainage_NothingOrProblem_ok);
+  assert(isnan(filled[0]) && filled[10] == -9999);
+  assert(flows[10] == drainage_no_flow && counts[10] == 0 && outlets[10] == drainage_no_outlet);
+  assert(counts[6] + counts[9] == size - 2);
+}
+
+static void test_a_refusal_says_why(void) {
+  drainage_Terrain terrain = terrain_of(valley);
+  terrain.sinks = (drainage_U32Slice){(const uint32_t[]){size}, 1};
+  drainage_NothingOrProblem result = drain(terrain);
+  assert(result.kind == drainage_NothingOrProblem_failed && flows[0] == 0xAB);
+  assert(result.failed.kind == drainage_Problem_sink_outside_grid);
+  assert(result.failed.sink_outside_grid == size);
+
+  const char *expected = "a sink is outside the grid";
+  drainage_Str message = drainage_Problem_message(&result.failed);
+  assert(message.size == strlen(expected) && memcmp(message.data, expected, message.size) == 0);
+}
+
+static void test_an_empty_terrain_needs_no_memory(void) {
+  drainage_NothingOrProblem result =
+      drainage_drain(&(drainage_Terrain){0}, (drainage_MutableF32Slice){0}, (drainage_MutableBytes){0},
+                     (drainage_MutableU32Slice){0}, (drainage_MutableU32Slice){0});
+  assert(result.kind == drainage_NothingOrProblem_ok);
+}
+
+int main(void) {
+  test_false_pits_are_filled();
+  test_a_sink_keeps_its_water();
+  test_gaps_are_left_out();
+  test_a_refusal_says_why();
+  test_an_empty_terrain_needs_no_memory();
+  puts("api: passed");
+}
