@@ -1,3 +1,57 @@
 # drainage
 A library for programs in C, which fills the false pits in an elevation grid and works out where its
-water goes.
+water goes. One call raises each hollow to its spill level, gives every cell a downhill neighbor,
+steers flats toward their outlets, counts the land upstream of each cell and names its outlet.
+
+## Try it
+hosts/c/drain_asc.c is a small caller, which reads and writes Esri ASCII grids.
+
+    stet release --lib c drainage.stet -o dist
+    cc -O2 -iquote dist hosts/c/drain_asc.c dist/libdrainage.a -lm -o dist/drain_asc
+    dist/drain_asc hosts/c/valley.asc dist/valley 2,1
+
+That marks a real sink at row 2 and column 1, counting from 0. It writes dist/valley_filled.asc,
+valley_flows.asc, valley_counts.asc and valley_outlets.asc, and prints:
+
+    cells raised: 3, outlets: 2, cells drained: 39
+
+## Call it
+```c
+#include "drainage.h"
+#include <stdio.h>
+
+int main(void) {
+  const float elevations[12] = {9, 9, 9, 9,
+                                9, 1, 4, 3,
+                                9, 9, 9, 9};
+  drainage_Terrain terrain = {.width = 4, .height = 3, .elevations = {elevations, 12}};
+
+  float filled[12];
+  uint8_t flows[12];
+  uint32_t counts[12], outlets[12];
+  drainage_NothingOrProblem result = drainage_drain(
+      &terrain, (drainage_MutableF32Slice){filled, 12}, (drainage_MutableBytes){flows, 12},
+      (drainage_MutableU32Slice){counts, 12}, (drainage_MutableU32Slice){outlets, 12});
+  if (result.kind == drainage_NothingOrProblem_failed) {
+    drainage_Str why = drainage_Problem_message(&result.failed);
+    fprintf(stderr, "%.*s\n", (int)why.size, why.data);
+    return 1;
+  }
+
+  // Prints "raised to 4, and leaves by cell 7 of 12".
+  printf("raised to %g, and leaves by cell %u of %u\n", filled[5], outlets[5], counts[outlets[5]]);
+}
+```
+Cells are numbered `row * width + column`, from the northwest corner. List any real sinks in
+`terrain.sinks`. A cell has no data if it's NaN or equals `terrain.no_data`. An *edge* cell is one on
+the border or beside a cell with no data.
+
+| Grid | A valid cell gets | A cell with no data gets |
+|-|-|-|
+| filled | Its elevation, or its hollow's spill level | Its elevation |
+| flows | 0 to 7, clockwise from `drainage_east`. An outlet gets `drainage_off_edge` or `drainage_into_sink` | `drainage_no_flow` |
+| counts | The cells that drain through it, itself included | 0 |
+| outlets | The number of the outlet that it reaches | `drainage_no_outlet` |
+
+The grids are yours, and there's nothing to free. The call aborts the process if they overlap each
+other or the terrain, or if memory runs out, unless you make it inside the header's `drainage_TRY`.

@@ -12,3 +12,6 @@ compile() {
 
 compile test/api_test.c api_test
 "$work/api_test"
+
+compile hosts/c/drain_asc.c drain_asc
+python3 -B test/drain_asc.py "$work/drain_asc"

@@ -1,0 +1,149 @@
+// A small mapping job. It drains a terrain in Esri's ASCII grid format, and writes four more grids.
+#include "drainage.h"
+#include <errno.h>
+#include <inttypes.h>
+#include <math.h>
+#include <stdio.h>
+#include <stdlib.h>
+#include <string.h>
+#include <strings.h>
+
+static _Noreturn void quit(const char *subject, const char *complaint) {
+  fprintf(stderr, "drain_asc: %s: %s\n", subject, complaint);
+  exit(1);
+}
+
+static void *allocate(size_t count, size_t item_size) {
+  void *items = calloc(count + 1, item_size);
+  if (!items) quit("memory", strerror(errno));
+  return items;
+}
+
+// The header's lines that put the grid on the map, which each output repeats.
+typedef struct { double x, y, cell_size; char x_key[16], y_key[16]; } Placement;
+
+static int64_t parse_side(const char *path, double value) {
+  if (!(value >= 1 && value <= drainage_max_cells) || value != floor(value)) {
+    quit(path, "ncols and nrows have to be whole numbers, from 1 to 4,294,967,295");
+  }
+  return (int64_t)value;
+}
+
+static drainage_Terrain read_terrain(const char *path, Placement *place) {
+  FILE *file = fopen(path, "r");
+  if (!file) quit(path, strerror(errno));
+
+  // Every key begins with one of these letters. So does "nan", which ends the header.
+  drainage_Terrain terrain = {0};
+  char word[64];
+  double value;
+  bool has_word;
+  while ((has_word = fscanf(file, "%63s", word) == 1) && strchr("ncxyNCXY", word[0]) &&
+         strcasecmp(word, "nan") != 0) {
+    if (fscanf(file, "%lf", &value) != 1) quit(path, "a header line has no number");
+    if (!strcasecmp(word, "ncols")) terrain.width = parse_side(path, value);
+    else if (!strcasecmp(word, "nrows")) terrain.height = parse_side(path, value);
+    else if (!strcasecmp(word, "cellsize")) place->cell_size = value;
+    else if (!strcasecmp(word, "nodata_value")) terrain.no_data = (drainage_F32OrNone){true, (float)value};
+    else if (!strcasecmp(word, "xllcorner") || !strcasecmp(word, "xllcenter")) place->x = value, strcpy(place->x_key, word);
+    else if (!strcasecmp(word, "yllcorner") || !strcasecmp(word, "yllcenter")) place->y = value, strcpy(place->y_key, word);
+    else quit(word, "unknown header line");
+  }
+
+  if (!terrain.width || !terrain.height) quit(path, "the header needs ncols and nrows");
+  if (terrain.width > drainage_max_cells / terrain.height) quit(path, "too many cells");
+
+  size_t size = (size_t)(terrain.width * terrain.height);
+  float *elevations = allocate(size, sizeof *elevations);
+  for (size_t cell = 0; cell < size; cell++) {
+    if (!has_word) quit(path, "too few elevations");
+    char *end;
+    elevations[cell] = strtof(word, &end);
+    if (*end) quit(word, "not an elevation");
+    has_word = fscanf(file, "%63s", word) == 1;
+  }
+
+  if (has_word) quit(path, "too many elevations");
+  fclose(file);
+  terrain.elevations = (drainage_F32Slice){elevations, size};
+  return terrain;
+}
+
+static uint32_t parse_sink(const char *text, const drainage_Terrain *terrain) {
+  char *comma, *end;
+  long long row = strtoll(text, &comma, 10);
+  if (comma == text || *comma != ',') quit(text, "a sink is written as ROW,COLUMN");
+  long long column = strtoll(comma + 1, &end, 10);
+  if (end == comma + 1 || *end) quit(text, "a sink is written as ROW,COLUMN");
+  if (row < 0 || row >= terrain->height || column < 0 || column >= terrain->width) {
+    quit(text, "that sink is outside the grid");
+  }
+  return (uint32_t)(row * terrain->width + column);
+}
+
+typedef struct { float *filled; uint8_t *flows; uint32_t *counts, *outlets; } Grids;
+typedef enum { filled_layer, flows_layer, counts_layer, outlets_layer, layer_count } Layer;
+
+static void write_layer(const char *prefix, Layer layer, const drainage_Terrain *terrain,
+                        const Placement *place, const Grids *grids) {
+  static const char *const names[] = {"filled", "flows", "counts", "outlets"};
+  char *path = allocate(strlen(prefix) + sizeof "_outlets.asc", 1);
+  sprintf(path, "%s_%s.asc", prefix, names[layer]);
+  FILE *file = fopen(path, "w");
+  if (!file) quit(path, strerror(errno));
+
+  float no_data = layer != filled_layer ? -1 : terrain->no_data.is_some ? terrain->no_data.value : NAN;
+  fprintf(file, "ncols %" PRId64 "\nnrows %" PRId64 "\n", terrain->width, terrain->height);
+  fprintf(file, "%s %.17g\n%s %.17g\n", place->x_key, place->x, place->y_key, place->y);
+  fprintf(file, "cellsize %.17g\nNODATA_value %.9g\n", place->cell_size, no_data);
+
+  for (size_t cell = 0; cell < terrain->elevations.size; cell++) {
+    uint8_t flow = grids->flows[cell];
+    if (flow == drainage_no_flow) fprintf(file, "%.9g", no_data);
+    else if (layer == filled_layer) fprintf(file, "%.9g", grids->filled[cell]);
+    // Esri's codes double with each turn clockwise from east, and an outlet is 0.
+    else if (layer == flows_layer) fprintf(file, "%d", flow <= drainage_northeast ? 1 << flow : 0);
+    else fprintf(file, "%" PRIu32, layer == counts_layer ? grids->counts[cell] : grids->outlets[cell]);
+    fputc((cell + 1) % (size_t)terrain->width ? ' ' : '\n', file);
+  }
+
+  if (ferror(file) || fclose(file)) quit(path, strerror(errno));
+  free(path);
+}
+
+int main(int argc, char **argv) {
+  if (argc < 3) {
+    fputs("usage: drain_asc TERRAIN.asc OUTPUT_PREFIX [SINK_ROW,SINK_COLUMN ...]\n", stderr);
+    return 2;
+  }
+
+  Placement place = {.cell_size = 1, .x_key = "xllcorner", .y_key = "yllcorner"};
+  drainage_Terrain terrain = read_terrain(argv[1], &place);
+
+  size_t size = terrain.elevations.size, sink_count = (size_t)argc - 3;
+  uint32_t *sinks = allocate(sink_count, sizeof *sinks);
+  for (size_t i = 0; i < sink_count; i++) sinks[i] = parse_sink(argv[3 + i], &terrain);
+  terrain.sinks = (drainage_U32Slice){sinks, sink_count};
+
+  Grids grids = {allocate(size, sizeof(float)), allocate(size, sizeof(uint8_t)),
+                 allocate(size, sizeof(uint32_t)), allocate(size, sizeof(uint32_t))};
+  drainage_NothingOrProblem result = drainage_drain(
+      &terrain, (drainage_MutableF32Slice){grids.filled, size}, (drainage_MutableBytes){grids.flows, size},
+      (drainage_MutableU32Slice){grids.counts, size}, (drainage_MutableU32Slice){grids.outlets, size});
+  if (result.kind == drainage_NothingOrProblem_failed) {
+    drainage_Str message = drainage_Problem_message(&result.failed);
+    fprintf(stderr, "drain_asc: %s: %.*s\n", argv[1], (int)message.size, message.data);
+    return 1;
+  }
+
+  for (Layer layer = 0; layer < layer_count; layer++) write_layer(argv[2], layer, &terrain, &place, &grids);
+
+  size_t raised = 0, outlets = 0, drained = 0;
+  for (size_t cell = 0; cell < size; cell++) {
+    raised += grids.filled[cell] > terrain.elevations.data[cell];
+    if (grids.outlets[cell] == cell) outlets++, drained += grids.counts[cell];
+  }
+
+  printf("cells raised: %zu, outlets: %zu, cells drained: %zu\n", raised, outlets, drained);
+  return 0;
+}

@@ -1,0 +1,65 @@
+"""Tests the small caller, whose path is the only argument. hosts.sh runs this."""
+
+import subprocess
+import sys
+import tempfile
+import unittest
+from pathlib import Path
+
+PROGRAM = sys.argv.pop()
+VALLEY = Path("hosts/c/valley.asc").read_text()
+
+
+class DrainAsc(unittest.TestCase):
+    def setUp(self):
+        folder = tempfile.TemporaryDirectory()
+        self.addCleanup(folder.cleanup)
+        self.folder = Path(folder.name)
+
+    def drain(self, text, *sinks):
+        (self.folder / "in.asc").write_text(text)
+        done = subprocess.run(
+            [PROGRAM, "in.asc", "out", *sinks], cwd=self.folder, capture_output=True, text=True
+        )
+        return done.returncode, done.stdout + done.stderr
+
+    def lines(self, layer):
+        return (self.folder / f"out_{layer}.asc").read_text().splitlines()
+
+    def test_both_hollows_are_filled(self):
+        self.assertEqual(self.drain(VALLEY), (0, "cells raised: 6, outlets: 1, cells drained: 39\n"))
+        self.assertEqual(self.lines("filled")[:7], VALLEY.splitlines()[:7])
+        self.assertEqual(self.lines("filled")[8], "18 15 16 13 13 13 12 11")
+        self.assertEqual(self.lines("flows")[8], "1 2 1 1 1 1 1 0")
+        self.assertEqual(self.lines("counts")[8].split()[-1], "39")
+        self.assertEqual(self.lines("outlets")[5:7], ["NODATA_value -1", "23 23 23 23 23 23 23 -1"])
+
+    def test_a_sink_keeps_its_hollow(self):
+        self.assertEqual(
+            self.drain(VALLEY, "2,1"), (0, "cells raised: 3, outlets: 2, cells drained: 39\n")
+        )
+        self.assertEqual(self.lines("filled")[8], "18 11 16 13 13 13 12 11")
+        self.assertEqual(self.lines("outlets")[8], "17 17 17 23 23 23 23 23")
+
+    def test_the_first_elevation_may_be_nan(self):
+        self.assertEqual(self.drain("ncols 2 nrows 1 nan 4")[0], 0)
+        self.assertEqual(self.lines("filled")[5:], ["NODATA_value nan", "nan 4"])
+
+    def test_bad_input_is_refused(self):
+        for text, sinks, complaint in [
+            ("", [], "in.asc: the header needs ncols and nrows"),
+            ("ncols 2 nrows 1 1", [], "in.asc: too few elevations"),
+            ("ncols 2 nrows 1 1 2 3", [], "in.asc: too many elevations"),
+            ("ncols 2 nrows 1 1 2m", [], "2m: not an elevation"),
+            ("ncols 2 nrows 1 1 inf", [], "in.asc: an elevation is infinite"),
+            ("ncols 70000 nrows 70000", [], "in.asc: too many cells"),
+            (VALLEY, ["2"], "2: a sink is written as ROW,COLUMN"),
+            (VALLEY, ["0,8"], "0,8: that sink is outside the grid"),
+            (VALLEY, ["0,7"], "in.asc: a sink is on a cell that has no data"),
+        ]:
+            with self.subTest(complaint):
+                self.assertEqual(self.drain(text, *sinks), (1, f"drain_asc: {complaint}\n"))
+                self.assertEqual(list(self.folder.glob("out*")), [])
+
+
+unittest.main()
