@@ -20,6 +20,9 @@ export const northeast: u8 = 7
 
 pub const directions: [Direction; 8] = [0, 1, 2, 3, 4, 5, 6, 7]
 
+const eastward = [1, 1, 0, -1, -1, -1, 0, 1]
+const southward = [0, 1, 1, 1, 0, -1, -1, -1]
+
 pub type Length = Int where 0 <= it <= max_cells
 
 pub data Grid { width: Length, size: Length }
@@ -28,16 +31,14 @@ pub data Grid { width: Length, size: Length }
 // Returns the number of the next cell in a direction. That's a neighbor only if `has_neighbor` says
 // so. Otherwise it's out of range, or on the opposite border.
 pub fn Grid.step(self, cell: Cell, direction: Direction) -> Int {
-  match direction {
-    0 => cell + 1
-    1 => cell + @width + 1
-    2 => cell + @width
-    3 => cell + @width - 1
-    4 => cell - 1
-    5 => cell - @width - 1
-    6 => cell - @width
-    else => cell - @width + 1
-  }
+  cell + eastward[direction] + southward[direction] * @width
+}
+
+pub fn Grid.is_on_border(self, cell: Cell) -> Bool {
+  require cell < @size
+
+  column = u32(cell) % u32(@width)
+  column == 0 or column == @width - 1 or cell < @width or cell >= @size - @width
 }
 
 // Returns false if a step in this direction would cross the grid's border.

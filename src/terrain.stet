@@ -50,11 +50,14 @@ pub type Land {
 
 pub fn Land.new(terrain: Terrain) -> Land fails Problem {
   grid = terrain.grid()
-  var kinds = List.filled(grid.size, Kind.missing)
+  var kinds = List.filled(grid.size, Kind.inland)
+  mark_border(grid, edit kinds)
   for cell, elevation in terrain.elevations {
-    if terrain.is_missing(cell) { continue }
-    if not elevation.is_finite() { fail :infinite_elevation(u32(cell)) }
-    kinds[cell] = if terrain.is_surrounded(grid, cell) { :inland } else { :edge }
+    if terrain.is_missing(cell) {
+      mark_gap(grid, cell, edit kinds)
+    } else if not elevation.is_finite() {
+      fail :infinite_elevation(u32(cell))
+    }
   }
 
   for sink in terrain.sinks {
@@ -84,8 +87,17 @@ fn Terrain.is_missing(self, cell: Cell) -> Bool {
   @elevations[cell].is_nan() or @no_data == @elevations[cell]
 }
 
-fn Terrain.is_surrounded(self, grid: Grid, cell: Cell) -> Bool {
-  directions.all(direction => {
-    grid.has_neighbor(cell, direction) and not @is_missing(grid.step(cell, direction))
-  })
+fn mark_border(grid: Grid, edit kinds: [Kind]) {
+  for cell in 0..grid.size {
+    if grid.is_on_border(cell) { kinds[cell] = :edge }
+  }
+}
+
+// A step across the border lands on the opposite one, so it never meets an inland cell.
+fn mark_gap(grid: Grid, cell: Cell, edit kinds: [Kind]) {
+  kinds[cell] = :missing
+  for direction in directions {
+    neighbor = grid.step(cell, direction)
+    if kinds.get(neighbor) == :inland { kinds[neighbor] = :edge }
+  }
 }
