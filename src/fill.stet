@@ -8,8 +8,9 @@
 import ./grid { Cell, Grid, directions }
 import ./terrain { Land }
 
-// A settled cell that holds the water back from lower ground until it has risen to `level`.
-data Dam { level: F32, cell: u32 }
+// A settled cell that holds the water back from lower ground until it has risen to the cell's
+// level. `key` is that level's ordered bits, which the heap compares faster than a float.
+data Dam { key: u32, cell: u32 }
 
 type Flood {
   grid: Grid,
@@ -36,7 +37,7 @@ pub fn fill_hollows(land: Land, edit filled: [F32]) {
     while flood.front.pop_front() is some(cell) { flood.spread_from(cell, edit filled) }
     flood.build_dams(filled)
     dam = flood.dams.pop(is_lower) else break
-    flood.water = dam.level
+    flood.water = filled[dam.cell]
     flood.spread_from(dam.cell, edit filled)
   }
 }
@@ -68,7 +69,7 @@ fn Flood.spread_from(edit self, cell: Cell, edit filled: [F32]) {
 fn Flood.build_dams(edit self, filled: [F32]) {
   while @ridges.pop() is some(cell) {
     if directions.any(direction => @is_waiting(@grid.step(cell, direction))) {
-      @dams.push(Dam { level: filled[cell], cell }, is_lower)
+      @dams.push(Dam { key: filled[cell].ordered_bits(), cell }, is_lower)
     }
   }
 }
@@ -77,4 +78,4 @@ fn Flood.build_dams(edit self, filled: [F32]) {
 // start. So a step that lands on a waiting cell always leads to a true neighbor.
 fn Flood.is_waiting(self, place: Int) -> Bool { @is_settled.get(place) == false }
 
-fn is_lower(a: Dam, b: Dam) -> Bool { a.level < b.level }
+fn is_lower(a: Dam, b: Dam) -> Bool { a.key < b.key }
