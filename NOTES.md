@@ -20,3 +20,16 @@
 5. A cell's count is the land that drains through it, so the counts at all outlets add up to exactly
    the number of valid cells.
 6. A terrain that's refused leaves my grids as they were, and no terrain crashes my job.
+
+## Other rules
+- Water takes the steepest drop on the filled grid, where a step across a corner is √2 cells long.
+  A tie goes to the first direction clockwise from east.
+- On a flat, water takes the fewest steps to a cell of the same level that has a way down or is an
+  outlet. Ties go to the cell farthest from higher ground, then to a side before a corner, and then
+  clockwise from east.
+- A filled hollow is exactly level. No slope is added to it.
+- A marked sink is never raised and is always an outlet, even if a neighbor is lower. A sink may be
+  marked twice.
+- A terrain is refused if a side is negative, if it or one of its sides has over 4,294,967,295 cells,
+  if a grid is the wrong size, if a valid cell is infinite, or if a sink is outside it or has no data.
+  A terrain with no cells, or no valid ones, is accepted.

@@ -30,7 +30,7 @@ export fn drain(
 
   fill_hollows(land, edit filled)
   follow_slopes(land, filled, edit flows)
-  cross_flats(land.grid, filled, edit flows, distances: edit counts)
+  cross_flats(land.grid, filled, edit flows, to_outfall: edit counts, to_bank: edit outlets)
   count_upstream(land.grid, flows, edit counts)
   find_outlets(land.grid, flows, edit outlets)
 }

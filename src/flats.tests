@@ -8,11 +8,12 @@ data Routed { filled: List<F32>, before: List<u8>, after: List<u8> }
 fn route(survey: Survey) -> Routed {
   land = Land.new(survey.terrain())
   var filled = List.filled(land.grid.size, F32(0)), flows = List.filled(land.grid.size, u8(0))
-  var distances = List.filled(land.grid.size, u32(7))
+  var to_outfall = List.filled(land.grid.size, u32(7))
+  var to_bank = List.filled(land.grid.size, u32(7))
   fill_hollows(land, edit filled)
   follow_slopes(land, filled, edit flows)
   before = copy flows
-  cross_flats(land.grid, filled, edit flows, edit distances)
+  cross_flats(land.grid, filled, edit flows, edit to_outfall, edit to_bank)
   Routed { filled, before, after: flows }
 }
 
@@ -32,6 +33,11 @@ test "water follows a level channel around its bend" {
 
 test "a level floor drains to its sink" {
   expect arrows(["99999", "90009", "90o09", "90009", "99999"])[1..4] == ["63214", "66S44", "69874"]
+}
+
+test "streams join in the middle of a level valley" {
+  rows = ["99999999", "95555559", "95555559", "95555555", "95555559", "95555559", "99999999"]
+  expect arrows(rows)[1..6] == ["63333324", "66336632", "6666666E", "66996694", "69999984"]
 }
 
 test "each flat cell leaves its flat in the fewest steps, and no other changes" (sample: Sample) {
