@@ -1,5 +1,7 @@
 // The shape of a grid, and the eight directions that lead from a cell to its neighbors.
 
+import ./rules
+
 // Cells and counts have 32 bits, and the largest such number is kept to mean "no outlet".
 export const max_cells = 4_294_967_295
 
@@ -31,7 +33,26 @@ pub data Grid { width: Length, size: Length }
 // Returns the number of the next cell in a direction. That's a neighbor only if `has_neighbor` says
 // so. Otherwise it's out of range, or on the opposite border.
 pub fn Grid.step(self, cell: Cell, direction: Direction) -> Int {
+  claim result == cell + @offset(direction) by { cases direction }
+
   cell + eastward[direction] + southward[direction] * @width
+}
+
+pub spec fn Grid.offset(self, direction: Int) -> Int {
+  match direction {
+    0 => 1
+    1 => @width + 1
+    2 => @width
+    3 => @width - 1
+    4 => -1
+    5 => -@width - 1
+    6 => -@width
+    else => -@width + 1
+  }
+}
+
+pub spec fn opposite(direction: Int) -> Int {
+  if direction < 4 { direction + 4 } else { direction - 4 }
 }
 
 pub fn Grid.is_on_border(self, cell: Cell) -> Bool {
@@ -49,4 +70,28 @@ pub fn Grid.has_neighbor(self, cell: Cell, direction: Direction) -> Bool {
   if direction is 7 | 0 | 1 and column == @width - 1 { return false }
   if direction is 3 | 4 | 5 and column == 0 { return false }
   0 <= @step(cell, direction) < @size
+}
+
+// The arithmetic on cell numbers agrees with rows and columns.
+pub proof fn steps_are_adjacent(grid: Grid, height: Int, cell: Cell, direction: Direction) {
+  require grid.size == grid.width * height, cell < grid.size
+
+  claim rules.adjacent(grid.width, height, cell, direction)
+      == if grid.has_neighbor(cell, direction) {
+        some(cell + grid.offset(direction))
+      } else {
+        none
+      } by {
+    cases direction
+  }
+}
+
+pub proof fn only_the_border_lacks_neighbors(grid: Grid, cell: Cell) {
+  require cell < grid.size
+
+  claim if grid.is_on_border(cell) {
+    [east, south, west, north].any(direction => not grid.has_neighbor(cell, direction))
+  } else {
+    every direction: Direction { grid.has_neighbor(cell, direction) }
+  }
 }

@@ -1,6 +1,12 @@
 // Checks the terrain that a job passes in, and finds the cells where water can leave it.
 
-import ./grid { Cell, Direction, Grid, directions, max_cells }
+part proofs/terrain
+
+import ./grid {
+  Cell, Direction, Grid, directions, max_cells, only_the_border_lacks_neighbors, opposite,
+  steps_are_adjacent,
+}
+import ./rules
 
 // An elevation grid, with square cells.
 pub data Terrain {
@@ -47,12 +53,54 @@ pub type Land {
   pub readonly elevations: [F32],
   pub readonly kinds: List<Kind>,
 }
+  claim @elevations.size == @grid.size, @kinds.size == @grid.size
+  claim every cell, kind in @kinds { kind is :missing or @elevations[cell].is_finite() }
+  claim every cell, kind in @kinds {
+    if kind is :inland { is_surrounded(@grid, @kinds, cell) }
+  }
+
+// Says that a cell is off the border, and that none of its neighbors is missing.
+pub spec fn is_surrounded(grid: Grid, kinds: [Kind], cell: Int) -> Bool {
+  0 <= cell < grid.size and not grid.is_on_border(cell) and every direction in 0..8 {
+    kinds.get(cell + grid.offset(direction)) is some(kind) and kind is not :missing
+  }
+}
+
+pub spec fn Land.describes(self, terrain: Terrain) -> Bool {
+  @grid.width == terrain.width
+    and @grid.size == terrain.width * terrain.height
+    and identical(@elevations, terrain.elevations)
+    and every cell, kind in @kinds {
+      kind
+        == if not rules.is_valid(terrain, cell) {
+          Kind.missing
+        } else if rules.is_sink(terrain, cell) {
+          Kind.sink
+        } else if rules.is_edge(terrain, cell) {
+          Kind.edge
+        } else {
+          Kind.inland
+        }
+    }
+}
 
 pub fn Land.new(terrain: Terrain) -> Land fails Problem {
+  claim succeeds == rules.is_acceptable(terrain)
+  claim if succeeds { result.describes(terrain) }
+
   grid = terrain.grid()
   var kinds = List.filled(grid.size, Kind.inland)
   mark_border(grid, edit kinds)
   for cell, elevation in terrain.elevations {
+    invariant kinds.size == grid.size and has_true_edges(grid, kinds)
+    invariant every other, kind in kinds {
+      (kind is :missing) == (other < cell and not rules.is_valid(terrain, other))
+    }
+
+    invariant every other in 0..cell {
+      terrain.elevations[other].is_finite() or not rules.is_valid(terrain, other)
+    }
+
     if terrain.is_missing(cell) {
       mark_gap(grid, cell, edit kinds)
     } else if not elevation.is_finite() {
@@ -60,7 +108,24 @@ pub fn Land.new(terrain: Terrain) -> Land fails Problem {
     }
   }
 
-  for sink in terrain.sinks {
+  spec unmarked = kinds
+  prove every cell, kind in unmarked {
+    if kind is not :missing { (kind is :edge) == rules.is_edge(terrain, cell) }
+  } by {
+    edges_are_as_defined(terrain, grid, unmarked, cell)
+  }
+
+  for index, sink in terrain.sinks {
+    invariant kinds.size == grid.size
+    invariant every earlier in 0..index {
+      rules.is_valid(terrain, terrain.sinks[earlier]) and kinds[terrain.sinks[earlier]] is :sink
+    }
+
+    invariant every cell, kind in kinds {
+      kind == unmarked[cell]
+        or (kind is :sink and unmarked[cell] is not :missing and rules.is_sink(terrain, cell))
+    }
+
     if sink >= grid.size { fail :sink_outside_grid(sink) }
     if kinds[sink] is :missing { fail :sink_without_data(sink) }
     kinds[sink] = :sink
@@ -88,6 +153,13 @@ fn Terrain.is_missing(self, cell: Cell) -> Bool {
 }
 
 fn mark_border(grid: Grid, edit kinds: [Kind]) {
+  require kinds.size == grid.size
+  proved require every kind in kinds { kind is :inland }
+
+  claim every cell, kind in kinds {
+    kind == if grid.is_on_border(cell) { Kind.edge } else { Kind.inland }
+  }
+
   for cell in 0..grid.size {
     if grid.is_on_border(cell) { kinds[cell] = :edge }
   }
@@ -95,9 +167,32 @@ fn mark_border(grid: Grid, edit kinds: [Kind]) {
 
 // A step across the border lands on the opposite one, so it never meets an inland cell.
 fn mark_gap(grid: Grid, cell: Cell, edit kinds: [Kind]) {
+  require kinds.size == grid.size, cell < grid.size
+  proved require has_true_edges(grid, kinds)
+
+  claim has_true_edges(grid, kinds)
+  claim every other, kind in kinds {
+    (kind is :missing) == (other == cell or (old kinds)[other] is :missing)
+  }
+
   kinds[cell] = :missing
-  for direction in directions {
+  for done, direction in directions {
+    invariant kinds[cell] is :missing
+    invariant every way in 0..done { kinds.get(cell + grid.offset(way)) != :inland }
+    invariant every other, kind in kinds {
+      other == cell
+        or kind == (old kinds)[other]
+        or ((old kinds)[other] is :inland
+          and kind is :edge
+          and any way in 0..8 { other + grid.offset(way) == cell })
+    }
+
+    prove cell + grid.offset(direction) + grid.offset(opposite(direction)) == cell
     neighbor = grid.step(cell, direction)
     if kinds.get(neighbor) == :inland { kinds[neighbor] = :edge }
+  }
+
+  prove every way in 0..8 { kinds.get(cell - grid.offset(way)) != :inland } by {
+    prove grid.offset(opposite(way)) == -grid.offset(way)
   }
 }
