@@ -5,7 +5,9 @@
 // (2016), ground that slopes up from a settled cell is settled at once, so that few cells go in the
 // heap.
 
-import ./grid { Cell, Grid, directions }
+part proofs/fill
+
+import ./grid { Cell, Grid, directions, opposite }
 import ./terrain { Land }
 
 // A settled cell that holds the water back from lower ground until it has risen to the cell's
@@ -13,7 +15,6 @@ import ./terrain { Land }
 data Dam { key: u32, cell: u32 }
 
 type Flood {
-  grid: Grid,
   is_settled: List<Bool>,
   water: F32 = -F32.infinity(),
   // The settled cells whose neighbors haven't been looked at yet.
@@ -22,56 +23,202 @@ type Flood {
   // reached from below, so they only become dams if it's still unsettled when the front is empty.
   ridges: List<u32> = [],
   dams: Heap<Dam> = Heap(),
+  depths: ProofOnly<Depths>,
 }
 
-pub fn fill_hollows(land: Land, edit filled: [F32]) {
+// For each cell, the number of steps in which the flood got to it.
+pub spec data Depths { of: List<Int> }
+
+// Says that each inland cell has a neighbor that's no higher, and that the flood got to first.
+pub spec fn has_no_hollows(land: Land, filled: [F32], depths: Depths) -> Bool {
+  filled.size == land.grid.size
+    and depths.of.size == land.grid.size
+    and every cell, kind in land.kinds {
+      depths.of[cell] >= 0 and if kind is :inland { has_way_down(land.grid, filled, depths, cell) }
+    }
+}
+
+pub spec fn has_way_down(grid: Grid, filled: [F32], depths: Depths, cell: Int) -> Bool {
+  any direction in 0..8 {
+    next = cell + grid.offset(direction)
+    0 <= cell < filled.size
+      and 0 <= next < filled.size
+      and depths.of.size == filled.size
+      and filled[next] <= filled[cell]
+      and depths.of[next] < depths.of[cell]
+  }
+}
+
+// Says that only inland cells are raised, and that none is raised above any of its neighbors.
+pub spec fn is_least_raised(land: Land, filled: [F32]) -> Bool {
+  filled.size == land.grid.size and every cell, kind in land.kinds {
+    identical(filled[cell], land.elevations[cell])
+      or (kind is :inland
+        and filled[cell].is_finite()
+        and filled[cell] > land.elevations[cell]
+        and every direction in 0..8 { filled[cell] <= filled[cell + land.grid.offset(direction)] })
+  }
+}
+
+pub fn fill_hollows(land: Land, edit filled: [F32]) -> ignorable ProofOnly<Depths> {
   require filled.size == land.grid.size
 
+  claim is_least_raised(land, filled) and has_no_hollows(land, filled, result)
+
   filled.copy_from(land.elevations)
-  var flood = Flood { grid: land.grid, is_settled: land.kinds.map(kind => kind is not :inland) }
-  for cell, kind in land.kinds {
-    if kind is :edge | :sink { flood.front.push_back(u32(cell)) }
+  var flood = Flood.new(land)
+  loop {
+    invariant flood.is_sound(land, filled) and flood.is_fenced(land, -1)
+    decreases flood.work_left()
+
+    spec work = flood.work_left()
+    flood.empty_front(land, edit filled)
+    flood.build_dams(land, filled)
+    cell = flood.rise(land, filled) else break
+    flood.spread_from(land, cell, edit filled)
   }
 
-  loop {
-    while flood.front.pop_front() is some(cell) { flood.spread_from(cell, edit filled) }
-    flood.build_dams(filled)
-    dam = flood.dams.pop(is_lower) else break
-    flood.water = filled[dam.cell]
-    flood.spread_from(dam.cell, edit filled)
+  prove every cell in 0..filled.size { flood.is_settled[cell] } by {
+    nothing_is_left(flood, land, filled, cell)
+  }
+
+  flood.depths
+}
+
+fn Flood.new(land: Land) -> Flood {
+  claim result.is_sound(land, land.elevations) and result.is_fenced(land, -1)
+
+  var front = Deque<u32>()
+  for cell, kind in land.kinds {
+    invariant every queued in front.items() {
+      queued < cell and land.kinds[queued] is :edge | :sink
+    }
+
+    invariant every other in 0..cell {
+      if land.kinds[other] is :edge | :sink { front.items().has(u32(other)) }
+    }
+
+    if kind is :edge | :sink { front.push_back(u32(cell)) }
+  }
+
+  Flood {
+    is_settled: land.kinds.map(kind => kind is not :inland),
+    front,
+    depths: proof_only(Depths { of: land.kinds.map(_ => 0) }),
+  }
+}
+
+fn Flood.empty_front(edit self, land: Land, edit filled: [F32]) {
+  proved require @is_sound(land, filled) and @is_fenced(land, -1)
+
+  claim @is_sound(land, filled) and @is_fenced(land, -1)
+  claim @front.size == 0 and @work_left() <= (old self).work_left()
+
+  while @front.pop_front() is some(cell) {
+    invariant @is_sound(land, filled) and @is_fenced(land, -1)
+    invariant @work_left() <= (old self).work_left()
+    decreases @work_left()
+
+    @spread_from(land, cell, edit filled)
   }
 }
 
 // Settles the neighbors that are no lower than the cell, and the others too if it's under water.
-fn Flood.spread_from(edit self, cell: Cell, edit filled: [F32]) {
+fn Flood.spread_from(edit self, land: Land, cell: Cell, edit filled: [F32]) {
+  proved require @is_sound(land, filled)
+    and @is_fenced(land, cell)
+    and @is_shore(land, filled, cell)
+
+  claim @is_sound(land, filled) and @is_fenced(land, -1)
+  claim @work_left() <= (old self).work_left() + if (old filled)[cell] > old @water { 2 } else { 0 }
+
   level = filled[cell]
   var is_ridge = false
-  for direction in directions {
-    neighbor = @grid.step(cell, direction)
-    if not @is_waiting(neighbor) { continue }
-
-    if filled[neighbor] < level {
-      if level > @water {
-        is_ridge = true
-        continue
-      }
-
-      filled[neighbor] = level
+  for done, direction in directions {
+    invariant @is_sound(land, filled) and @is_fenced(land, cell) and @is_shore(land, filled, cell)
+    invariant identical(filled[cell], level) and identical(@water, old @water)
+    invariant @work_left() <= (old self).work_left()
+    invariant if is_ridge {
+      level > @water
+    } else {
+      every way in 0..done { not @is_waiting(cell + land.grid.offset(way)) }
     }
 
-    @is_settled[neighbor] = true
-    @front.push_back(u32(neighbor))
+    neighbor = land.grid.step(cell, direction)
+    if not @is_waiting(neighbor) { continue }
+
+    if filled[neighbor] < level and level > @water {
+      is_ridge = true
+    } else {
+      prove neighbor + land.grid.offset(opposite(direction)) == cell
+      @settle(land, neighbor, cell, edit filled)
+    }
   }
 
   if is_ridge { @ridges.push(u32(cell)) }
 }
 
-fn Flood.build_dams(edit self, filled: [F32]) {
+// Settles a cell that's been reached from its neighbor `shore`, and raises it to that one's level.
+inline fn Flood.settle(edit self, land: Land, cell: Cell, shore: Cell, edit filled: [F32]) {
+  proved require @is_sound(land, filled)
+    and @is_fenced(land, shore)
+    and @is_shore(land, filled, shore)
+  proved require @is_waiting(cell) and any way in 0..8 { cell + land.grid.offset(way) == shore }
+  proved require filled[cell] >= filled[shore] or filled[shore] <= @water
+
+  claim @is_sound(land, filled) and @is_fenced(land, shore)
+  claim identical(filled[shore], (old filled)[shore]) and identical(@water, old @water)
+  claim @is_settled == (old @is_settled).with_item_at(cell, true)
+  claim @work_left() < (old self).work_left()
+
+  prove every way in 0..8 {
+    other = cell + land.grid.offset(way)
+    if @is_settled[other] { filled[other] >= @water }
+  } by {
+    prove cell + land.grid.offset(way) + land.grid.offset(opposite(way)) == cell
+  }
+
+  if filled[cell] < filled[shore] { filled[cell] = filled[shore] }
+  @is_settled[cell] = true
+  @front.push_back(u32(cell))
+  @depths = proof_only(Depths { of: @depths.of.with_item_at(cell, @depths.of[shore] + 1) })
+}
+
+fn Flood.build_dams(edit self, land: Land, filled: [F32]) {
+  proved require @is_sound(land, filled) and @is_fenced(land, -1)
+
+  claim @is_sound(land, filled) and @is_fenced(land, -1)
+  claim @front.size == old @front.size
+    and @ridges.size == 0
+    and @work_left() <= (old self).work_left()
+
   while @ridges.pop() is some(cell) {
-    if directions.any(direction => @is_waiting(@grid.step(cell, direction))) {
+    invariant @is_sound(land, filled) and @is_fenced(land, -1)
+    invariant @work_left() <= (old self).work_left()
+
+    if directions.any(direction => @is_waiting(land.grid.step(cell, direction))) {
       @dams.push(Dam { key: filled[cell].ordered_bits(), cell }, is_lower)
     }
   }
+}
+
+// Raises the water to the lowest dam, and returns its cell.
+fn Flood.rise(edit self, land: Land, filled: [F32]) -> Cell? {
+  proved require @is_sound(land, filled) and @is_fenced(land, -1)
+  proved require @front.size == 0 and @ridges.size == 0
+
+  claim @is_sound(land, filled) and @is_fenced(land, result else -1)
+  claim if result is some(cell) {
+    @is_shore(land, filled, cell)
+      and filled[cell] <= @water
+      and @work_left() < (old self).work_left()
+  } else {
+    @front.size == 0 and @ridges.size == 0 and @dams.size == 0
+  }
+
+  dam = try @dams.pop(is_lower)
+  @water = filled[dam.cell]
+  dam.cell
 }
 
 // A step across the border lands out of range or on the opposite border, which is settled from the

@@ -1,0 +1,105 @@
+part of fill
+
+// What's true of the flood between any two of its steps.
+spec fn Flood.is_sound(self, land: Land, filled: [F32]) -> Bool {
+  @has_true_levels(land, filled)
+    and @has_true_depths(land, filled)
+    and @has_true_queues(land, filled)
+}
+
+// A cell is only raised once it's settled, to no higher than the water or its settled neighbors.
+spec fn Flood.has_true_levels(self, land: Land, filled: [F32]) -> Bool {
+  filled.size == land.grid.size
+    and @is_settled.size == land.grid.size
+    and not @water.is_nan()
+    and every cell, kind in land.kinds { kind is :inland or @is_settled[cell] }
+    and every cell, kind in land.kinds {
+      identical(filled[cell], land.elevations[cell])
+        or (kind is :inland
+          and @is_settled[cell]
+          and filled[cell].is_finite()
+          and land.elevations[cell] < filled[cell] <= @water
+          and every direction in 0..8 {
+            next = cell + land.grid.offset(direction)
+            if @is_settled[next] { filled[cell] <= filled[next] }
+          })
+    }
+}
+
+// Each settled inland cell has a way down to a cell that was settled before it.
+spec fn Flood.has_true_depths(self, land: Land, filled: [F32]) -> Bool {
+  filled.size == land.grid.size
+    and @is_settled.size == land.grid.size
+    and @depths.of.size == land.grid.size
+    and every depth in @depths.of { depth >= 0 }
+    and every cell, kind in land.kinds {
+      if kind is :inland and @is_settled[cell] {
+        any direction in 0..8 {
+          next = cell + land.grid.offset(direction)
+          @is_settled[next] and filled[next] <= filled[cell] and @depths.of[next] < @depths.of[cell]
+        }
+      }
+    }
+}
+
+spec fn Flood.has_true_queues(self, land: Land, filled: [F32]) -> Bool {
+  every cell in @front.items() { @is_shore(land, filled, cell) }
+    and every cell in @ridges { @is_shore(land, filled, cell) }
+    and every dam in @dams.items() {
+      @is_shore(land, filled, dam.cell) and dam.key == filled[dam.cell].ordered_bits()
+    }
+    and is_heap(@dams.items(), is_lower)
+}
+
+// Says that a cell is valid and settled, and isn't below the water.
+spec fn Flood.is_shore(self, land: Land, filled: [F32], cell: Int) -> Bool {
+  0 <= cell < land.grid.size
+    and filled.size == land.grid.size
+    and @is_settled.size == land.grid.size
+    and land.kinds[cell] is not :missing
+    and @is_settled[cell]
+    and filled[cell] >= @water
+}
+
+spec fn Flood.is_queued(self, cell: Int) -> Bool {
+  any queued in @front.items() { queued == cell }
+    or any ridge in @ridges { ridge == cell }
+    or any dam in @dams.items() { dam.cell == cell }
+}
+
+// Says that each settled cell beside a waiting one is queued, apart from `current`.
+spec fn Flood.is_fenced(self, land: Land, current: Int) -> Bool {
+  @is_settled.size == land.grid.size and every cell, is_settled in @is_settled {
+    if is_settled and cell != current and @is_beside_waiting(land.grid, cell) { @is_queued(cell) }
+  }
+}
+
+spec fn Flood.is_beside_waiting(self, grid: Grid, cell: Int) -> Bool {
+  any direction in 0..8 { @is_settled.get(cell + grid.offset(direction)) == false }
+}
+
+// A cell only moves on, from waiting to the front, the ridges and the dams.
+spec fn Flood.work_left(self) -> Int {
+  4 * @is_settled.count(is_settled => not is_settled)
+    + 3 * @front.size
+    + 2 * @ridges.size
+    + @dams.size
+}
+
+// The first cell that was still waiting would have a settled one to its west, which would be
+// queued.
+proof fn nothing_is_left(flood: Flood, land: Land, filled: [F32], cell: Int) {
+  require flood.is_sound(land, filled) and flood.is_fenced(land, -1)
+  require flood.front.size == 0, flood.ridges.size == 0, flood.dams.size == 0
+  require 0 <= cell < land.grid.size
+  decreases cell
+
+  claim flood.is_settled[cell]
+
+  if land.kinds[cell] is :inland {
+    prove 0 <= cell + land.grid.offset(4)
+    nothing_is_left(flood, land, filled, cell - 1)
+    prove cell - 1 + land.grid.offset(0) == cell
+    prove not flood.is_beside_waiting(land.grid, cell - 1)
+  }
+}
