@@ -1,6 +1,6 @@
 // Sends the water of each cell to its steepest downhill neighbor.
 
-import ./grid { Cell, Direction, Grid, directions }
+import ./grid { Cell, Direction, Grid, directions, only_the_border_lacks_neighbors }
 import ./terrain { Land }
 
 // A cell's flow is one of the eight directions, or else one of these.
@@ -20,11 +20,32 @@ pub const on_flat: u8 = 11
 // The length of a step across a side, over that of a step across a corner.
 const corner_factor = 0.5.sqrt()
 
+// Says that a flow suits the cell's kind, and goes downhill unless no neighbor is lower.
+pub spec fn is_sloped(land: Land, filled: [F32], cell: Cell, flow: u8) -> Bool {
+  if land.kinds[cell] is :missing { return flow == no_flow }
+  if land.kinds[cell] is :sink { return flow == into_sink }
+  if flow < 8 {
+    return land.neighbor(cell, flow) is some(next) and filled[next] < filled[cell]
+  }
+
+  flow == (if land.kinds[cell] is :edge { off_edge } else { on_flat })
+    and every direction: Direction {
+      not (land.neighbor(cell, direction) is some(next) and filled[next] < filled[cell])
+    }
+}
+
 pub fn follow_slopes(land: Land, filled: [F32], edit flows: [u8]) {
   require filled.size == land.grid.size, flows.size == land.grid.size
 
+  claim every cell, flow in flows { is_sloped(land, filled, cell, flow) }
+
   descend_as_if_inland(land.grid, filled, edit flows)
+  spec as_if_inland = flows
   for cell, kind in land.kinds {
+    invariant every other in 0..cell { is_sloped(land, filled, other, flows[other]) }
+    invariant every other in cell..flows.size { flows[other] == as_if_inland[other] }
+
+    proof only_the_border_lacks_neighbors(land.grid, cell)
     match kind {
       :inland => {}
       :missing => flows[cell] = no_flow
@@ -38,25 +59,57 @@ pub fn follow_slopes(land: Land, filled: [F32], edit flows: [u8]) {
 simd fn descend_as_if_inland(grid: Grid, filled: [F32], edit flows: [u8]) {
   require filled.size == grid.size, flows.size == grid.size
 
+  claim every cell in grid.width + 1..grid.size - grid.width - 1 {
+    is_descent(grid, filled, cell, flows[cell])
+  }
+
   for cell in grid.width + 1..grid.size - grid.width - 1 {
+    invariant every other in grid.width + 1..cell { is_descent(grid, filled, other, flows[other]) }
+
     flows[cell] = steepest(filled[cell], on_flat, direction => filled[grid.step(cell, direction)])
   }
 }
 
+spec fn is_descent(grid: Grid, filled: [F32], cell: Int, flow: u8) -> Bool {
+  if flow < 8 { return filled[cell + grid.offset(flow)] < filled[cell] }
+  flow == on_flat
+    and every direction in 0..8 { not filled[cell + grid.offset(direction)] < filled[cell] }
+}
+
 fn descend_from_edge(land: Land, filled: [F32], cell: Cell) -> u8 {
+  require filled.size == land.grid.size, cell < filled.size
+
+  claim if land.kinds[cell] is :edge { is_sloped(land, filled, cell, result) }
+
   steepest(filled[cell], off_edge, direction => filled[land.neighbor(cell, direction) else cell])
 }
 
 // Returns the direction of the steepest drop from `level`, or `otherwise` if there's no drop. Of
 // equally steep ways, it takes the first clockwise from east.
 inline fn steepest(level: F32, otherwise: u8, level_toward: fn(Direction) -> F32) -> u8 {
+  require otherwise >= 8
+
+  claim if result < 8 {
+    level_toward(result) < level
+  } else {
+    result == otherwise and every direction: Direction { not level_toward(direction) < level }
+  }
+
   var best = otherwise, best_slope = 0.0
-  for direction in directions {
-    // In 64 bits, no drop between two elevations overflows or rounds to zero.
-    drop = F64(level) - F64(level_toward(direction))
+  for done, direction in directions {
+    invariant if best < 8 {
+      level_toward(best) < level
+    } else {
+      best == otherwise and every way: Direction { way >= done or not level_toward(way) < level }
+    }
+
+    // In 64 bits, no drop between two elevations overflows.
+    next = level_toward(direction)
+    drop = F64(level) - F64(next)
     slope = if direction % 2 == 0 { drop } else { drop * corner_factor }
-    best = if slope > best_slope { direction } else { best }
-    best_slope = if slope > best_slope { slope } else { best_slope }
+    is_best = (next < level) & ((best == otherwise) | (slope > best_slope))
+    best = if is_best { direction } else { best }
+    best_slope = if is_best { slope } else { best_slope }
   }
 
   best
