@@ -28,9 +28,9 @@ export fn drain(
     fail :wrong_grid_size
   }
 
-  fill_hollows(land, edit filled)
+  depths = fill_hollows(land, edit filled)
   follow_slopes(land, filled, edit flows)
-  cross_flats(land.grid, filled, edit flows, to_outfall: edit counts, to_bank: edit outlets)
+  cross_flats(land, filled, depths, edit flows, to_outfall: edit counts, to_bank: edit outlets)
   count_upstream(land.grid, flows, edit counts)
   find_outlets(land.grid, flows, edit outlets)
 }

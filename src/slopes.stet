@@ -17,6 +17,20 @@ export const no_flow: u8 = 10
 // An inland cell with no lower neighbor. Crossing the flats replaces this with a direction.
 pub const on_flat: u8 = 11
 
+// A number for each cell, which shows that the flows have no loop by falling at every step.
+pub spec data Ranks { of: List<Int> }
+
+// Says that each direction leads to a valid cell of lower rank.
+pub spec fn is_loop_free(grid: Grid, flows: [u8], ranks: Ranks) -> Bool {
+  flows.size == grid.size and ranks.of.size == grid.size and every cell, flow in flows {
+    next = cell + grid.offset(flow)
+    0 <= ranks.of[cell] < 1 << 64
+      and if flow < 8 {
+        0 <= next < grid.size and flows[next] != no_flow and ranks.of[next] < ranks.of[cell]
+      }
+  }
+}
+
 // The length of a step across a side, over that of a step across a corner.
 const corner_factor = 0.5.sqrt()
 
