@@ -30,7 +30,8 @@ export fn drain(
 
   depths = fill_hollows(land, edit filled)
   follow_slopes(land, filled, edit flows)
-  cross_flats(land, filled, depths, edit flows, to_outfall: edit counts, to_bank: edit outlets)
-  count_upstream(land.grid, flows, edit counts)
-  find_outlets(land.grid, flows, edit outlets)
+  ranks =
+    cross_flats(land, filled, depths, edit flows, to_outfall: edit counts, to_bank: edit outlets)
+  count_upstream(land.grid, flows, ranks, edit counts)
+  find_outlets(land.grid, flows, ranks, edit outlets)
 }

@@ -16,15 +16,18 @@ const two_basins = [
   north,
 ]
 
+// Only proofs read the ranks.
+fn no_ranks() -> ProofOnly<Ranks> { proof_only(Ranks { of: [] }) }
+
 test "a count includes the cell itself, and all of its tributaries" {
   var counts = List.filled(12, u32(99))
-  count_upstream(Grid { width: 4, size: 12 }, two_basins, edit counts)
+  count_upstream(Grid { width: 4, size: 12 }, two_basins, no_ranks(), edit counts)
   expect counts == [1, 0, 4, 3, 6, 3, 5, 2, 1, 1, 1, 1]
 }
 
 test "each cell gets the outlet of its own basin" {
   var outlets = List.filled(12, u32(99))
-  find_outlets(Grid { width: 4, size: 12 }, two_basins, edit outlets)
+  find_outlets(Grid { width: 4, size: 12 }, two_basins, no_ranks(), edit outlets)
   expect outlets == [4, no_outlet, 6, 6, 4, 4, 6, 6, 4, 4, 4, 6]
 }
 
@@ -34,8 +37,8 @@ test "a long river is counted whichever way it runs" {
   flows = List.filled_by(size, cell => if cell == mouth { off_edge } else { flow })
 
   var counts = List.filled(size, u32(0)), outlets = List.filled(size, u32(0))
-  count_upstream(Grid { width: size, size }, flows, edit counts)
-  find_outlets(Grid { width: size, size }, flows, edit outlets)
+  count_upstream(Grid { width: size, size }, flows, no_ranks(), edit counts)
+  find_outlets(Grid { width: size, size }, flows, no_ranks(), edit outlets)
   for cell in 0..size {
     expect counts[cell] == size - (cell - mouth).abs() and outlets[cell] == mouth
   }
