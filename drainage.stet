@@ -1,9 +1,16 @@
 // Fills the false pits in an elevation grid, and works out where its water goes.
 
-import ./src/fill { fill_hollows }
+part src/proofs/drainage
+
+import ./src/fill { fill_hollows, is_least_raised }
 import ./src/flats { cross_flats }
-import ./src/rivers { count_upstream, find_outlets }
-import ./src/slopes { follow_slopes }
+import ./src/grid { Direction, steps_are_adjacent }
+import ./src/rivers { count_upstream, find_outlets, no_outlet }
+import ./src/rules {
+  Steps, ends_at, is_acceptable, is_escape, is_held_up_to, is_outlet, is_right_flow, is_valid,
+  reaches, tributary_total,
+}
+import ./src/slopes { Ranks, follow_slopes, is_loop_free, no_flow }
 import ./src/terrain { Land, Problem, Terrain }
 
 // Drains a terrain into four grids, each of width * height cells. They needn't be initialized, and
@@ -23,6 +30,75 @@ export fn drain(
   edit counts: [u32],
   edit outlets: [u32],
 ) fails Problem {
+  spec size = terrain.elevations.size
+  spec cells = range_list(0, size)
+
+  claim succeeds
+    == (is_acceptable(terrain)
+      and filled.size == size
+      and flows.size == size
+      and counts.size == size
+      and outlets.size == size)
+  claim if fails {
+    identical(filled, old filled)
+      and flows == old flows
+      and counts == old counts
+      and outlets == old outlets
+  }
+
+  // No cell is lowered.
+  claim if succeeds {
+    every cell in 0..size {
+      if is_valid(terrain, cell) { filled[cell] >= terrain.elevations[cell] }
+    }
+  }
+
+  // No cell is raised above the highest ground on any way out of it.
+  claim if succeeds {
+    every cell in 0..size { is_held_up_to(terrain, cell, filled[cell]) }
+  }
+
+  // Water never runs uphill, and only stops at an edge or a sink.
+  claim if succeeds {
+    every cell in 0..size {
+      if is_valid(terrain, cell) { is_right_flow(terrain, filled, cell, flows[cell]) }
+    }
+  }
+
+  // Following the directions always ends, at the outlet that's named.
+  claim if succeeds {
+    every cell in 0..size {
+      if is_valid(terrain, cell) { reaches(terrain, flows, cell, outlets[cell]) }
+    }
+  }
+
+  // A cell counts itself and all that its tributaries count, and the outlets count every valid
+  // cell.
+  claim if succeeds {
+    every cell in 0..size {
+      if is_valid(terrain, cell) {
+        counts[cell] == 1 + tributary_total(terrain, flows, counts, cell)
+      }
+    }
+  }
+
+  claim if succeeds {
+    cells.sum(cell => if is_outlet(flows[cell]) { counts[cell] } else { 0 })
+      == cells.count(cell => is_valid(terrain, cell))
+  }
+
+  // A cell with no data is left out.
+  claim if succeeds {
+    every cell in 0..size {
+      if not is_valid(terrain, cell) {
+        identical(filled[cell], terrain.elevations[cell])
+          and flows[cell] == no_flow
+          and counts[cell] == 0
+          and outlets[cell] == no_outlet
+      }
+    }
+  }
+
   land = Land.new(terrain)
   if [filled.size, flows.size, counts.size, outlets.size].any(size => size != land.grid.size) {
     fail :wrong_grid_size
@@ -30,8 +106,34 @@ export fn drain(
 
   depths = fill_hollows(land, edit filled)
   follow_slopes(land, filled, edit flows)
+  spec sloped = flows
   ranks =
     cross_flats(land, filled, depths, edit flows, to_outfall: edit counts, to_bank: edit outlets)
   count_upstream(land.grid, flows, ranks, edit counts)
   find_outlets(land.grid, flows, ranks, edit outlets)
+
+  prove every cell in 0..size { is_held_up_to(terrain, cell, filled[cell]) } by {
+    cell_is_not_overfilled(terrain, land, filled, cell)
+  }
+
+  prove every cell in 0..size {
+    if is_valid(terrain, cell) { is_right_flow(terrain, filled, cell, flows[cell]) }
+  } by {
+    flow_is_right(terrain, land, filled, cell, sloped[cell], flows[cell])
+  }
+
+  prove is_linked(terrain, land, flows) by { flows_are_linked(terrain, land, filled, flows) }
+  prove every cell in 0..size {
+    if is_valid(terrain, cell) { reaches(terrain, flows, cell, outlets[cell]) }
+  } by {
+    prove ends_at(
+      terrain,
+      flows,
+      cell,
+      Steps { count: steps_to_outlet(terrain, land, flows, ranks, outlets, cell) }.count,
+      outlets[cell],
+    )
+  }
+
+  proof counts_are_as_defined(terrain, land, flows, counts)
 }

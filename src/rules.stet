@@ -1,6 +1,7 @@
 // The words in which `drain` states its promises. They're written in rows and columns, from the
 // spec, and call none of the code that they judge.
 
+import ./slopes { into_sink, off_edge }
 import ./terrain { Terrain }
 
 pub spec fn is_valid(terrain: Terrain, cell: Int) -> Bool {
@@ -42,4 +43,63 @@ pub spec fn is_acceptable(terrain: Terrain) -> Bool {
       elevation.is_finite() or not is_valid(terrain, cell)
     }
     and every sink in terrain.sinks { is_valid(terrain, sink) }
+}
+
+// Says that a route leads from a cell to an edge or a sink, over ground that's nowhere above
+// `level`.
+pub spec fn is_escape(terrain: Terrain, cell: Int, route: [u8], level: F32) -> Bool {
+  decreases route.size
+
+  if not (is_valid(terrain, cell) and terrain.elevations[cell] <= level) { return false }
+  direction = route.first() else return is_edge(terrain, cell) or is_sink(terrain, cell)
+  neighbor(terrain, cell, direction) is some(next) and is_escape(terrain, next, route[1..], level)
+}
+
+// Says that water couldn't escape from a cell at any level below `surface`.
+pub spec fn is_held_up_to(terrain: Terrain, cell: Int, surface: F32) -> Bool {
+  every route: List<u8> {
+    every level: F32 {
+      if is_escape(terrain, cell, route, level) { surface <= level }
+    }
+  }
+}
+
+// A sink keeps its water. Any other cell sends it to a lower neighbor if there is one. Failing
+// that, it leaves the grid at an edge, and goes to a level neighbor inland.
+pub spec fn is_right_flow(terrain: Terrain, filled: [F32], cell: Int, flow: u8) -> Bool {
+  if is_sink(terrain, cell) { return flow == into_sink }
+  if any direction in 0..8 {
+    neighbor(terrain, cell, direction) is some(next) and filled[next] < filled[cell]
+  } {
+    return neighbor(terrain, cell, flow) is some(next) and filled[next] < filled[cell]
+  }
+
+  if is_edge(terrain, cell) { return flow == off_edge }
+  neighbor(terrain, cell, flow) is some(next) and filled[next] == filled[cell]
+}
+
+pub spec fn is_outlet(flow: u8) -> Bool { flow == off_edge or flow == into_sink }
+
+// Says that following the directions from a cell ends at `outlet` after so many steps.
+pub spec fn ends_at(terrain: Terrain, flows: [u8], cell: Int, steps: Int, outlet: Int) -> Bool {
+  decreases steps
+
+  flow = flows.get(cell) else return false
+  if steps <= 0 { return cell == outlet and is_outlet(flow) }
+  neighbor(terrain, cell, flow) is some(next) and ends_at(terrain, flows, next, steps - 1, outlet)
+}
+
+pub spec data Steps { count: Int }
+
+pub spec fn reaches(terrain: Terrain, flows: [u8], cell: Int, outlet: Int) -> Bool {
+  any steps: Steps { ends_at(terrain, flows, cell, steps.count, outlet) }
+}
+
+// Adds up the counts of the cells that send their water straight to this one.
+pub spec fn tributary_total(terrain: Terrain, flows: [u8], counts: [u32], cell: Int) -> Int {
+  range_list(0, flows.size).sum(source => if neighbor(terrain, source, flows[source]) == cell {
+    counts[source]
+  } else {
+    0
+  })
 }
