@@ -33,6 +33,8 @@ export fn drain(
   spec size = terrain.elevations.size
   spec cells = range_list(0, size)
 
+  claim never panics
+  claim terminates
   claim succeeds
     == (is_acceptable(terrain)
       and filled.size == size

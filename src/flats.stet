@@ -28,6 +28,8 @@ pub fn cross_flats(
   proved require is_least_raised(land, filled) and has_no_hollows(land, filled, depths)
   proved require every cell, flow in flows { is_sloped(land, filled, cell, flow) }
 
+  claim never panics
+  claim terminates
   claim is_loop_free(land.grid, flows, result)
   claim every cell, flow in flows {
     if (old flows)[cell] == on_flat {
@@ -126,18 +128,42 @@ fn measure_distances(grid: Grid, flows: [u8], edit distances: [u32], is_start: f
   }
 
   prove every distance in distances { distance + distances.count_of(0) <= grid.size }
+  search_outward(grid, flows, queue, edit distances)
+}
+
+// Searches the flats breadth first from the queued cells, which are those whose distance is 1.
+fn search_outward(grid: Grid, flows: [u8], take queue: Deque<u32>, edit distances: [u32]) {
+  require flows.size == grid.size, distances.size == grid.size
+  proved require every cell, flow in flows {
+    if flow == on_flat {
+      grid.width < cell < grid.size - grid.width - 1 and distances[cell] <= 1
+    } else {
+      distances[cell] == 0
+    }
+  }
+
+  proved require is_searching(grid, flows, distances, queue.items(), -1)
+
+  claim never panics
+  claim every cell in 0..grid.size {
+    is_measured(grid, flows, distances, cell, (old distances)[cell] == 1)
+  }
+
+  claim every cell in 0..grid.size { not is_frontier(grid, flows, distances, cell) }
+
   while queue.pop_front() is some(cell) {
     invariant every other in 0..grid.size {
-      is_measured(grid, flows, distances, other, flows[other] == on_flat and is_start(other))
+      is_measured(grid, flows, distances, other, (old distances)[other] == 1)
     }
 
     invariant is_searching(grid, flows, distances, queue.items(), -1)
     decreases distances.count_of(0) + queue.size
 
+    prove flows[cell] == on_flat
     spec work = distances.count_of(0) + queue.size
     for done, direction in directions {
       invariant every other in 0..grid.size {
-        is_measured(grid, flows, distances, other, flows[other] == on_flat and is_start(other))
+        is_measured(grid, flows, distances, other, (old distances)[other] == 1)
       }
 
       invariant is_searching(grid, flows, distances, queue.items(), cell) and distances[cell] > 0
@@ -146,6 +172,7 @@ fn measure_distances(grid: Grid, flows: [u8], edit distances: [u32], is_start: f
 
       neighbor = grid.step(cell, direction)
       if flows[neighbor] == on_flat and distances[neighbor] == 0 {
+        prove distances.count_of(0) > 0 and distances[cell] < grid.size
         prove neighbor + grid.offset(opposite(direction)) == cell
         distances[neighbor] = distances[cell] + 1
         queue.push_back(u32(neighbor))

@@ -136,6 +136,10 @@ pub fn Land.new(terrain: Terrain) -> Land fails Problem {
 
 // Returns the valid cell that a direction leads to, if there is one.
 pub fn Land.neighbor(self, cell: Cell, direction: Direction) -> Cell? {
+  require cell < @grid.size
+
+  claim never panics
+
   if not @grid.has_neighbor(cell, direction) { return none }
   neighbor = @grid.step(cell, direction)
   if @kinds[neighbor] is :missing { none } else { neighbor }
