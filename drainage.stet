@@ -4,7 +4,6 @@ part src/proofs/drainage
 
 import ./src/fill { fill_hollows, is_least_raised }
 import ./src/flats { cross_flats }
-import ./src/grid { Direction, steps_are_adjacent }
 import ./src/rivers { count_upstream, find_outlets, no_outlet }
 import ./src/rules {
   Steps, ends_at, is_acceptable, is_escape, is_held_up_to, is_outlet, is_right_flow, is_valid,
@@ -124,7 +123,6 @@ export fn drain(
     flow_is_right(terrain, land, filled, cell, sloped[cell], flows[cell])
   }
 
-  prove is_linked(terrain, land, flows) by { flows_are_linked(terrain, land, filled, flows) }
   prove every cell in 0..size {
     if is_valid(terrain, cell) { reaches(terrain, flows, cell, outlets[cell]) }
   } by {

@@ -60,6 +60,8 @@ pub spec fn is_least_raised(land: Land, filled: [F32]) -> Bool {
   }
 }
 
+// Writes each cell's spill level to `filled`. The result is for proofs, and shows that it all
+// drains.
 pub fn fill_hollows(land: Land, edit filled: [F32]) -> ignorable ProofOnly<Depths> {
   require filled.size == land.grid.size
 
@@ -68,10 +70,11 @@ pub fn fill_hollows(land: Land, edit filled: [F32]) -> ignorable ProofOnly<Depth
   filled.copy_from(land.elevations)
   var flood = Flood.new(land)
   loop {
+    // Every way from a settled cell to a waiting one starts at a queued cell that's not under
+    // water. So a cell that's raised to the water's level has no lower way out.
     invariant flood.is_sound(land, filled) and flood.is_fenced(land, -1)
     decreases flood.work_left()
 
-    spec work = flood.work_left()
     flood.empty_front(land, edit filled)
     flood.build_dams(land, filled)
     cell = flood.rise(land, filled) else break
@@ -116,7 +119,6 @@ fn Flood.empty_front(edit self, land: Land, edit filled: [F32]) {
 
   while @front.pop_front() is some(cell) {
     invariant @is_sound(land, filled) and @is_fenced(land, -1)
-    invariant @work_left() <= (old self).work_left()
     decreases @work_left()
 
     @spread_from(land, cell, edit filled)
@@ -135,7 +137,6 @@ fn Flood.spread_from(edit self, land: Land, cell: Cell, edit filled: [F32]) {
   level = filled[cell]
   var is_ridge = false
   for done, direction in directions {
-    invariant @is_sound(land, filled) and @is_fenced(land, cell) and @is_shore(land, filled, cell)
     invariant identical(filled[cell], level) and identical(@water, old @water)
     invariant @work_left() <= (old self).work_left()
     invariant if is_ridge {
@@ -150,7 +151,6 @@ fn Flood.spread_from(edit self, land: Land, cell: Cell, edit filled: [F32]) {
     if filled[neighbor] < level and level > @water {
       is_ridge = true
     } else {
-      prove neighbor + land.grid.offset(opposite(direction)) == cell
       @settle(land, neighbor, cell, edit filled)
     }
   }

@@ -7,14 +7,15 @@
 part proofs/flats
 
 import ./fill { Depths, has_no_hollows, is_least_raised }
-import ./grid { Cell, Direction, Grid, directions, only_the_border_lacks_neighbors, opposite }
+import ./grid { Cell, Direction, Grid, directions, opposite }
 import ./slopes { Ranks, is_loop_free, is_sloped, on_flat }
 import ./terrain { Land }
 
 // Of two ways that take as many steps, one across a side is shorter.
 const sides_first: [Direction; 8] = [0, 2, 4, 6, 1, 3, 5, 7]
 
-// Replaces each `on_flat` with a direction. `to_outfall` and `to_bank` are scratch space.
+// Replaces each `on_flat` with a direction. `to_outfall` and `to_bank` are scratch space. The
+// result is for proofs, and shows that there's no loop.
 pub fn cross_flats(
   land: Land,
   filled: [F32],
@@ -65,12 +66,6 @@ pub fn cross_flats(
     if flows[cell] == on_flat {
       flows[cell] = way_across(grid, filled, to_outfall, to_bank, cell)
     }
-  }
-
-  prove every cell, flow in flows {
-    if (old flows)[cell] == on_flat { grid.has_neighbor(cell, flow) }
-  } by {
-    only_the_border_lacks_neighbors(grid, cell)
   }
 
   proof_only(
@@ -172,7 +167,6 @@ fn search_outward(grid: Grid, flows: [u8], take queue: Deque<u32>, edit distance
 
       neighbor = grid.step(cell, direction)
       if flows[neighbor] == on_flat and distances[neighbor] == 0 {
-        prove distances.count_of(0) > 0 and distances[cell] < grid.size
         prove neighbor + grid.offset(opposite(direction)) == cell
         distances[neighbor] = distances[cell] + 1
         queue.push_back(u32(neighbor))
@@ -209,7 +203,7 @@ fn way_across(
     }
   }
 
-  prove every way in 0..8 { sides_first[way / 2 + 4 * (way % 2)] == way } by { cases way }
+  prove every way in 0..8 { sides_first[way / 2 + 4 * (way % 2)] == way }
   best else panic("filling leaves every flat an outfall")
 }
 

@@ -1,7 +1,5 @@
 // The shape of a grid, and the eight directions that lead from a cell to its neighbors.
 
-import ./rules
-
 // Cells and counts have 32 bits, and the largest such number is kept to mean "no outlet".
 export const max_cells = 4_294_967_295
 
@@ -33,11 +31,12 @@ pub data Grid { width: Length, size: Length }
 // Returns the number of the next cell in a direction. That's a neighbor only if `has_neighbor` says
 // so. Otherwise it's out of range, or on the opposite border.
 pub fn Grid.step(self, cell: Cell, direction: Direction) -> Int {
-  claim result == cell + @offset(direction) by { cases direction }
+  claim result == cell + @offset(direction)
 
   cell + eastward[direction] + southward[direction] * @width
 }
 
+// What a step adds to a cell's number, in a form that proofs can use without multiplying.
 pub spec fn Grid.offset(self, direction: Int) -> Int {
   match direction {
     0 => 1
@@ -70,28 +69,4 @@ pub fn Grid.has_neighbor(self, cell: Cell, direction: Direction) -> Bool {
   if direction is 7 | 0 | 1 and column == @width - 1 { return false }
   if direction is 3 | 4 | 5 and column == 0 { return false }
   0 <= @step(cell, direction) < @size
-}
-
-// The arithmetic on cell numbers agrees with rows and columns.
-pub proof fn steps_are_adjacent(grid: Grid, height: Int, cell: Cell, direction: Direction) {
-  require grid.size == grid.width * height, cell < grid.size
-
-  claim rules.adjacent(grid.width, height, cell, direction)
-      == if grid.has_neighbor(cell, direction) {
-        some(cell + grid.offset(direction))
-      } else {
-        none
-      } by {
-    cases direction
-  }
-}
-
-pub proof fn only_the_border_lacks_neighbors(grid: Grid, cell: Cell) {
-  require cell < grid.size
-
-  claim if grid.is_on_border(cell) {
-    [east, south, west, north].any(direction => not grid.has_neighbor(cell, direction))
-  } else {
-    every direction: Direction { grid.has_neighbor(cell, direction) }
-  }
 }

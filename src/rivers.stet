@@ -121,16 +121,13 @@ pub fn find_outlets(grid: Grid, flows: [u8], ranks: ProofOnly<Ranks>, edit outle
   }
 
   for cell, flow in flows {
-    invariant every other in 0..cell {
-      outlets[other] == if is_outlet(flows[other]) { other } else { no_outlet }
-    }
-
     outlets[cell] = if flow < 8 or flow == no_flow { no_outlet } else { u32(cell) }
   }
 
   // One walk finds the first cell downstream whose outlet is known, and a second copies that to the
   // cells on the way. So no cell is passed more than twice.
   for source, flow in flows {
+    // The cells before this one are finished, and no outlet that's been written is wrong.
     invariant has_true_outlets(grid, flows, ranks, outlets, source)
 
     if flow >= 8 { continue }

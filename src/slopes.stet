@@ -1,6 +1,6 @@
 // Sends the water of each cell to its steepest downhill neighbor.
 
-import ./grid { Cell, Direction, Grid, directions, only_the_border_lacks_neighbors }
+import ./grid { Cell, Direction, Grid, directions }
 import ./terrain { Land }
 
 // A cell's flow is one of the eight directions, or else one of these.
@@ -54,12 +54,9 @@ pub fn follow_slopes(land: Land, filled: [F32], edit flows: [u8]) {
   claim every cell, flow in flows { is_sloped(land, filled, cell, flow) }
 
   descend_as_if_inland(land.grid, filled, edit flows)
-  spec as_if_inland = flows
   for cell, kind in land.kinds {
     invariant every other in 0..cell { is_sloped(land, filled, other, flows[other]) }
-    invariant every other in cell..flows.size { flows[other] == as_if_inland[other] }
 
-    proof only_the_border_lacks_neighbors(land.grid, cell)
     match kind {
       :inland => {}
       :missing => flows[cell] = no_flow
@@ -78,8 +75,6 @@ simd fn descend_as_if_inland(grid: Grid, filled: [F32], edit flows: [u8]) {
   }
 
   for cell in grid.width + 1..grid.size - grid.width - 1 {
-    invariant every other in grid.width + 1..cell { is_descent(grid, filled, other, flows[other]) }
-
     flows[cell] = steepest(filled[cell], on_flat, direction => filled[grid.step(cell, direction)])
   }
 }
@@ -117,8 +112,9 @@ inline fn steepest(level: F32, otherwise: u8, level_toward: fn(Direction) -> F32
       best == otherwise and every way: Direction { way >= done or not level_toward(way) < level }
     }
 
-    // In 64 bits, no drop between two elevations overflows.
     next = level_toward(direction)
+
+    // In 64 bits, no drop between two elevations overflows.
     drop = F64(level) - F64(next)
     slope = if direction % 2 == 0 { drop } else { drop * corner_factor }
     is_best = (next < level) & ((best == otherwise) | (slope > best_slope))

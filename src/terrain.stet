@@ -2,10 +2,7 @@
 
 part proofs/terrain
 
-import ./grid {
-  Cell, Direction, Grid, directions, max_cells, only_the_border_lacks_neighbors, opposite,
-  steps_are_adjacent,
-}
+import ./grid { Cell, Direction, Grid, directions, max_cells, opposite }
 import ./rules
 
 // An elevation grid, with square cells.
@@ -66,6 +63,7 @@ pub spec fn is_surrounded(grid: Grid, kinds: [Kind], cell: Int) -> Bool {
   }
 }
 
+// Says that this is the given terrain, with each cell of the kind that the rules define.
 pub spec fn Land.describes(self, terrain: Terrain) -> Bool {
   @grid.width == terrain.width
     and @grid.size == terrain.width * terrain.height
@@ -92,6 +90,7 @@ pub fn Land.new(terrain: Terrain) -> Land fails Problem {
   var kinds = List.filled(grid.size, Kind.inland)
   mark_border(grid, edit kinds)
   for cell, elevation in terrain.elevations {
+    // Each gap marks its own rim, so the edges are right for the gaps that have been seen.
     invariant kinds.size == grid.size and has_true_edges(grid, kinds)
     invariant every other, kind in kinds {
       (kind is :missing) == (other < cell and not rules.is_valid(terrain, other))
@@ -116,7 +115,6 @@ pub fn Land.new(terrain: Terrain) -> Land fails Problem {
   }
 
   for index, sink in terrain.sinks {
-    invariant kinds.size == grid.size
     invariant every earlier in 0..index {
       rules.is_valid(terrain, terrain.sinks[earlier]) and kinds[terrain.sinks[earlier]] is :sink
     }
@@ -191,7 +189,6 @@ fn mark_gap(grid: Grid, cell: Cell, edit kinds: [Kind]) {
           and any way in 0..8 { other + grid.offset(way) == cell })
     }
 
-    prove cell + grid.offset(direction) + grid.offset(opposite(direction)) == cell
     neighbor = grid.step(cell, direction)
     if kinds.get(neighbor) == :inland { kinds[neighbor] = :edge }
   }

@@ -14,12 +14,6 @@ proof fn neighbors_are_as_defined(terrain: Terrain, land: Land, cell: Int) {
       next == cell + land.grid.offset(direction)
     }
   }
-
-  prove every direction in 0..8 {
-    rules.neighbor(terrain, cell, direction) == land.neighbor(cell, u8(direction))
-  } by {
-    steps_are_adjacent(land.grid, terrain.height, cell, u8(direction))
-  }
 }
 
 proof fn cell_is_not_overfilled(terrain: Terrain, land: Land, filled: [F32], cell: Int) {
@@ -86,27 +80,6 @@ spec fn is_linked(terrain: Terrain, land: Land, flows: [u8]) -> Bool {
       and (flow == no_flow) == (not is_valid(terrain, cell))
       and rules.neighbor(terrain, cell, flow)
         == if flow < 8 { some(cell + land.grid.offset(flow)) } else { none }
-  }
-}
-
-proof fn flows_are_linked(terrain: Terrain, land: Land, filled: [F32], flows: [u8]) {
-  require land.describes(terrain), filled.size == land.grid.size, flows.size == land.grid.size
-  require every cell, flow in flows {
-    if is_valid(terrain, cell) {
-      is_right_flow(terrain, filled, cell, flow)
-    } else {
-      flow == no_flow
-    }
-  }
-
-  claim is_linked(terrain, land, flows)
-
-  prove every cell, flow in flows {
-    if flow < 8 {
-      rules.neighbor(terrain, cell, flow) == cell + land.grid.offset(flow)
-    }
-  } by {
-    neighbors_are_as_defined(terrain, land, cell)
   }
 }
 

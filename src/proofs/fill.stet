@@ -67,7 +67,8 @@ spec fn Flood.is_queued(self, cell: Int) -> Bool {
     or any dam in @dams.items() { dam.cell == cell }
 }
 
-// Says that each settled cell beside a waiting one is queued, apart from `current`.
+// Says that each settled cell beside a waiting one is queued, apart from `current`, which is -1
+// when no cell is being looked at.
 spec fn Flood.is_fenced(self, land: Land, current: Int) -> Bool {
   @is_settled.size == land.grid.size and every cell, is_settled in @is_settled {
     if is_settled and cell != current and @is_beside_waiting(land.grid, cell) { @is_queued(cell) }
@@ -96,10 +97,5 @@ proof fn nothing_is_left(flood: Flood, land: Land, filled: [F32], cell: Int) {
 
   claim flood.is_settled[cell]
 
-  if land.kinds[cell] is :inland {
-    prove 0 <= cell + land.grid.offset(4)
-    nothing_is_left(flood, land, filled, cell - 1)
-    prove cell - 1 + land.grid.offset(0) == cell
-    prove not flood.is_beside_waiting(land.grid, cell - 1)
-  }
+  if land.kinds[cell] is :inland { nothing_is_left(flood, land, filled, cell - 1) }
 }

@@ -21,19 +21,6 @@ proof fn flats_are_level(land: Land, filled: [F32], flows: [u8]) {
   require every cell, flow in flows { is_sloped(land, filled, cell, flow) }
 
   claim has_level_flats(land, filled, flows)
-
-  prove every cell, flow in flows {
-    if flow == on_flat {
-      land.grid.width < cell < land.grid.size - land.grid.width - 1
-        and every direction in 0..8 { filled[cell + land.grid.offset(direction)] >= filled[cell] }
-    }
-  } by {
-    only_the_border_lacks_neighbors(land.grid, cell)
-    prove land.grid.has_neighbor(cell, 1) and land.grid.has_neighbor(cell, 5)
-    prove every direction in 0..8 {
-      land.neighbor(cell, u8(direction)) == cell + land.grid.offset(direction)
-    }
-  }
 }
 
 // Says that a cell's distance is 0, or is explained by a start or by a flat neighbor that's nearer.
@@ -56,7 +43,8 @@ spec fn is_frontier(grid: Grid, flows: [u8], distances: [u32], cell: Int) -> Boo
   }
 }
 
-// Says that the frontier is queued, apart from `current`, and that no distance can overflow.
+// Says that the frontier is queued, apart from `current` (or -1), and that no distance can
+// overflow.
 spec fn is_searching(
   grid: Grid,
   flows: [u8],

@@ -102,13 +102,12 @@ proof fn passing_keeps_the_tally(
     counts.with_item_at(next, counts[next] + counts[cell]),
   )
 
-  prove 0 < to_come(grid, flows, awaited, next) <= 8 by { cases flows[cell] }
+  prove 0 < to_come(grid, flows, awaited, next) <= 8
   prove is_cell_tallied(grid, flows, awaited, counts, cell)
     and is_cell_tallied(grid, flows, awaited, counts, next)
 
   // The two counts are part of a sum that's at most the grid's size.
   others = held(awaited, counts).with_item_at(cell, 0)
-  sum_without(others, next, count => count)
   sum_bounds(others.without(next), count => count, 0, max_cells)
 
   new_awaited = awaited.with_item_at(cell, passed_on).with_item_at(next, awaited[next] - 1)
@@ -117,7 +116,6 @@ proof fn passing_keeps_the_tally(
   prove every other in 0..grid.size {
     is_cell_tallied(grid, flows, new_awaited, new_counts, other)
   } by {
-    prove is_cell_tallied(grid, flows, awaited, counts, other)
     prove to_come(grid, flows, new_awaited, other)
         == to_come(grid, flows, awaited, other) - Int(other == next) by {
       inflow_differs_at(

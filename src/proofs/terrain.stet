@@ -15,12 +15,9 @@ proof fn edges_are_as_defined(terrain: Terrain, grid: Grid, kinds: [Kind], cell:
 
   claim is_surrounded(grid, kinds, cell) == not rules.is_edge(terrain, cell)
 
-  only_the_border_lacks_neighbors(grid, cell)
   prove every direction in 0..8 {
     (rules.neighbor(terrain, cell, direction) is not none)
       == (grid.has_neighbor(cell, u8(direction))
         and kinds[cell + grid.offset(direction)] is not :missing)
-  } by {
-    steps_are_adjacent(grid, terrain.height, cell, u8(direction))
   }
 }
