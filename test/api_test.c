@@ -77,11 +77,18 @@ static void test_an_empty_terrain_needs_no_memory(void) {
   assert(result.kind == drainage_NothingOrProblem_ok);
 }
 
+static void test_overlapping_grids_stop_the_call(void) {
+  static drainage_Heap heap;
+  drainage_Terrain in_place = terrain_of(filled);
+  assert(drainage_TRY(&heap, drain(in_place)) != drainage_RETURNED && flows[0] == 0xAB);
+}
+
 int main(void) {
   test_false_pits_are_filled();
   test_a_sink_keeps_its_water();
   test_gaps_are_left_out();
   test_a_refusal_says_why();
   test_an_empty_terrain_needs_no_memory();
+  test_overlapping_grids_stop_the_call();
   puts("api: passed");
 }
