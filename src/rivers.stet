@@ -24,9 +24,17 @@ pub spec fn tributary_total(grid: Grid, flows: [u8], counts: [u32], cell: Int) -
   })
 }
 
+// The part of `is_loop_free` that a run can test, for callers that aren't proved, such as tests.
+fn stays_on_grid(grid: Grid, flows: [u8]) -> Bool {
+  every cell, flow in flows {
+    flow >= 8 or (flows.get(grid.step(cell, flow)) is some(next) and next != no_flow)
+  }
+}
+
 // Counts the cells that drain through each cell, itself included.
 pub fn count_upstream(grid: Grid, flows: [u8], ranks: ProofOnly<Ranks>, edit counts: [u32]) {
   require flows.size == grid.size, counts.size == grid.size
+  require stays_on_grid(grid, flows)
   proved require is_loop_free(grid, flows, ranks)
 
   claim every cell, flow in flows {
@@ -107,6 +115,7 @@ inline fn pass_on(
 // Gives each cell the number of the outlet that it reaches.
 pub fn find_outlets(grid: Grid, flows: [u8], ranks: ProofOnly<Ranks>, edit outlets: [u32]) {
   require flows.size == grid.size, outlets.size == grid.size
+  require stays_on_grid(grid, flows)
   proved require is_loop_free(grid, flows, ranks)
 
   claim every cell, flow in flows {
