@@ -55,3 +55,26 @@ the border or beside a cell with no data.
 
 The grids are yours, and there's nothing to free. The call aborts the process if they overlap each
 other or the terrain, or if memory runs out, unless you make it inside the header's `drainage_TRY`.
+Besides the 17 bytes a cell that you provide, it took under 5 on the terrains in test/large_test.c.
+On one core, 100 million cells took 32 s for hilly ground, and 67 s for pure noise. NOTES.md has the
+rules for ties and refusals.
+
+## What's proved
+These hold for every terrain. They're the claims on `drain` in drainage.stet, and src/rules.stet
+defines their words.
+- No cell is lowered, and none ends above the highest ground on any route from it to an edge or a sink.
+- A marked sink keeps its water. Any other valid cell sends it to a lower neighbor on the filled
+  grid, if it has one. If not, an edge cell is an outlet, and an inland one sends it to a level neighbor.
+- Following the directions from any valid cell ends at an edge or a sink, which is the one in `outlets`.
+- Each valid cell's count is one more than the counts of the cells that flow into it. The counts at
+  all outlets add up to exactly the number of valid cells.
+- Cells with no data get what the table says.
+- A call is refused just when NOTES.md says, and then the grids are unchanged. Every call ends, and
+  none panics, if it has the memory.
+
+## What's only tested
+- That the lower neighbor is the steepest, that water crosses a flat in the fewest steps, and how ties
+  are broken.
+- Which reason a refusal gives, and which cell it names.
+- The C interface and the small caller. Overlapping grids are checked for on every call, but it's up
+  to you to pass true sizes.
