@@ -82,6 +82,62 @@ test "a terrain that has been filled drains as it did before" (sample: Sample) {
   expect again.flows == grids.flows
 }
 
+// Draws the directions of the cells that aren't on the border.
+fn inner_arrows(survey: Survey) -> List<Text> {
+  survey.draw(drained(survey).flows)[1..survey.height - 1].map(row => row[1..row.size - 1])
+}
+
+fn column(survey: Survey, grid: [u32], index: Int) -> List<u32> {
+  grid.chunks(survey.width).map(row => row[index])
+}
+
+const open_valley: List<Str> = ["99999", "95555", "95555", "95555", "99999"]
+
+test "water leaves a level valley by the outlet in its middle" {
+  survey = drawn(open_valley)
+  expect inner_arrows(survey).map(row => row[2..]) == ["3", "6", "9"]
+  expect column(survey, drained(survey).counts, 4)[1..4] == [2, 21, 2]
+}
+
+test "a filled hollow drains as a level valley does" {
+  hollow = drawn(["99999", "91235", "92215", "93125", "99999"])
+  expect drained(hollow).filled == drawn(open_valley).elevations
+  expect drained(hollow) == drained(drawn(open_valley))
+}
+
+test "water leaves a terrace by the way down in its middle" {
+  survey = drawn(["999999", "955554", "955554", "955554", "999999"])
+  expect inner_arrows(survey).map(row => row[2..]) == ["36", "66", "96"]
+  expect column(survey, drained(survey).counts, 5)[1..4] == [4, 22, 4]
+}
+
+test "of two sinks, water takes the one farther from higher ground" {
+  basin = drawn(["9999999", "9555559", "9555559", "9555559", "9999999"])
+  survey = Survey { ..basin, sinks: [1 * 7 + 3, 2 * 7 + 3] }
+  expect inner_arrows(survey)[0][1..4] == "3S1"
+  expect column(survey, drained(survey).counts, 3)[1..3] == [2, 33]
+}
+
+test "the distance from higher ground is measured over outlets too" {
+  survey = drawn(["111", "111", "212"])
+  expect inner_arrows(survey) == ["8"]
+  expect drained(survey).counts[1] == 2
+}
+
+test "the border isn't higher ground, and no distance is measured across it" {
+  expect inner_arrows(drawn(["55555", "55555", "55555", "55555", "55559"])) == ["488", "449", "411"]
+}
+
+test "a gap isn't higher ground, even if its no-data value is high" {
+  survey = drawn(["5555.", "55555", "55555", "95555"], no_data: 9999.0)
+  expect inner_arrows(survey) == ["86E", "336"]
+  expect drained(survey).counts[1 * 5 + 3] == 2
+}
+
+test "with no higher ground, water takes a side before a corner, clockwise from east" {
+  expect inner_arrows(drawn(["55555", "55555", "55555", "55555", "55555"])) == ["486", "466", "226"]
+}
+
 test "a refused terrain leaves the grids as they were" {
   var grids = Grids(2)
   expect grids.drain(Survey { ..drawn(["1."]), sinks: [1] }.terrain()) fails :sink_without_data(1)

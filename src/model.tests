@@ -19,9 +19,13 @@ pub data Sample {
 }
 
 // A terrain that owns its lists.
-pub data Survey { width: Int, height: Int, elevations: List<F32>, sinks: List<u32> = [] }
-
-const no_data = F32(-9999)
+pub data Survey {
+  width: Int,
+  height: Int,
+  elevations: List<F32>,
+  no_data: F32 = -9999.0,
+  sinks: List<u32> = [],
+}
 
 const extremes = [
   -F32.max_value(),
@@ -40,7 +44,7 @@ pub fn Sample.survey_of_size(self, width: Size, height: Size) -> Survey {
   var rng = random.new(@seed), survey = Survey { width, height, elevations: [] }
   for cell in 0..width * height {
     if rng.below(100) < @gaps {
-      survey.elevations.push(if rng.below(2) == 0 { F32.nan() } else { no_data })
+      survey.elevations.push(if rng.below(2) == 0 { F32.nan() } else { survey.no_data })
       continue
     }
 
@@ -57,8 +61,8 @@ pub fn Sample.survey_of_size(self, width: Size, height: Size) -> Survey {
 }
 
 // Reads a picture in which a digit is an elevation, `.` is a gap and `o` is a sink at 0.
-pub fn drawn(rows: [Str]) -> Survey {
-  var survey = Survey { width: rows[0].size, height: rows.size, elevations: [] }
+pub fn drawn(rows: [Str], no_data: F32 = -9999.0) -> Survey {
+  var survey = Survey { width: rows[0].size, height: rows.size, elevations: [], no_data }
   for cell, letter in rows.join("").bytes {
     if letter == 'o' { survey.sinks.push(u32(cell)) }
     survey.elevations.push(match letter {
@@ -72,11 +76,17 @@ pub fn drawn(rows: [Str]) -> Survey {
 }
 
 pub fn Survey.terrain(self) -> Terrain {
-  Terrain { width: @width, height: @height, elevations: @elevations, no_data, sinks: @sinks }
+  Terrain {
+    width: @width,
+    height: @height,
+    elevations: @elevations,
+    no_data: @no_data,
+    sinks: @sinks,
+  }
 }
 
 pub fn Survey.is_valid(self, cell: Int) -> Bool {
-  not @elevations[cell].is_nan() and @elevations[cell] != no_data
+  not @elevations[cell].is_nan() and @elevations[cell] != @no_data
 }
 
 pub fn Survey.valid_cells(self) -> List<Int> {
