@@ -6,8 +6,8 @@ import ./src/fill { fill_hollows, is_least_raised }
 import ./src/flats { cross_flats }
 import ./src/rivers { count_upstream, find_outlets, no_outlet }
 import ./src/rules {
-  Steps, ends_at, is_acceptable, is_escape, is_held_up_to, is_outlet, is_right_flow, is_valid,
-  reaches, tributary_total,
+  Steps, ends_at, is_acceptable, is_at, is_best_crossing, is_escape, is_held_up_to, is_outlet,
+  is_right_flow, is_valid, reaches, tributary_total,
 }
 import ./src/slopes { Ranks, follow_slopes, is_loop_free, no_flow }
 import ./src/terrain { Land, Problem, Terrain }
@@ -63,6 +63,16 @@ export fn drain(
   claim if succeeds {
     every cell in 0..size {
       if is_valid(terrain, cell) { is_right_flow(terrain, filled, cell, flows[cell]) }
+    }
+  }
+
+  // Water crosses a flat in the fewest steps, and at each takes the cell that the rule for ties
+  // names.
+  claim if succeeds {
+    every cell in 0..size {
+      if is_valid(terrain, cell) and not is_at(terrain, filled, :outfall, cell) {
+        is_best_crossing(terrain, filled, cell, flows[cell])
+      }
     }
   }
 

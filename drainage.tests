@@ -45,6 +45,8 @@ fn expect_every_rule(survey: Survey) {
     expect flows[cell] == if survey.sinks.has(u32(cell)) { into_sink } else { off_edge }
   }
 
+  for (cell, direction) in survey.crossings(spill_levels) { expect flows[cell] == direction }
+
   expect counts == drops
   expect valid.filter(cell => outlets[cell] == cell).sum(cell => Int(counts[cell])) == valid.size
   expect survey.sinks.all(sink => outlets[sink] == sink)

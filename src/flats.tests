@@ -44,18 +44,7 @@ test "each flat cell leaves its flat in the fewest steps, and no other changes" 
   survey = sample.survey()
   Routed { filled, before, after } = route(survey)
 
-  var steps = before.map(flow => if flow == on_flat { before.size } else { 0 }), is_shrinking = true
-  while is_shrinking {
-    is_shrinking = false
-    for cell in survey.valid_cells() {
-      for neighbor in survey.neighbors(cell) {
-        if filled[neighbor] == filled[cell] and steps[neighbor] + 1 < steps[cell] {
-          (steps[cell], is_shrinking) = (steps[neighbor] + 1, true)
-        }
-      }
-    }
-  }
-
+  steps = survey.steps_to(filled, cell => before[cell] != on_flat)
   for cell, flow in after {
     if before[cell] == on_flat {
       expect survey.neighbor(cell, flow) is some(next)

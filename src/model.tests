@@ -6,8 +6,9 @@ import ./terrain { Terrain }
 pub type Side = Int where 0 <= it <= 14
 pub type Percent = Int where 0 <= it <= 12
 
-// Few heights make many ties and wide flats. The extreme ones try the ends of a float's range.
-pub type Relief = two_heights | four_heights | rough | extreme
+// Few heights make many ties and wide flats. On a plain, the few bumps and pits are far apart. The
+// extreme heights try the ends of a float's range.
+pub type Relief = two_heights | four_heights | plain | rough | extreme
 
 pub data Sample {
   width: Side,
@@ -41,10 +42,11 @@ const extremes = [
 pub fn Sample.survey(self) -> Survey { @survey_of_size(@width, @height) }
 
 pub fn Sample.survey_of_size(self, width: Size, height: Size) -> Survey {
-  var rng = random.new(@seed), survey = Survey { width, height, elevations: [] }
+  no_data = F32(if @seed % 2 == 0 { -9999 } else { 9999 })
+  var rng = random.new(@seed), survey = Survey { width, height, elevations: [], no_data }
   for cell in 0..width * height {
     if rng.below(100) < @gaps {
-      survey.elevations.push(if rng.below(2) == 0 { F32.nan() } else { survey.no_data })
+      survey.elevations.push(if rng.below(2) == 0 { F32.nan() } else { no_data })
       continue
     }
 
@@ -52,6 +54,7 @@ pub fn Sample.survey_of_size(self, width: Size, height: Size) -> Survey {
     survey.elevations.push(match @relief {
       :two_heights => F32(rng.below(2))
       :four_heights => F32(rng.below(4))
+      :plain => F32(if rng.below(16) == 0 { rng.below(3) } else { 1 })
       :rough => F32(rng.below(2000) - 1000) / 8.0
       :extreme => extremes[rng.below(extremes.size)]
     })
@@ -136,6 +139,51 @@ pub fn Survey.slope(self, levels: [F32], cell: Int, direction: Int) -> F64? {
   neighbor = try @neighbor(cell, direction)
   (eastward, southward) = compass[direction]
   (F64(levels[cell]) - F64(levels[neighbor])) / F64(eastward).hypot(F64(southward))
+}
+
+// Returns the fewest steps from each valid cell, over its own level, to one that `is_goal` picks. A
+// cell that can't reach any gets the number of cells.
+pub fn Survey.steps_to(self, levels: [F32], is_goal: fn(Int) -> Bool) -> List<Int> {
+  valid = @valid_cells()
+  var steps = List.filled(levels.size, levels.size), is_shrinking = true
+  for cell in valid {
+    if is_goal(cell) { steps[cell] = 0 }
+  }
+
+  while is_shrinking {
+    is_shrinking = false
+    for cell in valid {
+      for neighbor in @neighbors(cell) {
+        if levels[neighbor] == levels[cell] and steps[neighbor] + 1 < steps[cell] {
+          (steps[cell], is_shrinking) = (steps[neighbor] + 1, true)
+        }
+      }
+    }
+  }
+
+  steps
+}
+
+// Returns each cell that's on a flat, with the direction that the rule for flats names.
+pub fn Survey.crossings(self, levels: [F32]) -> List<(Int, Int)> {
+  to_outfall = @steps_to(levels, cell => {
+    @is_exit(cell) or @neighbors(cell).any(neighbor => levels[neighbor] < levels[cell])
+  })
+
+  to_bank = @steps_to(levels, cell => {
+    @neighbors(cell).any(neighbor => levels[neighbor] > levels[cell])
+  })
+
+  @valid_cells().filter(cell => to_outfall[cell] > 0).map(cell => {
+    choices = List.filled_by(8, direction => direction).filter_map(direction => {
+      next = try @neighbor(cell, direction)
+      if levels[next] != levels[cell] { return none }
+      (to_outfall[next], -to_bank[next], direction % 2, direction)
+    })
+
+    (_, _, _, direction) = choices.min() else panic("a flat has a level neighbor")
+    (cell, direction)
+  })
 }
 
 // Draws directions as on a numeric keypad, where 8 is north and 3 is southeast. E is an outlet on

@@ -95,6 +95,74 @@ pub spec fn reaches(terrain: Terrain, flows: [u8], cell: Int, outlet: Int) -> Bo
   any steps: Steps { ends_at(terrain, flows, cell, steps.count, outlet) }
 }
 
+// Returns the valid cell that a direction leads to, if there is one and it's at the same level.
+pub spec fn level_neighbor(terrain: Terrain, filled: [F32], cell: Int, direction: Int) -> Int? {
+  next = neighbor(terrain, cell, direction) else return none
+  if filled[next] == filled[cell] { next } else { none }
+}
+
+// The two kinds of cell from which distances are measured. An outfall has a way down or is an
+// outlet, and a bank's foot has a higher neighbor.
+pub type Landmark = outfall | foot_of_bank
+
+pub spec fn is_at(terrain: Terrain, filled: [F32], landmark: Landmark, cell: Int) -> Bool {
+  match landmark {
+    :outfall => is_sink(terrain, cell) or is_edge(terrain, cell) or any direction in 0..8 {
+      neighbor(terrain, cell, direction) is some(next) and filled[next] < filled[cell]
+    }
+    :foot_of_bank => any direction in 0..8 {
+      neighbor(terrain, cell, direction) is some(next) and filled[next] > filled[cell]
+    }
+  }
+}
+
+// Says that at most so many steps lead from a cell to a landmark, over cells of its own level.
+pub spec fn is_within(
+  terrain: Terrain,
+  filled: [F32],
+  landmark: Landmark,
+  cell: Int,
+  steps: Int,
+) -> Bool {
+  decreases steps
+
+  if steps < 0 { return false }
+  is_at(terrain, filled, landmark, cell)
+    or (steps > 0 and any direction in 0..8 {
+      level_neighbor(terrain, filled, cell, direction) is some(next)
+        and is_within(terrain, filled, landmark, next, steps - 1)
+    })
+}
+
+// Says that a cell takes fewer steps to a landmark than another. If neither reaches one, they tie.
+pub spec fn is_nearer(
+  terrain: Terrain,
+  filled: [F32],
+  landmark: Landmark,
+  cell: Int,
+  other: Int,
+) -> Bool {
+  any steps: Steps {
+    is_within(terrain, filled, landmark, cell, steps.count)
+      and not is_within(terrain, filled, landmark, other, steps.count)
+  }
+}
+
+// Says that a flow leads to a level neighbor that's nearer an outfall. Of those, it's the farthest
+// from higher ground, and then a side comes before a corner, and then the first clockwise from
+// east.
+pub spec fn is_best_crossing(terrain: Terrain, filled: [F32], cell: Int, flow: u8) -> Bool {
+  next = level_neighbor(terrain, filled, cell, flow) else return false
+  is_nearer(terrain, filled, :outfall, next, cell) and every direction in 0..8 {
+    if level_neighbor(terrain, filled, cell, direction) is some(rival)
+        and is_nearer(terrain, filled, :outfall, rival, cell)
+        and not is_nearer(terrain, filled, :foot_of_bank, rival, next) {
+      not is_nearer(terrain, filled, :foot_of_bank, next, rival)
+        and if flow % 2 == direction % 2 { flow <= direction } else { flow % 2 == 0 }
+    }
+  }
+}
+
 // Adds up the counts of the cells that send their water straight to this one.
 pub spec fn tributary_total(terrain: Terrain, flows: [u8], counts: [u32], cell: Int) -> Int {
   range_list(0, flows.size).sum(source => if neighbor(terrain, source, flows[source]) == cell {
