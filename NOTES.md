@@ -20,6 +20,8 @@
 5. A cell's count is the land that drains through it, so the counts at all outlets add up to exactly
    the number of valid cells.
 6. A terrain that's refused leaves my grids as they were, and no terrain crashes my job.
+7. Water crosses a flat in the fewest steps, and at every step takes the cell that the rule for ties
+   names.
 
 ## Other rules
 - Water takes the steepest drop on the filled grid, where a step across a corner is √2 cells long.
@@ -27,6 +29,10 @@
 - On a flat, water takes the fewest steps to a cell of the same level that has a way down or is an
   outlet. Ties go to the cell farthest from higher ground, then to a side before a corner, and then
   clockwise from east.
+- A cell's distance from higher ground is the fewest steps, over valid cells of its own filled level,
+  to one that has a higher valid neighbor on the filled grid. A step across a corner counts as one.
+  Every cell of that level counts alike, whether it has a way down, is an outlet, or is neither. Gaps
+  and the border aren't higher ground. Where no higher ground can be reached, the cells tie.
 - A filled hollow is exactly level. No slope is added to it.
 - A marked sink is never raised and is always an outlet, even if a neighbor is lower. A sink may be
   marked twice.

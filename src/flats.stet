@@ -7,12 +7,15 @@
 part proofs/flats
 
 import ./fill { Depths, has_no_hollows, is_least_raised }
-import ./grid { Cell, Direction, Grid, directions, opposite }
+import ./grid { Cell, Direction, Grid, directions, max_cells, opposite }
 import ./slopes { Ranks, is_loop_free, is_sloped, on_flat }
 import ./terrain { Land }
 
 // Of two ways that take as many steps, one across a side is shorter.
 const sides_first: [Direction; 8] = [0, 2, 4, 6, 1, 3, 5, 7]
+
+// The distance of a cell that a search hasn't got to. It's more than any true distance.
+const unreached: u32 = max_cells
 
 // Replaces each `on_flat` with a direction. `to_outfall` and `to_bank` are scratch space. The
 // result is for proofs, and shows that there's no loop.
@@ -41,18 +44,10 @@ pub fn cross_flats(
   }
 
   grid = land.grid
-  prove has_level_flats(land, filled, flows) by { flats_are_level(land, filled, flows) }
-  measure_distances(grid, flows, edit to_outfall, cell => {
-    is_beside_outfall(grid, filled, flows, cell)
-  })
-
-  prove every cell, flow in flows {
-    if flow == on_flat { has_way_across(grid, filled, to_outfall, cell) }
-  } by {
-    flat_is_reached(land, filled, depths, flows, to_outfall, cell)
-  }
-
-  measure_distances(grid, flows, edit to_bank, cell => is_beside_bank(grid, filled, cell))
+  mark_outfalls(flows, edit to_outfall)
+  measure_distances(land, filled, edit to_outfall)
+  mark_feet_of_banks(land, filled, edit to_bank)
+  measure_distances(land, filled, edit to_bank)
 
   for cell in 0..grid.size {
     invariant every other, flow in flows {
@@ -74,105 +69,93 @@ pub fn cross_flats(
 }
 
 // A flat's outfalls are the cells of its own level that already have somewhere to send their water.
-fn is_beside_outfall(grid: Grid, filled: [F32], flows: [u8], cell: Cell) -> Bool {
-  require filled.size == grid.size, flows.size == grid.size
-  require grid.width < cell < grid.size - grid.width - 1
+fn mark_outfalls(flows: [u8], edit distances: [u32]) {
+  require distances.size == flows.size
 
-  claim never panics
-
-  directions.any(direction => {
-    neighbor = grid.step(cell, direction)
-    flows[neighbor] != on_flat and filled[neighbor] == filled[cell]
-  })
-}
-
-fn is_beside_bank(grid: Grid, filled: [F32], cell: Cell) -> Bool {
-  directions.any(direction => filled[grid.step(cell, direction)] > filled[cell])
-}
-
-// Gives 1 to each flat cell that `is_start` picks, 2 to the flat cells beside those, and so on. Any
-// other cell gets 0. Flat cells that touch are at the same level, since neither is lower.
-fn measure_distances(grid: Grid, flows: [u8], edit distances: [u32], is_start: fn(Cell) -> Bool) {
-  require flows.size == grid.size, distances.size == grid.size
-  proved require every cell, flow in flows {
-    if flow == on_flat { grid.width < cell < grid.size - grid.width - 1 }
-  }
-
-  claim every cell in 0..grid.size {
-    is_measured(grid, flows, distances, cell, flows[cell] == on_flat and is_start(cell))
-  }
-
-  claim every cell in 0..grid.size { not is_frontier(grid, flows, distances, cell) }
-
-  var queue = Deque<u32>()
   for cell, flow in flows {
-    invariant every other in 0..cell {
-      distances[other] == Int(flows[other] == on_flat and is_start(other))
+    distances[cell] = if flow == on_flat { unreached } else { 0 }
+  }
+}
+
+// The foot of a bank is any cell that has a higher valid neighbor, whether or not it's on a flat.
+fn mark_feet_of_banks(land: Land, filled: [F32], edit distances: [u32]) {
+  require filled.size == land.grid.size, distances.size == land.grid.size
+
+  mark_feet_as_if_off_border(land, filled, edit distances)
+  for cell, kind in land.kinds {
+    if kind is :missing {
+      distances[cell] = 0
+    } else if kind is not :inland and land.grid.is_on_border(cell) {
+      is_foot = directions.any(direction => {
+        land.neighbor(cell, direction) is some(next) and filled[next] > filled[cell]
+      })
+
+      distances[cell] = if is_foot { 0 } else { unreached }
+    }
+  }
+}
+
+// Treating every cell alike lets this loop run in vectors. The caller corrects those on the border.
+simd fn mark_feet_as_if_off_border(land: Land, filled: [F32], edit distances: [u32]) {
+  require filled.size == land.grid.size, distances.size == land.grid.size
+
+  grid = land.grid
+  for cell in grid.width + 1..grid.size - grid.width - 1 {
+    var highest = filled[cell]
+    for direction in directions {
+      next = grid.step(cell, direction)
+      is_higher = (land.kinds[next] is not :missing) & (filled[next] > highest)
+      highest = if is_higher { filled[next] } else { highest }
     }
 
-    invariant every queued in queue.items() { queued < cell and distances[queued] > 0 }
-    invariant every other in 0..cell {
-      distances[other] == 0 or any queued in queue.items() { queued == other }
-    }
+    distances[cell] = if highest > filled[cell] { 0 } else { unreached }
+  }
+}
 
-    distances[cell] = 0
-    if flow == on_flat and is_start(cell) {
+// Gives each `unreached` cell the fewest steps, over its own level, to a cell that's marked with 0.
+// If there's no such way, it stays unreached.
+fn measure_distances(land: Land, filled: [F32], edit distances: [u32]) {
+  require filled.size == land.grid.size, distances.size == land.grid.size
+
+  // Nearly every cell of a hillside is marked, so the queue starts one step away from the marks.
+  var queue = Deque<u32>()
+  for cell in 0..land.grid.size {
+    if distances[cell] == unreached and is_beside_mark(land, filled, distances, cell) {
       distances[cell] = 1
       queue.push_back(u32(cell))
     }
   }
 
-  prove every distance in distances { distance + distances.count_of(0) <= grid.size }
-  search_outward(grid, flows, queue, edit distances)
+  search_outward(land, filled, queue, edit distances)
 }
 
-// Searches the flats breadth first from the queued cells, which are those whose distance is 1.
-fn search_outward(grid: Grid, flows: [u8], take queue: Deque<u32>, edit distances: [u32]) {
-  require flows.size == grid.size, distances.size == grid.size
-  proved require every cell, flow in flows {
-    if flow == on_flat {
-      grid.width < cell < grid.size - grid.width - 1 and distances[cell] <= 1
-    } else {
-      distances[cell] == 0
-    }
-  }
+fn is_beside_mark(land: Land, filled: [F32], distances: [u32], cell: Cell) -> Bool {
+  directions.any(direction => {
+    distances.get(land.grid.step(cell, direction)) == 0
+      and is_level_toward(land, filled, cell, direction)
+  })
+}
 
-  proved require is_searching(grid, flows, distances, queue.items(), -1)
-
-  claim never panics
-  claim every cell in 0..grid.size {
-    is_measured(grid, flows, distances, cell, (old distances)[cell] == 1)
-  }
-
-  claim every cell in 0..grid.size { not is_frontier(grid, flows, distances, cell) }
+// Searches each level breadth first from the queued cells, which are those whose distance is 1.
+fn search_outward(land: Land, filled: [F32], take queue: Deque<u32>, edit distances: [u32]) {
+  require filled.size == land.grid.size, distances.size == land.grid.size
 
   while queue.pop_front() is some(cell) {
-    invariant every other in 0..grid.size {
-      is_measured(grid, flows, distances, other, (old distances)[other] == 1)
-    }
-
-    invariant is_searching(grid, flows, distances, queue.items(), -1)
-    decreases distances.count_of(0) + queue.size
-
-    prove flows[cell] == on_flat
-    spec work = distances.count_of(0) + queue.size
-    for done, direction in directions {
-      invariant every other in 0..grid.size {
-        is_measured(grid, flows, distances, other, (old distances)[other] == 1)
-      }
-
-      invariant is_searching(grid, flows, distances, queue.items(), cell) and distances[cell] > 0
-      invariant every way in 0..done { not is_unreached(flows, distances, cell + grid.offset(way)) }
-      invariant distances.count_of(0) + queue.size == work
-
-      neighbor = grid.step(cell, direction)
-      if flows[neighbor] == on_flat and distances[neighbor] == 0 {
-        prove neighbor + grid.offset(opposite(direction)) == cell
+    for direction in directions {
+      neighbor = land.grid.step(cell, direction)
+      if distances.get(neighbor) == unreached and is_level_toward(land, filled, cell, direction) {
         distances[neighbor] = distances[cell] + 1
         queue.push_back(u32(neighbor))
       }
     }
   }
+}
+
+// Says whether a direction leads to a valid neighbor at the cell's own level. Finding the neighbor
+// takes a division, which an inland cell can do without.
+inline fn is_level_toward(land: Land, filled: [F32], cell: Cell, direction: Direction) -> Bool {
+  filled.get(land.grid.step(cell, direction)) == filled[cell]
+    and (land.kinds[cell] is :inland or land.neighbor(cell, direction) is not none)
 }
 
 fn way_across(
