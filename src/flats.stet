@@ -44,8 +44,15 @@ pub fn cross_flats(
   }
 
   grid = land.grid
+  prove has_level_flats(land, filled, flows) by { flats_are_level(land, filled, flows) }
   mark_outfalls(flows, edit to_outfall)
   measure_distances(land, filled, edit to_outfall)
+  prove every cell, flow in flows {
+    if flow == on_flat { has_way_across(grid, filled, to_outfall, cell) }
+  } by {
+    flat_is_reached(land, filled, depths, flows, to_outfall, cell)
+  }
+
   mark_feet_of_banks(land, filled, edit to_bank)
   measure_distances(land, filled, edit to_bank)
 
@@ -72,6 +79,10 @@ pub fn cross_flats(
 fn mark_outfalls(flows: [u8], edit distances: [u32]) {
   require distances.size == flows.size
 
+  claim every cell, flow in flows {
+    distances[cell] == if flow == on_flat { unreached } else { 0 }
+  }
+
   for cell, flow in flows {
     distances[cell] = if flow == on_flat { unreached } else { 0 }
   }
@@ -81,8 +92,16 @@ fn mark_outfalls(flows: [u8], edit distances: [u32]) {
 fn mark_feet_of_banks(land: Land, filled: [F32], edit distances: [u32]) {
   require filled.size == land.grid.size, distances.size == land.grid.size
 
+  claim every cell in 0..land.grid.size { distances[cell] == bank_mark(land, filled, cell) }
+
   mark_feet_as_if_off_border(land, filled, edit distances)
   for cell, kind in land.kinds {
+    invariant every other in 0..land.grid.size {
+      if other < cell or (land.kinds[other] is not :missing and not land.grid.is_on_border(other)) {
+        distances[other] == bank_mark(land, filled, other)
+      }
+    }
+
     if kind is :missing {
       distances[cell] = 0
     } else if kind is not :inland and land.grid.is_on_border(cell) {
@@ -99,10 +118,20 @@ fn mark_feet_of_banks(land: Land, filled: [F32], edit distances: [u32]) {
 simd fn mark_feet_as_if_off_border(land: Land, filled: [F32], edit distances: [u32]) {
   require filled.size == land.grid.size, distances.size == land.grid.size
 
+  claim every cell in land.grid.width + 1..land.grid.size - land.grid.width - 1 {
+    distances[cell] == if is_below_step(land, filled, cell, 8) { 0 } else { unreached }
+  }
+
   grid = land.grid
   for cell in grid.width + 1..grid.size - grid.width - 1 {
     var highest = filled[cell]
-    for direction in directions {
+    for done, direction in directions {
+      invariant if is_below_step(land, filled, cell, done) {
+        highest > filled[cell]
+      } else {
+        identical(highest, filled[cell])
+      }
+
       next = grid.step(cell, direction)
       is_higher = (land.kinds[next] is not :missing) & (filled[next] > highest)
       highest = if is_higher { filled[next] } else { highest }
@@ -116,20 +145,57 @@ simd fn mark_feet_as_if_off_border(land: Land, filled: [F32], edit distances: [u
 // If there's no such way, it stays unreached.
 fn measure_distances(land: Land, filled: [F32], edit distances: [u32]) {
   require filled.size == land.grid.size, distances.size == land.grid.size
+  proved require every cell, distance in distances {
+    distance == 0 or (distance == unreached and land.kinds[cell] is not :missing)
+  }
+
+  claim is_measured(land, filled, distances)
+  claim every cell, distance in distances { (distance == 0) == ((old distances)[cell] == 0) }
 
   // Nearly every cell of a hillside is marked, so the queue starts one step away from the marks.
   var queue = Deque<u32>()
   for cell in 0..land.grid.size {
+    invariant every other, distance in distances {
+      distance
+        == if other < cell
+            and (old distances)[other] == unreached
+            and is_beside(land, filled, old distances, other, 0) {
+              1
+            } else {
+              (old distances)[other]
+            }
+    }
+
+    invariant has_room(distances)
+    invariant every queued in queue.items() { queued < cell and distances[queued] == 1 }
+    invariant every other in 0..cell {
+      if distances[other] == 1 {
+        any queued in queue.items() { queued == other }
+      }
+    }
+
     if distances[cell] == unreached and is_beside_mark(land, filled, distances, cell) {
       distances[cell] = 1
       queue.push_back(u32(cell))
     }
   }
 
+  proof level_steps_lead_back(land, filled)
+  prove every cell in 0..land.grid.size { is_explained(land, filled, distances, cell) }
+  prove every cell in 0..land.grid.size {
+    if distances[cell] == 0 { is_spread(land, filled, distances, cell) }
+  }
+
   search_outward(land, filled, queue, edit distances)
 }
 
 fn is_beside_mark(land: Land, filled: [F32], distances: [u32], cell: Cell) -> Bool {
+  require filled.size == land.grid.size, distances.size == land.grid.size, cell < land.grid.size
+
+  claim if land.kinds[cell] is not :missing {
+    result == is_beside(land, filled, distances, cell, 0)
+  }
+
   directions.any(direction => {
     distances.get(land.grid.step(cell, direction)) == 0
       and is_level_toward(land, filled, cell, direction)
@@ -139,11 +205,39 @@ fn is_beside_mark(land: Land, filled: [F32], distances: [u32], cell: Cell) -> Bo
 // Searches each level breadth first from the queued cells, which are those whose distance is 1.
 fn search_outward(land: Land, filled: [F32], take queue: Deque<u32>, edit distances: [u32]) {
   require filled.size == land.grid.size, distances.size == land.grid.size
+  proved require is_searching(land, filled, distances, queue.items(), -1)
+
+  claim never panics
+  claim is_measured(land, filled, distances)
+  claim every cell, distance in distances { (distance == 0) == ((old distances)[cell] == 0) }
 
   while queue.pop_front() is some(cell) {
-    for direction in directions {
+    invariant every other, distance in distances {
+      (distance == 0) == ((old distances)[other] == 0)
+    }
+
+    invariant is_searching(land, filled, distances, queue.items(), -1)
+    decreases distances.count_of(unreached) + queue.size
+
+    spec work = distances.count_of(unreached) + queue.size
+    for done, direction in directions {
+      invariant every other, distance in distances {
+        (distance == 0) == ((old distances)[other] == 0)
+      }
+
+      invariant is_searching(land, filled, distances, queue.items(), cell)
+      invariant is_next(land, distances, queue.items(), cell)
+      invariant every way in 0..done {
+        if is_level_step(land, filled, cell, way) {
+          distances[cell + land.grid.offset(way)] != unreached
+        }
+      }
+
+      invariant distances.count_of(unreached) + queue.size == work
+
       neighbor = land.grid.step(cell, direction)
       if distances.get(neighbor) == unreached and is_level_toward(land, filled, cell, direction) {
+        proof reaching_keeps_the_search(land, filled, distances, queue.items(), cell, direction)
         distances[neighbor] = distances[cell] + 1
         queue.push_back(u32(neighbor))
       }
@@ -154,6 +248,12 @@ fn search_outward(land: Land, filled: [F32], take queue: Deque<u32>, edit distan
 // Says whether a direction leads to a valid neighbor at the cell's own level. Finding the neighbor
 // takes a division, which an inland cell can do without.
 inline fn is_level_toward(land: Land, filled: [F32], cell: Cell, direction: Direction) -> Bool {
+  require filled.size == land.grid.size, cell < land.grid.size
+
+  claim if land.kinds[cell] is not :missing {
+    result == is_level_step(land, filled, cell, direction)
+  }
+
   filled.get(land.grid.step(cell, direction)) == filled[cell]
     and (land.kinds[cell] is :inland or land.neighbor(cell, direction) is not none)
 }

@@ -23,6 +23,171 @@ proof fn flats_are_level(land: Land, filled: [F32], flows: [u8]) {
   claim has_level_flats(land, filled, flows)
 }
 
+// Says that a direction leads from one valid cell to another at the same level.
+pub spec fn is_level_step(land: Land, filled: [F32], cell: Int, direction: Int) -> Bool {
+  filled.size == land.grid.size
+    and 0 <= cell < land.grid.size
+    and 0 <= direction < 8
+    and land.kinds[cell] is not :missing
+    and land.neighbor(cell, u8(direction)) is not none
+    and filled[cell + land.grid.offset(direction)] == filled[cell]
+}
+
+proof fn level_step_leads_back(land: Land, filled: [F32], cell: Int, direction: Int) {
+  require is_level_step(land, filled, cell, direction)
+
+  claim is_level_step(land, filled, cell + land.grid.offset(direction), opposite(direction))
+  claim land.grid.offset(opposite(direction)) == -land.grid.offset(direction)
+
+  prove land.grid.has_neighbor(cell + land.grid.offset(direction), u8(opposite(direction))) by {
+    cases direction
+  }
+}
+
+proof fn level_steps_lead_back(land: Land, filled: [F32]) {
+  claim every cell in 0..land.grid.size {
+    every direction in 0..8 {
+      if is_level_step(land, filled, cell, direction) {
+        is_level_step(land, filled, cell + land.grid.offset(direction), opposite(direction))
+          and land.grid.offset(opposite(direction)) == -land.grid.offset(direction)
+      }
+    }
+  } by {
+    level_step_leads_back(land, filled, cell, direction)
+  }
+}
+
+// What the search from the banks starts with.
+pub spec fn bank_mark(land: Land, filled: [F32], cell: Int) -> Int {
+  if land.kinds[cell] is :missing or any direction: Direction {
+    land.neighbor(cell, direction) is some(next) and filled[next] > filled[cell]
+  } {
+    0
+  } else {
+    unreached
+  }
+}
+
+// Says that a step in one of the first so many directions lands on a valid cell that's higher.
+spec fn is_below_step(land: Land, filled: [F32], cell: Int, count: Int) -> Bool {
+  any direction in 0..count {
+    next = cell + land.grid.offset(direction)
+    land.kinds[next] is not :missing and filled[next] > filled[cell]
+  }
+}
+
+// Says that a cell has a level neighbor at this distance.
+pub spec fn is_beside(
+  land: Land,
+  filled: [F32],
+  distances: [u32],
+  cell: Int,
+  distance: Int,
+) -> Bool {
+  any direction in 0..8 {
+    is_level_step(land, filled, cell, direction)
+      and distances[cell + land.grid.offset(direction)] == distance
+  }
+}
+
+// Says that a distance isn't too short, since there's a way that takes so many steps.
+pub spec fn is_explained(land: Land, filled: [F32], distances: [u32], cell: Int) -> Bool {
+  distances[cell] == 0
+    or distances[cell] == unreached
+    or is_beside(land, filled, distances, cell, distances[cell] - 1)
+}
+
+// Says that no level neighbor's distance is too long for the way through this cell.
+pub spec fn is_spread(land: Land, filled: [F32], distances: [u32], cell: Int) -> Bool {
+  distances[cell] == unreached or every direction in 0..8 {
+    if is_level_step(land, filled, cell, direction) {
+      next = cell + land.grid.offset(direction)
+      distances[next] != unreached and distances[next] <= distances[cell] + 1
+    }
+  }
+}
+
+// Says that each distance is the fewest level steps to a 0, or is `unreached` if there's no way.
+pub spec fn is_measured(land: Land, filled: [F32], distances: [u32]) -> Bool {
+  distances.size == land.grid.size and every cell in 0..land.grid.size {
+    is_explained(land, filled, distances, cell) and is_spread(land, filled, distances, cell)
+  }
+}
+
+// Says that no distance can grow as large as `unreached`.
+spec fn has_room(distances: [u32]) -> Bool {
+  every distance in distances {
+    distance == unreached or distance + distances.count_of(unreached) < distances.size
+  }
+}
+
+// Says that a cell can be searched from next: none that's queued is nearer, and none that's been
+// reached is over a step farther.
+spec fn is_next(land: Land, distances: [u32], queue: [u32], cell: Int) -> Bool {
+  0 <= cell < land.grid.size
+    and land.kinds[cell] is not :missing
+    and distances[cell] != unreached
+    and every queued in queue { distances[queued] >= distances[cell] }
+    and every distance in distances { distance == unreached or distance <= distances[cell] + 1 }
+}
+
+// Says that the cells that have yet to spread are queued in order, apart from `current` (or -1).
+spec fn is_searching(
+  land: Land,
+  filled: [F32],
+  distances: [u32],
+  queue: [u32],
+  current: Int,
+) -> Bool {
+  distances.size == land.grid.size
+    and has_room(distances)
+    and every queued in queue {
+      queued < land.grid.size
+        and land.kinds[queued] is not :missing
+        and distances[queued] != unreached
+    }
+    and every later in 0..queue.size {
+      every earlier in 0..later { distances[queue[earlier]] <= distances[queue[later]] }
+    }
+    and (queue.size == 0 or every distance in distances {
+      distance == unreached or distance <= distances[queue[0]] + 1
+    })
+    and every cell in 0..land.grid.size { is_explained(land, filled, distances, cell) }
+    and every cell in 0..land.grid.size {
+      cell == current
+        or is_spread(land, filled, distances, cell)
+        or any queued in queue { queued == cell }
+    }
+}
+
+proof fn reaching_keeps_the_search(
+  land: Land,
+  filled: [F32],
+  distances: [u32],
+  queue: [u32],
+  cell: Int,
+  direction: Int,
+) {
+  require is_searching(land, filled, distances, queue, cell), is_next(land, distances, queue, cell)
+  require is_level_step(land, filled, cell, direction)
+  require distances[cell + land.grid.offset(direction)] == unreached
+
+  spec next = cell + land.grid.offset(direction)
+  spec after = distances.with_item_at(next, u32(distances[cell] + 1))
+
+  claim distances[cell] + 1 < unreached
+  claim is_searching(land, filled, after, queue + [u32(next)], cell)
+  claim is_next(land, after, queue + [u32(next)], cell)
+
+  level_step_leads_back(land, filled, cell, direction)
+  prove every other in 0..land.grid.size { is_explained(land, filled, after, other) }
+  prove every other in 0..land.grid.size {
+    if other != next and is_spread(land, filled, distances, other) {
+      is_spread(land, filled, after, other)
+    }
+  }
+}
+
 spec fn has_way_across(grid: Grid, filled: [F32], to_outfall: [u32], cell: Cell) -> Bool {
   grid.width < cell < grid.size - grid.width - 1
     and filled.size == grid.size
@@ -30,4 +195,42 @@ spec fn has_way_across(grid: Grid, filled: [F32], to_outfall: [u32], cell: Cell)
     and any direction in 0..8 {
       is_closer(filled, to_outfall, cell + grid.offset(direction), cell)
     }
+}
+
+// The way by which the flood came to a flat cell is level, and leads to an outfall or to a flat
+// cell that the flood got to earlier. So the search from the outfalls gets to every flat cell.
+proof fn flat_is_reached(
+  land: Land,
+  filled: [F32],
+  depths: Depths,
+  flows: [u8],
+  to_outfall: [u32],
+  cell: Int,
+) {
+  require has_no_hollows(land, filled, depths) and has_level_flats(land, filled, flows)
+  require is_measured(land, filled, to_outfall)
+  require every other, flow in flows { (to_outfall[other] == 0) == (flow != on_flat) }
+  require 0 <= cell < land.grid.size and flows[cell] == on_flat
+  decreases depths.of[cell]
+
+  claim to_outfall[cell] != unreached and has_way_across(land.grid, filled, to_outfall, cell)
+
+  prove every direction in 0..8 {
+    next = cell + land.grid.offset(direction)
+    if filled[next] <= filled[cell] and depths.of[next] < depths.of[cell] {
+      to_outfall[cell] != unreached
+    }
+  } by {
+    next = cell + land.grid.offset(direction)
+    if filled[next] <= filled[cell] and depths.of[next] < depths.of[cell] {
+      level_step_leads_back(land, filled, cell, direction)
+      if flows[next] == on_flat {
+        flat_is_reached(land, filled, depths, flows, to_outfall, next)
+      }
+
+      prove is_spread(land, filled, to_outfall, next)
+    }
+  }
+
+  prove is_explained(land, filled, to_outfall, cell)
 }
