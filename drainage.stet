@@ -3,11 +3,11 @@
 part src/proofs/drainage
 
 import ./src/fill { fill_hollows, is_least_raised }
-import ./src/flats { cross_flats }
+import ./src/flats { cross_flats, is_best_way, is_measured, unreached }
 import ./src/rivers { count_upstream, find_outlets, no_outlet }
 import ./src/rules {
-  Steps, ends_at, is_acceptable, is_at, is_best_crossing, is_escape, is_held_up_to, is_outlet,
-  is_right_flow, is_valid, reaches, tributary_total,
+  Landmark, Steps, is_nearer, is_within, ends_at, is_acceptable, is_at, is_best_crossing, is_escape,
+  is_held_up_to, is_outlet, is_right_flow, is_valid, reaches, tributary_total,
 }
 import ./src/slopes { Ranks, follow_slopes, is_loop_free, no_flow }
 import ./src/terrain { Land, Problem, Terrain }
@@ -120,6 +120,7 @@ export fn drain(
   spec sloped = flows
   ranks =
     cross_flats(land, filled, depths, edit flows, to_outfall: edit counts, to_bank: edit outlets)
+  proof flats_are_crossed_by_the_rule(terrain, land, filled, sloped, flows, counts, outlets)
   count_upstream(land.grid, flows, ranks, edit counts)
   find_outlets(land.grid, flows, ranks, edit outlets)
 

@@ -15,7 +15,43 @@ import ./terrain { Land }
 const sides_first: [Direction; 8] = [0, 2, 4, 6, 1, 3, 5, 7]
 
 // The distance of a cell that a search hasn't got to. It's more than any true distance.
-const unreached: u32 = max_cells
+pub const unreached: u32 = max_cells
+
+// Says that each distance is the fewest level steps to a 0, or is `unreached` if there's no way.
+pub spec fn is_measured(land: Land, filled: [F32], distances: [u32]) -> Bool {
+  distances.size == land.grid.size and every cell in 0..land.grid.size {
+    is_explained(land, filled, distances, cell) and is_spread(land, filled, distances, cell)
+  }
+}
+
+// What the search from the banks starts with.
+pub spec fn bank_mark(land: Land, filled: [F32], cell: Int) -> Int {
+  if land.kinds[cell] is :missing or any direction: Direction {
+    land.neighbor(cell, direction) is some(next) and filled[next] > filled[cell]
+  } {
+    0
+  } else {
+    unreached
+  }
+}
+
+// Says that a direction leads nearer an outfall, and wins the tie with every other that does.
+pub spec fn is_best_way(
+  grid: Grid,
+  filled: [F32],
+  to_outfall: [u32],
+  to_bank: [u32],
+  cell: Cell,
+  flow: Int,
+) -> Bool {
+  0 <= flow < 8
+    and is_closer(filled, to_outfall, cell + grid.offset(flow), cell)
+    and every rival in 0..8 {
+      if is_closer(filled, to_outfall, cell + grid.offset(rival), cell) {
+        wins_tie(grid, to_bank, cell, flow, rival)
+      }
+    }
+}
 
 // Replaces each `on_flat` with a direction. `to_outfall` and `to_bank` are scratch space. The
 // result is for proofs, and shows that there's no loop.
@@ -43,6 +79,18 @@ pub fn cross_flats(
     }
   }
 
+  claim is_measured(land, filled, to_outfall) and is_measured(land, filled, to_bank)
+  claim every cell, flow in old flows {
+    (to_outfall[cell] == 0) == (flow != on_flat)
+      and (to_bank[cell] == 0) == (bank_mark(land, filled, cell) == 0)
+  }
+
+  claim every cell, flow in flows {
+    if (old flows)[cell] == on_flat {
+      is_best_way(land.grid, filled, to_outfall, to_bank, cell, flow)
+    }
+  }
+
   grid = land.grid
   prove has_level_flats(land, filled, flows) by { flats_are_level(land, filled, flows) }
   mark_outfalls(flows, edit to_outfall)
@@ -59,7 +107,7 @@ pub fn cross_flats(
   for cell in 0..grid.size {
     invariant every other, flow in flows {
       if other < cell and (old flows)[other] == on_flat {
-        flow < 8 and is_closer(filled, to_outfall, other + grid.offset(flow), other)
+        is_best_way(grid, filled, to_outfall, to_bank, other, flow)
       } else {
         flow == (old flows)[other]
       }
@@ -268,25 +316,31 @@ fn way_across(
   require filled.size == grid.size, to_outfall.size == grid.size, to_bank.size == grid.size
   proved require has_way_across(grid, filled, to_outfall, cell)
 
-  claim is_closer(filled, to_outfall, cell + grid.offset(result), cell)
+  claim is_best_way(grid, filled, to_outfall, to_bank, cell, result)
 
   var best: Direction? = none, best_clearance = -1
   for done, direction in sides_first {
     invariant if best is some(way) {
-      is_closer(filled, to_outfall, cell + grid.offset(way), cell)
+      turn(way) < done
+        and is_closer(filled, to_outfall, cell + grid.offset(way), cell)
+        and best_clearance == to_bank[cell + grid.offset(way)]
     } else {
-      best_clearance == -1 and every tried in 0..done {
-        not is_closer(filled, to_outfall, cell + grid.offset(sides_first[tried]), cell)
+      best_clearance == -1
+    }
+
+    invariant every rival in 0..8 {
+      if turn(rival) < done and is_closer(filled, to_outfall, cell + grid.offset(rival), cell) {
+        best is some(way) and wins_tie(grid, to_bank, cell, way, rival)
       }
     }
 
+    prove turn(direction) == done
     neighbor = grid.step(cell, direction)
     if is_closer(filled, to_outfall, neighbor, cell) and to_bank[neighbor] > best_clearance {
       (best, best_clearance) = (direction, to_bank[neighbor])
     }
   }
 
-  prove every way in 0..8 { sides_first[way / 2 + 4 * (way % 2)] == way }
   best else panic("filling leaves every flat an outfall")
 }
 

@@ -124,6 +124,7 @@ pub spec fn is_within(
   cell: Int,
   steps: Int,
 ) -> Bool {
+  require filled.size == terrain.elevations.size, is_valid(terrain, cell)
   decreases steps
 
   if steps < 0 { return false }

@@ -73,6 +73,170 @@ proof fn flow_is_right(
   neighbors_are_as_defined(terrain, land, cell)
 }
 
+// Says that a search began at just the cells of a landmark, and measured each distance from them.
+spec fn is_distance_to(
+  terrain: Terrain,
+  land: Land,
+  filled: [F32],
+  landmark: Landmark,
+  distances: [u32],
+) -> Bool {
+  land.describes(terrain)
+    and filled.size == land.grid.size
+    and is_measured(land, filled, distances)
+    and every cell in 0..land.grid.size {
+      if is_valid(terrain, cell) {
+        (distances[cell] == 0) == is_at(terrain, filled, landmark, cell)
+      }
+    }
+}
+
+proof fn distance_is_fewest_steps(
+  terrain: Terrain,
+  land: Land,
+  filled: [F32],
+  landmark: Landmark,
+  distances: [u32],
+  cell: Int,
+  steps: Int,
+) {
+  require is_distance_to(terrain, land, filled, landmark, distances), is_valid(terrain, cell)
+  decreases steps
+
+  claim is_within(terrain, filled, landmark, cell, steps)
+    == (distances[cell] != unreached and distances[cell] <= steps)
+
+  neighbors_are_as_defined(terrain, land, cell)
+  if steps > 0 {
+    prove every direction in 0..8 {
+      if rules.level_neighbor(terrain, filled, cell, direction) is some(next) {
+        is_within(terrain, filled, landmark, next, steps - 1)
+            == (distances[next] != unreached and distances[next] < steps)
+          and if distances[next] != unreached {
+            distances[cell] != unreached and distances[cell] <= distances[next] + 1
+          }
+      }
+    } by {
+      if rules.level_neighbor(terrain, filled, cell, direction) is some(next) {
+        distance_is_fewest_steps(terrain, land, filled, landmark, distances, next, steps - 1)
+        flats.level_step_leads_back(land, filled, cell, direction)
+      }
+    }
+  }
+}
+
+proof fn nearer_is_less(
+  terrain: Terrain,
+  land: Land,
+  filled: [F32],
+  landmark: Landmark,
+  distances: [u32],
+  cell: Int,
+  other: Int,
+) {
+  require is_distance_to(terrain, land, filled, landmark, distances)
+  require is_valid(terrain, cell), is_valid(terrain, other)
+
+  claim is_nearer(terrain, filled, landmark, cell, other) == (distances[cell] < distances[other])
+
+  prove every steps: Steps {
+    is_within(terrain, filled, landmark, cell, steps.count)
+        == (distances[cell] != unreached and distances[cell] <= steps.count)
+      and is_within(terrain, filled, landmark, other, steps.count)
+        == (distances[other] != unreached and distances[other] <= steps.count)
+  } by {
+    distance_is_fewest_steps(terrain, land, filled, landmark, distances, cell, steps.count)
+    distance_is_fewest_steps(terrain, land, filled, landmark, distances, other, steps.count)
+  }
+
+  fewest = Steps { count: distances[cell] }
+  prove if distances[cell] < distances[other] {
+    is_within(terrain, filled, landmark, cell, fewest.count)
+      and not is_within(terrain, filled, landmark, other, fewest.count)
+  }
+}
+
+proof fn best_way_is_best_crossing(
+  terrain: Terrain,
+  land: Land,
+  filled: [F32],
+  to_outfall: [u32],
+  to_bank: [u32],
+  cell: Int,
+  flow: u8,
+) {
+  require is_distance_to(terrain, land, filled, :outfall, to_outfall)
+  require is_distance_to(terrain, land, filled, :foot_of_bank, to_bank)
+  require is_valid(terrain, cell), not rules.is_edge(terrain, cell)
+  require is_best_way(land.grid, filled, to_outfall, to_bank, cell, flow)
+
+  claim is_best_crossing(terrain, filled, cell, flow)
+
+  neighbors_are_as_defined(terrain, land, cell)
+  next = cell + land.grid.offset(flow)
+  prove rules.level_neighbor(terrain, filled, cell, flow) == next
+  prove every direction in 0..8 {
+    if rules.level_neighbor(terrain, filled, cell, direction) is some(rival) {
+      is_nearer(terrain, filled, :outfall, rival, cell) == (to_outfall[rival] < to_outfall[cell])
+        and is_nearer(terrain, filled, :foot_of_bank, rival, next)
+          == (to_bank[rival] < to_bank[next])
+        and is_nearer(terrain, filled, :foot_of_bank, next, rival)
+          == (to_bank[next] < to_bank[rival])
+    }
+  } by {
+    if rules.level_neighbor(terrain, filled, cell, direction) is some(rival) {
+      nearer_is_less(terrain, land, filled, :outfall, to_outfall, rival, cell)
+      nearer_is_less(terrain, land, filled, :foot_of_bank, to_bank, rival, next)
+      nearer_is_less(terrain, land, filled, :foot_of_bank, to_bank, next, rival)
+    }
+  }
+}
+
+proof fn flats_are_crossed_by_the_rule(
+  terrain: Terrain,
+  land: Land,
+  filled: [F32],
+  sloped: [u8],
+  flows: [u8],
+  to_outfall: [u32],
+  to_bank: [u32],
+) {
+  require land.describes(terrain), filled.size == land.grid.size
+  require sloped.size == land.grid.size, flows.size == land.grid.size
+  require is_measured(land, filled, to_outfall), is_measured(land, filled, to_bank)
+  require every cell, flow in sloped {
+    slopes.is_sloped(land, filled, cell, flow)
+      and (to_outfall[cell] == 0) == (flow != slopes.on_flat)
+      and (to_bank[cell] == 0) == (flats.bank_mark(land, filled, cell) == 0)
+      and if flow == slopes.on_flat {
+        is_best_way(land.grid, filled, to_outfall, to_bank, cell, flows[cell])
+      }
+  }
+
+  claim every cell in 0..land.grid.size {
+    if is_valid(terrain, cell) and not is_at(terrain, filled, :outfall, cell) {
+      is_best_crossing(terrain, filled, cell, flows[cell])
+    }
+  }
+
+  prove every cell in 0..land.grid.size {
+    if is_valid(terrain, cell) {
+      (to_outfall[cell] == 0) == is_at(terrain, filled, :outfall, cell)
+        and (to_bank[cell] == 0) == is_at(terrain, filled, :foot_of_bank, cell)
+    }
+  } by {
+    neighbors_are_as_defined(terrain, land, cell)
+  }
+
+  prove every cell in 0..land.grid.size {
+    if is_valid(terrain, cell) and not is_at(terrain, filled, :outfall, cell) {
+      is_best_crossing(terrain, filled, cell, flows[cell])
+    }
+  } by {
+    best_way_is_best_crossing(terrain, land, filled, to_outfall, to_bank, cell, flows[cell])
+  }
+}
+
 // Says that the stages and the rules read each flow in the same way.
 spec fn is_linked(terrain: Terrain, land: Land, flows: [u8]) -> Bool {
   flows.size == land.grid.size and every cell, flow in flows {

@@ -24,7 +24,7 @@ proof fn flats_are_level(land: Land, filled: [F32], flows: [u8]) {
 }
 
 // Says that a direction leads from one valid cell to another at the same level.
-pub spec fn is_level_step(land: Land, filled: [F32], cell: Int, direction: Int) -> Bool {
+spec fn is_level_step(land: Land, filled: [F32], cell: Int, direction: Int) -> Bool {
   filled.size == land.grid.size
     and 0 <= cell < land.grid.size
     and 0 <= direction < 8
@@ -33,7 +33,7 @@ pub spec fn is_level_step(land: Land, filled: [F32], cell: Int, direction: Int) 
     and filled[cell + land.grid.offset(direction)] == filled[cell]
 }
 
-proof fn level_step_leads_back(land: Land, filled: [F32], cell: Int, direction: Int) {
+pub proof fn level_step_leads_back(land: Land, filled: [F32], cell: Int, direction: Int) {
   require is_level_step(land, filled, cell, direction)
 
   claim is_level_step(land, filled, cell + land.grid.offset(direction), opposite(direction))
@@ -57,17 +57,6 @@ proof fn level_steps_lead_back(land: Land, filled: [F32]) {
   }
 }
 
-// What the search from the banks starts with.
-pub spec fn bank_mark(land: Land, filled: [F32], cell: Int) -> Int {
-  if land.kinds[cell] is :missing or any direction: Direction {
-    land.neighbor(cell, direction) is some(next) and filled[next] > filled[cell]
-  } {
-    0
-  } else {
-    unreached
-  }
-}
-
 // Says that a step in one of the first so many directions lands on a valid cell that's higher.
 spec fn is_below_step(land: Land, filled: [F32], cell: Int, count: Int) -> Bool {
   any direction in 0..count {
@@ -77,13 +66,7 @@ spec fn is_below_step(land: Land, filled: [F32], cell: Int, count: Int) -> Bool 
 }
 
 // Says that a cell has a level neighbor at this distance.
-pub spec fn is_beside(
-  land: Land,
-  filled: [F32],
-  distances: [u32],
-  cell: Int,
-  distance: Int,
-) -> Bool {
+spec fn is_beside(land: Land, filled: [F32], distances: [u32], cell: Int, distance: Int) -> Bool {
   any direction in 0..8 {
     is_level_step(land, filled, cell, direction)
       and distances[cell + land.grid.offset(direction)] == distance
@@ -91,26 +74,19 @@ pub spec fn is_beside(
 }
 
 // Says that a distance isn't too short, since there's a way that takes so many steps.
-pub spec fn is_explained(land: Land, filled: [F32], distances: [u32], cell: Int) -> Bool {
+spec fn is_explained(land: Land, filled: [F32], distances: [u32], cell: Int) -> Bool {
   distances[cell] == 0
     or distances[cell] == unreached
     or is_beside(land, filled, distances, cell, distances[cell] - 1)
 }
 
 // Says that no level neighbor's distance is too long for the way through this cell.
-pub spec fn is_spread(land: Land, filled: [F32], distances: [u32], cell: Int) -> Bool {
+spec fn is_spread(land: Land, filled: [F32], distances: [u32], cell: Int) -> Bool {
   distances[cell] == unreached or every direction in 0..8 {
     if is_level_step(land, filled, cell, direction) {
       next = cell + land.grid.offset(direction)
       distances[next] != unreached and distances[next] <= distances[cell] + 1
     }
-  }
-}
-
-// Says that each distance is the fewest level steps to a 0, or is `unreached` if there's no way.
-pub spec fn is_measured(land: Land, filled: [F32], distances: [u32]) -> Bool {
-  distances.size == land.grid.size and every cell in 0..land.grid.size {
-    is_explained(land, filled, distances, cell) and is_spread(land, filled, distances, cell)
   }
 }
 
@@ -186,6 +162,14 @@ proof fn reaching_keeps_the_search(
       is_spread(land, filled, after, other)
     }
   }
+}
+
+// A direction's place in `sides_first`.
+spec fn turn(direction: Int) -> Int { direction / 2 + 4 * (direction % 2) }
+
+spec fn wins_tie(grid: Grid, to_bank: [u32], cell: Int, direction: Int, rival: Int) -> Bool {
+  lead = to_bank[cell + grid.offset(direction)] - to_bank[cell + grid.offset(rival)]
+  lead > 0 or (lead == 0 and turn(direction) <= turn(rival))
 }
 
 spec fn has_way_across(grid: Grid, filled: [F32], to_outfall: [u32], cell: Cell) -> Bool {
