@@ -1,14 +1,7 @@
 # Notes
 
 ## Open questions about the spec
-- **Which cells are "valid"?** The spec doesn't say. Here a cell is valid unless its elevation is
-  NaN or the job's own no-data value.
-- **Is the rim of a gap in the data an edge?** Here it is, since such a gap is most often the sea.
-  So a stray gap inland swallows the river that runs into it, unless the job patches it first.
-- **Does water always leave at the first edge cell that it meets?** Here it doesn't. The spec gives
-  "every cell a downhill neighbor", so an edge cell is an outlet only if no neighbor is lower.
-- **What are elevations and cells like?** Here elevations are 32-bit floats, and cells are square,
-  with eight neighbors each.
+None.
 
 ## Rules that must always hold
 1. No cell is lowered.
@@ -24,6 +17,11 @@
    names.
 
 ## Other rules
+- Elevations are 32-bit floats, and cells are square, with eight neighbors each.
+- A cell is valid unless its elevation is NaN or the job's own no-data value.
+- The rim of a gap in the data is an edge. So a stray gap inland swallows the river that runs into
+  it, unless the job patches it first.
+- An edge cell is an outlet only if no neighbor is lower, unless it's a marked sink.
 - Water takes the steepest drop on the filled grid, where a step across a corner is √2 cells long.
   A tie goes to the first direction clockwise from east.
 - On a flat, water takes the fewest steps to a cell of the same level that has a way down or is an
