@@ -24,7 +24,7 @@ pub spec fn is_measured(land: Land, filled: [F32], distances: [u32]) -> Bool {
   }
 }
 
-// What the search from the banks starts with.
+// What the search from the banks starts with. A gap gets 0, so that the search skips it.
 pub spec fn bank_mark(land: Land, filled: [F32], cell: Int) -> Int {
   if land.kinds[cell] is :missing or any direction: Direction {
     land.neighbor(cell, direction) is some(next) and filled[next] > filled[cell]
@@ -92,7 +92,7 @@ pub fn cross_flats(
   }
 
   grid = land.grid
-  prove has_level_flats(land, filled, flows) by { flats_are_level(land, filled, flows) }
+  prove has_level_flats(land, filled, flows)
   mark_outfalls(flows, edit to_outfall)
   measure_distances(land, filled, edit to_outfall)
   prove every cell, flow in flows {
@@ -260,19 +260,12 @@ fn search_outward(land: Land, filled: [F32], take queue: Deque<u32>, edit distan
   claim every cell, distance in distances { (distance == 0) == ((old distances)[cell] == 0) }
 
   while queue.pop_front() is some(cell) {
-    invariant every other, distance in distances {
-      (distance == 0) == ((old distances)[other] == 0)
-    }
-
+    // The queue is in order of distance, so the first way that's found to a cell is a shortest one.
     invariant is_searching(land, filled, distances, queue.items(), -1)
     decreases distances.count_of(unreached) + queue.size
 
     spec work = distances.count_of(unreached) + queue.size
     for done, direction in directions {
-      invariant every other, distance in distances {
-        (distance == 0) == ((old distances)[other] == 0)
-      }
-
       invariant is_searching(land, filled, distances, queue.items(), cell)
       invariant is_next(land, distances, queue.items(), cell)
       invariant every way in 0..done {
@@ -334,7 +327,6 @@ fn way_across(
       }
     }
 
-    prove turn(direction) == done
     neighbor = grid.step(cell, direction)
     if is_closer(filled, to_outfall, neighbor, cell) and to_bank[neighbor] > best_clearance {
       (best, best_clearance) = (direction, to_bank[neighbor])

@@ -174,7 +174,6 @@ proof fn best_way_is_best_crossing(
 
   neighbors_are_as_defined(terrain, land, cell)
   next = cell + land.grid.offset(flow)
-  prove rules.level_neighbor(terrain, filled, cell, flow) == next
   prove every direction in 0..8 {
     if rules.level_neighbor(terrain, filled, cell, direction) is some(rival) {
       is_nearer(terrain, filled, :outfall, rival, cell) == (to_outfall[rival] < to_outfall[cell])

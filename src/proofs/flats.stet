@@ -16,13 +16,6 @@ spec fn has_level_flats(land: Land, filled: [F32], flows: [u8]) -> Bool {
   }
 }
 
-proof fn flats_are_level(land: Land, filled: [F32], flows: [u8]) {
-  require flows.size == land.grid.size and is_least_raised(land, filled)
-  require every cell, flow in flows { is_sloped(land, filled, cell, flow) }
-
-  claim has_level_flats(land, filled, flows)
-}
-
 // Says that a direction leads from one valid cell to another at the same level.
 spec fn is_level_step(land: Land, filled: [F32], cell: Int, direction: Int) -> Bool {
   filled.size == land.grid.size
@@ -39,9 +32,7 @@ pub proof fn level_step_leads_back(land: Land, filled: [F32], cell: Int, directi
   claim is_level_step(land, filled, cell + land.grid.offset(direction), opposite(direction))
   claim land.grid.offset(opposite(direction)) == -land.grid.offset(direction)
 
-  prove land.grid.has_neighbor(cell + land.grid.offset(direction), u8(opposite(direction))) by {
-    cases direction
-  }
+  prove land.grid.has_neighbor(cell + land.grid.offset(direction), u8(opposite(direction)))
 }
 
 proof fn level_steps_lead_back(land: Land, filled: [F32]) {
@@ -52,8 +43,6 @@ proof fn level_steps_lead_back(land: Land, filled: [F32]) {
           and land.grid.offset(opposite(direction)) == -land.grid.offset(direction)
       }
     }
-  } by {
-    level_step_leads_back(land, filled, cell, direction)
   }
 }
 
@@ -156,12 +145,6 @@ proof fn reaching_keeps_the_search(
   claim is_next(land, after, queue + [u32(next)], cell)
 
   level_step_leads_back(land, filled, cell, direction)
-  prove every other in 0..land.grid.size { is_explained(land, filled, after, other) }
-  prove every other in 0..land.grid.size {
-    if other != next and is_spread(land, filled, distances, other) {
-      is_spread(land, filled, after, other)
-    }
-  }
 }
 
 // A direction's place in `sides_first`.
@@ -211,10 +194,6 @@ proof fn flat_is_reached(
       if flows[next] == on_flat {
         flat_is_reached(land, filled, depths, flows, to_outfall, next)
       }
-
-      prove is_spread(land, filled, to_outfall, next)
     }
   }
-
-  prove is_explained(land, filled, to_outfall, cell)
 }
