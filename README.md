@@ -65,6 +65,8 @@ defines their words.
 - No cell is lowered, and none ends above the highest ground on any route from it to an edge or a sink.
 - A marked sink keeps its water. Any other valid cell sends it to a lower neighbor on the filled
   grid, if it has one. If not, an edge cell is an outlet, and an inland one sends it to a level neighbor.
+- Water crosses a flat in the fewest steps. Of the ways that take as few, each step goes to the cell
+  farthest from higher ground, then to a side before a corner, and then to the first clockwise from east.
 - Following the directions from any valid cell ends at an edge or a sink, which is the one in `outlets`.
 - Each valid cell's count is one more than the counts of the cells that flow into it. The counts at
   all outlets add up to exactly the number of valid cells.
@@ -73,8 +75,7 @@ defines their words.
   none panics, if it has the memory.
 
 ## What's only tested
-- That the lower neighbor is the steepest, that water crosses a flat in the fewest steps, and how ties
-  are broken.
+- That the lower neighbor is the steepest, and how a tie between equally steep ones is broken.
 - Which reason a refusal gives, and which cell it names.
 - The C interface and the small caller. Overlapping grids are checked for on every call, but it's up
   to you to pass true sizes.
