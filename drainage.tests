@@ -32,6 +32,10 @@ fn expect_every_rule(survey: Survey) {
   var drops = List.filled(flows.size, u32(0))
   for source in valid {
     expect filled[source] >= survey.elevations[source] and filled[source] == spill_levels[source]
+    if not survey.sinks.has(u32(source))
+        and survey.way_down(spill_levels, source) is some(direction) {
+      expect flows[source] == direction
+    }
 
     var cell = source, steps = 0
     while survey.neighbor(cell, flows[cell]) is some(next) {
@@ -91,6 +95,31 @@ fn inner_arrows(survey: Survey) -> List<Text> {
 
 fn column(survey: Survey, grid: [u32], index: Int) -> List<u32> {
   grid.chunks(survey.width).map(row => row[index])
+}
+
+test "water takes the steepest drop after filling, and not the one into the deepest pit" {
+  expect inner_arrows(drawn(["99999", "44817", "99999"])) == ["446"]
+}
+
+test "of two equally steep ways, water takes the first clockwise from east" {
+  (first, second) = (each(0..8), each(0..8))
+  if first >= second or first % 2 != second % 2 { return }
+
+  var survey = drawn(["999", "959", "999"])
+  for direction in [first, second] {
+    survey.elevations[survey.neighbor(4, direction) else panic("the middle is inland")] = 1.0
+  }
+
+  expect drained(survey).flows[4] == first
+}
+
+test "water takes the lower of two neighbors, even if the drops to them round to one number" {
+  // Interpolation leaves such specks around sea level. A gap makes the middle an edge cell.
+  (speck, corner) = (F32(1e-16), each(F32(9), F32.nan()))
+  sides = Survey { width: 3, height: 3, elevations: [corner, 9, 9, 9, 3, speck, 9, 0, 9] }
+  corners = Survey { width: 3, height: 3, elevations: [corner, 9, 9, 9, 3, 9, 0, 9, speck] }
+  expect inner_arrows(sides) == ["2"]
+  expect inner_arrows(corners) == ["1"]
 }
 
 const open_valley: List<Str> = ["99999", "95555", "95555", "95555", "99999"]

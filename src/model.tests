@@ -1,5 +1,6 @@
 // Terrains for tests, and a slow, plain model of the spec that shares no code with the library.
 
+import math
 import random
 import ./terrain { Terrain }
 
@@ -134,11 +135,33 @@ pub fn Survey.spill_levels(self) -> List<F32> {
   levels
 }
 
-// Returns the drop from a cell to a neighbor, over the distance between them.
-pub fn Survey.slope(self, levels: [F32], cell: Int, direction: Int) -> F64? {
-  neighbor = try @neighbor(cell, direction)
-  (eastward, southward) = compass[direction]
-  (F64(levels[cell]) - F64(levels[neighbor])) / F64(eastward).hypot(F64(southward))
+// A step down to a neighbor. Its length, squared, is 1 across a side and 2 across a corner.
+data Descent { direction: Int, from: F64, to: F64, length_squared: F64 }
+
+// Compares the squares of two slopes. They're multiplied out, so that nothing is rounded.
+fn Descent.is_steeper_than(self, other: Descent) -> Bool {
+  var difference = math.ExactSum.new()
+  for (descent, weight) in [(self, other.length_squared), (other, -@length_squared)] {
+    difference.add_product(weight * descent.from, descent.from)
+    difference.add_product(weight * descent.from, -2.0 * descent.to)
+    difference.add_product(weight * descent.to, descent.to)
+  }
+
+  difference.value() > 0.0
+}
+
+// Returns the first direction that's as steep as any, or none if no neighbor is lower.
+pub fn Survey.way_down(self, levels: [F32], cell: Int) -> Int? {
+  descents = List.filled_by(8, direction => direction).filter_map(direction => {
+    (from, to) = (F64(levels[cell]), F64(levels[try @neighbor(cell, direction)]))
+    if to >= from { return none }
+    (eastward, southward) = compass[direction]
+    Descent { direction, from, to, length_squared: F64(eastward.pow(2) + southward.pow(2)) }
+  })
+
+  descents.first_where(
+    descent => not descents.any(rival => rival.is_steeper_than(descent))
+  )?.direction
 }
 
 // Returns the fewest steps from each valid cell, over its own level, to one that `is_goal` picks. A

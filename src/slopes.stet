@@ -1,6 +1,6 @@
 // Sends the water of each cell to its steepest downhill neighbor.
 
-import ./grid { Cell, Direction, Grid, directions }
+import ./grid { Cell, Direction, Grid, east, southeast }
 import ./terrain { Land }
 
 // A cell's flow is one of the eight directions, or else one of these.
@@ -104,23 +104,36 @@ inline fn steepest(level: F32, otherwise: u8, level_toward: fn(Direction) -> F32
     result == otherwise and every direction: Direction { not level_toward(direction) < level }
   }
 
-  var best = otherwise, best_slope = 0.0
-  for done, direction in directions {
-    invariant if best < 8 {
-      level_toward(best) < level
-    } else {
-      best == otherwise and every way: Direction { way >= done or not level_toward(way) < level }
-    }
+  // Drops to different levels can round to one number. So neighbors that are equally far away are
+  // compared by their levels, and only the best side and the best corner by their slopes.
+  (side, side_level) = lowest(level, otherwise, east, level_toward)
+  (corner, corner_level) = lowest(level, otherwise, southeast, level_toward)
 
+  // In 64 bits, no drop between two elevations overflows.
+  side_slope = F64(level) - F64(side_level)
+  corner_slope = (F64(level) - F64(corner_level)) * corner_factor
+  is_side = (side < 8) & (side_slope > corner_slope)
+  is_corner = (corner < 8) & (corner_slope > side_slope)
+  if is_side { side } else if is_corner { corner } else { min(side, corner) }
+}
+
+// Looks in every second direction from `first`, and returns the first that leads lowest, with the
+// level there. If none leads below `level`, it returns `otherwise` and `level`.
+inline fn lowest(
+  level: F32,
+  otherwise: u8,
+  first: Direction,
+  level_toward: fn(Direction) -> F32,
+) -> (u8, F32) {
+  require otherwise >= 8, first < 2
+
+  var best = otherwise, best_level = level
+  for turns in 0..4 {
+    direction = first + u8(2 * turns)
     next = level_toward(direction)
-
-    // In 64 bits, no drop between two elevations overflows.
-    drop = F64(level) - F64(next)
-    slope = if direction % 2 == 0 { drop } else { drop * corner_factor }
-    is_best = (next < level) & ((best == otherwise) | (slope > best_slope))
-    best = if is_best { direction } else { best }
-    best_slope = if is_best { slope } else { best_slope }
+    best = if next < best_level { direction } else { best }
+    best_level = if next < best_level { next } else { best_level }
   }
 
-  best
+  (best, best_level)
 }

@@ -34,11 +34,10 @@ test "no neighbor is steeper than the one that's taken" (sample: Sample) {
       continue
     }
 
-    slopes = directions.map(direction => survey.slope(survey.elevations, cell, direction) else 0.0)
     expected = if survey.sinks.has(u32(cell)) {
       into_sink
-    } else if slopes.any(slope => slope > 0.0) {
-      u8(slopes.find_where(slope => slopes.all(other => other <= slope)) else panic("no steepest"))
+    } else if survey.way_down(survey.elevations, cell) is some(direction) {
+      u8(direction)
     } else if survey.is_exit(cell) {
       off_edge
     } else {
