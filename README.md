@@ -65,6 +65,9 @@ defines their words.
 - No cell is lowered, and none ends above the highest ground on any route from it to an edge or a sink.
 - A marked sink keeps its water. Any other valid cell sends it to a lower neighbor on the filled
   grid, if it has one. If not, an edge cell is an outlet, and an inland one sends it to a level neighbor.
+- That lower neighbor is the steepest. Of two sides, or two corners, water takes the lower, or else
+  the first clockwise from east. A side and a corner are compared by their slopes in 64-bit floats, so
+  the proof doesn't say which is taken if those agree to about 15 digits.
 - Water crosses a flat in the fewest steps. Of the ways that take as few, each step goes to the cell
   farthest from higher ground, then to a side before a corner, and then to the first clockwise from east.
 - Following the directions from any valid cell ends at an edge or a sink, which is the one in `outlets`.
@@ -75,7 +78,7 @@ defines their words.
   none panics, if it has the memory.
 
 ## What's only tested
-- That the lower neighbor is the steepest, and how a tie between equally steep ones is broken.
+- That a side and a corner whose slopes round to one number count as a tie.
 - Which reason a refusal gives, and which cell it names.
 - The C interface and the small caller. Overlapping grids are checked for on every call, but it's up
   to you to pass true sizes.

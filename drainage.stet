@@ -7,7 +7,7 @@ import ./src/flats { cross_flats, is_best_way, is_measured, unreached }
 import ./src/rivers { count_upstream, find_outlets, no_outlet }
 import ./src/rules {
   Landmark, Steps, is_nearer, is_within, ends_at, is_acceptable, is_at, is_best_crossing, is_escape,
-  is_held_up_to, is_outlet, is_right_flow, is_valid, reaches, tributary_total,
+  is_held_up_to, is_outlet, is_right_flow, is_sink, is_steepest, is_valid, reaches, tributary_total,
 }
 import ./src/slopes { Ranks, follow_slopes, is_loop_free, no_flow }
 import ./src/terrain { Land, Problem, Terrain }
@@ -63,6 +63,15 @@ export fn drain(
   claim if succeeds {
     every cell in 0..size {
       if is_valid(terrain, cell) { is_right_flow(terrain, filled, cell, flows[cell]) }
+    }
+  }
+
+  // Water that has a way down takes the steepest, and a tie goes to the first clockwise from east.
+  claim if succeeds {
+    every cell in 0..size {
+      if is_valid(terrain, cell) and not is_sink(terrain, cell) {
+        is_steepest(terrain, filled, cell, flows[cell])
+      }
     }
   }
 
@@ -130,6 +139,14 @@ export fn drain(
 
   prove every cell in 0..size {
     if is_valid(terrain, cell) { is_right_flow(terrain, filled, cell, flows[cell]) }
+  } by {
+    flow_is_right(terrain, land, filled, cell, sloped[cell], flows[cell])
+  }
+
+  prove every cell in 0..size {
+    if is_valid(terrain, cell) and not is_sink(terrain, cell) {
+      is_steepest(terrain, filled, cell, flows[cell])
+    }
   } by {
     flow_is_right(terrain, land, filled, cell, sloped[cell], flows[cell])
   }

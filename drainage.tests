@@ -122,6 +122,21 @@ test "water takes the lower of two neighbors, even if the drops to them round to
   expect inner_arrows(corners) == ["1"]
 }
 
+// Returns the arrow of a cell whose only ways down are east and northwest.
+fn side_or_corner(level: F32, side: F32, corner: F32) -> Text {
+  var elevations = List.filled(9, level)
+  (elevations[5], elevations[0]) = (side, corner)
+  inner_arrows(Survey { width: 3, height: 3, elevations })[0]
+}
+
+// The ratios of these drops are within 1e-11 of √2, on either side, which 32 bits couldn't tell
+// apart. In the last, the slopes round to one 64-bit number, and that counts as a tie.
+test side_or_corner {
+  275_807.0, 80_782.0, 0.0      => "6"
+  665_857.0, 195_025.0, 0.0     => "7"
+  665_857.0, 195_025.0, 7.51e-7 => "6"
+}
+
 const open_valley: List<Str> = ["99999", "95555", "95555", "95555", "99999"]
 
 test "water leaves a level valley by the outlet in its middle" {

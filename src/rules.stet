@@ -78,6 +78,34 @@ pub spec fn is_right_flow(terrain: Terrain, filled: [F32], cell: Int, flow: u8) 
   neighbor(terrain, cell, flow) is some(next) and filled[next] == filled[cell]
 }
 
+// The drop from one level to another, over the length of a step in that direction, in 64-bit
+// floats.
+pub spec fn slope(from: F32, direction: Int, to: F32) -> F64 {
+  drop = F64(from) - F64(to)
+  if direction % 2 == 0 { drop } else { drop * 0.7071067811865476 }
+}
+
+// Says that water at `level` prefers one way down to a rival. If the two steps are equally long, it
+// takes the one that ends lower, or else the first clockwise from east, and nothing is rounded. A
+// side and a corner are never truly as steep as each other, since √2 isn't a fraction.
+pub spec fn prefers(level: F32, way: Int, way_level: F32, rival: Int, rival_level: F32) -> Bool {
+  if way % 2 == rival % 2 {
+    way_level < rival_level or (way_level == rival_level and way <= rival)
+  } else {
+    slope(level, way, way_level) >= slope(level, rival, rival_level)
+  }
+}
+
+// Says that a flow is preferred to every way down from its cell.
+pub spec fn is_steepest(terrain: Terrain, filled: [F32], cell: Int, flow: u8) -> Bool {
+  every direction in 0..8 {
+    if neighbor(terrain, cell, direction) is some(rival) and filled[rival] < filled[cell] {
+      neighbor(terrain, cell, flow) is some(next)
+        and prefers(filled[cell], flow, filled[next], direction, filled[rival])
+    }
+  }
+}
+
 pub spec fn is_outlet(flow: u8) -> Bool { flow == off_edge or flow == into_sink }
 
 // Says that following the directions from a cell ends at `outlet` after so many steps.

@@ -1,6 +1,9 @@
 // Sends the water of each cell to its steepest downhill neighbor.
 
+part proofs/slopes
+
 import ./grid { Cell, Direction, Grid, east, southeast }
+import ./rules { prefers, slope }
 import ./terrain { Land }
 
 // A cell's flow is one of the eight directions, or else one of these.
@@ -48,14 +51,27 @@ pub spec fn is_sloped(land: Land, filled: [F32], cell: Cell, flow: u8) -> Bool {
     }
 }
 
+// Says that a flow is preferred to every way down, unless the cell is a gap or a sink.
+pub spec fn is_best_descent(land: Land, filled: [F32], cell: Cell, flow: u8) -> Bool {
+  land.kinds[cell] is :missing | :sink or every direction: Direction {
+    if land.neighbor(cell, direction) is some(rival) and filled[rival] < filled[cell] {
+      flow < 8
+        and land.neighbor(cell, flow) is some(next)
+        and prefers(filled[cell], flow, filled[next], direction, filled[rival])
+    }
+  }
+}
+
 pub fn follow_slopes(land: Land, filled: [F32], edit flows: [u8]) {
   require filled.size == land.grid.size, flows.size == land.grid.size
 
   claim every cell, flow in flows { is_sloped(land, filled, cell, flow) }
+  claim every cell, flow in flows { is_best_descent(land, filled, cell, flow) }
 
   descend_as_if_inland(land.grid, filled, edit flows)
   for cell, kind in land.kinds {
     invariant every other in 0..cell { is_sloped(land, filled, other, flows[other]) }
+    invariant every other in 0..cell { is_best_descent(land, filled, other, flows[other]) }
 
     match kind {
       :inland => {}
@@ -80,7 +96,14 @@ simd fn descend_as_if_inland(grid: Grid, filled: [F32], edit flows: [u8]) {
 }
 
 spec fn is_descent(grid: Grid, filled: [F32], cell: Int, flow: u8) -> Bool {
-  if flow < 8 { return filled[cell + grid.offset(flow)] < filled[cell] }
+  if flow < 8 {
+    next = filled[cell + grid.offset(flow)]
+    return next < filled[cell] and every direction in 0..8 {
+      rival = filled[cell + grid.offset(direction)]
+      if rival < filled[cell] { prefers(filled[cell], flow, next, direction, rival) }
+    }
+  }
+
   flow == on_flat
     and every direction in 0..8 { not filled[cell + grid.offset(direction)] < filled[cell] }
 }
@@ -89,6 +112,7 @@ fn descend_from_edge(land: Land, filled: [F32], cell: Cell) -> u8 {
   require filled.size == land.grid.size, cell < filled.size
 
   claim if land.kinds[cell] is :edge { is_sloped(land, filled, cell, result) }
+  claim is_best_descent(land, filled, cell, result)
 
   steepest(filled[cell], off_edge, direction => filled[land.neighbor(cell, direction) else cell])
 }
@@ -104,10 +128,30 @@ inline fn steepest(level: F32, otherwise: u8, level_toward: fn(Direction) -> F32
     result == otherwise and every direction: Direction { not level_toward(direction) < level }
   }
 
+  claim every rival: Direction {
+    if level_toward(rival) < level {
+      result < 8 and prefers(level, result, level_toward(result), rival, level_toward(rival))
+    }
+  }
+
   // Drops to different levels can round to one number. So neighbors that are equally far away are
   // compared by their levels, and only the best side and the best corner by their slopes.
   (side, side_level) = lowest(level, otherwise, east, level_toward)
   (corner, corner_level) = lowest(level, otherwise, southeast, level_toward)
+
+  prove every rival: Direction {
+    if level_toward(rival) < level {
+      slope(level, rival, if rival % 2 == 0 { side_level } else { corner_level })
+        >= slope(level, rival, level_toward(rival))
+    }
+  } by {
+    lower_is_no_less_steep(
+      level,
+      rival,
+      if rival % 2 == 0 { side_level } else { corner_level },
+      level_toward(rival),
+    )
+  }
 
   // In 64 bits, no drop between two elevations overflows.
   side_slope = F64(level) - F64(side_level)
@@ -127,8 +171,35 @@ inline fn lowest(
 ) -> (u8, F32) {
   require otherwise >= 8, first < 2
 
+  claim if result.0 < 8 {
+    result.0 % 2 == first and identical(result.1, level_toward(result.0)) and result.1 < level
+  } else {
+    result.0 == otherwise and identical(result.1, level)
+  }
+
+  claim every rival: Direction {
+    if rival % 2 == first and level_toward(rival) < level {
+      result.0 < 8 and prefers(level, result.0, result.1, rival, level_toward(rival))
+    }
+  }
+
   var best = otherwise, best_level = level
   for turns in 0..4 {
+    invariant if best < 8 {
+      best % 2 == first
+        and best < 2 * turns
+        and identical(best_level, level_toward(best))
+        and best_level < level
+    } else {
+      best == otherwise and identical(best_level, level)
+    }
+
+    invariant every rival: Direction {
+      if rival < 2 * turns and rival % 2 == first and level_toward(rival) < level {
+        best < 8 and prefers(level, best, best_level, rival, level_toward(rival))
+      }
+    }
+
     direction = first + u8(2 * turns)
     next = level_toward(direction)
     best = if next < best_level { direction } else { best }

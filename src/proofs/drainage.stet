@@ -62,6 +62,7 @@ proof fn flow_is_right(
 ) {
   require land.describes(terrain), filled.size == land.grid.size, is_valid(terrain, cell)
   require slopes.is_sloped(land, filled, cell, sloped)
+  require slopes.is_best_descent(land, filled, cell, sloped)
   require if sloped == slopes.on_flat {
     flow < 8 and land.neighbor(cell, flow) is some(next) and filled[next] == filled[cell]
   } else {
@@ -69,6 +70,7 @@ proof fn flow_is_right(
   }
 
   claim is_right_flow(terrain, filled, cell, flow)
+  claim is_sink(terrain, cell) or is_steepest(terrain, filled, cell, flow)
 
   neighbors_are_as_defined(terrain, land, cell)
 }
