@@ -15,6 +15,8 @@ None.
 6. A terrain that's refused leaves my grids as they were, and no terrain crashes my job.
 7. Water crosses a flat in the fewest steps, and at every step takes the cell that the rule for ties
    names.
+8. Water that has a way down takes the steepest, unless it's in a marked sink.
+9. A refusal's reason is true of what I passed, and any cell that it names is at fault.
 
 ## Other rules
 - Elevations are 32-bit floats, and cells are square, with eight neighbors each.
@@ -37,3 +39,6 @@ None.
 - A terrain is refused if a side is negative, if it or one of its sides has over 4,294,967,295 cells,
   if a grid is the wrong size, if a valid cell is infinite, or if a sink is outside it or has no data.
   A terrain with no cells, or no valid ones, is accepted.
+- Of several faults, a refusal gives the first of these: a negative side, too many cells, the wrong
+  number of elevations, the lowest numbered infinite cell, the first bad sink in the job's list, and
+  an output grid of the wrong size.

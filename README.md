@@ -76,9 +76,10 @@ defines their words.
 - Cells with no data get what the table says.
 - A call is refused just when NOTES.md says, and then the grids are unchanged. Every call ends, and
   none panics, if it has the memory.
+- A refusal's reason is true, and any cell that it names is at fault. Of several faults, it gives the
+  first in NOTES.md's order.
 
 ## What's only tested
 - That a side and a corner whose slopes round to one number count as a tie.
-- Which reason a refusal gives, and which cell it names.
 - The C interface and the small caller. Overlapping grids are checked for on every call, but it's up
   to you to pass true sizes.

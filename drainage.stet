@@ -6,8 +6,9 @@ import ./src/fill { fill_hollows, is_least_raised }
 import ./src/flats { cross_flats, is_best_way, is_measured, unreached }
 import ./src/rivers { count_upstream, find_outlets, no_outlet }
 import ./src/rules {
-  Landmark, Steps, is_nearer, is_within, ends_at, is_acceptable, is_at, is_best_crossing, is_escape,
-  is_held_up_to, is_outlet, is_right_flow, is_sink, is_steepest, is_valid, reaches, tributary_total,
+  Landmark, Steps, is_nearer, is_within, ends_at, has_fault, has_no_fault_before, is_acceptable,
+  is_at, is_best_crossing, is_escape, is_held_up_to, is_outlet, is_right_flow, is_sink, is_steepest,
+  is_valid, reaches, tributary_total,
 }
 import ./src/slopes { Ranks, follow_slopes, is_loop_free, no_flow }
 import ./src/terrain { Land, Problem, Terrain }
@@ -45,6 +46,15 @@ export fn drain(
       and flows == old flows
       and counts == old counts
       and outlets == old outlets
+  }
+
+  // A refusal names the terrain's first fault. If it has none, one of the four grids is to blame.
+  claim if fails problem {
+    if is_acceptable(terrain) {
+      problem is :wrong_grid_size
+    } else {
+      has_fault(terrain, problem) and has_no_fault_before(terrain, problem)
+    }
   }
 
   // No cell is lowered.

@@ -203,3 +203,42 @@ test "each of the grids has to be the terrain's size" {
   expect grids.drain(drawn(["12"]).terrain()) fails :wrong_grid_size
   expect grids == before
 }
+
+fn refusal(terrain: Terrain, grid_size: Size) -> Problem? {
+  var grids = Grids(grid_size)
+  grids.drain(terrain) catch problem {
+    expect grids == Grids(grid_size)
+    return problem
+  }
+
+  none
+}
+
+test "as a terrain's faults are mended one by one, each refusal names the next" {
+  (infinity, gap) = (F32.infinity(), F32.nan())
+  var survey = Survey {
+    width: 1 << 32,
+    height: -1,
+    elevations: [gap, -infinity, 1, infinity],
+    sinks: [2, 9, 0, 4],
+  }
+
+  expect refusal(survey.terrain(), 5) == :negative_size
+  survey.height = 0
+  expect refusal(survey.terrain(), 5) == :too_many_cells
+  survey.width = (1 << 32) - 1
+  expect refusal(survey.terrain(), 5) == :wrong_grid_size
+  (survey.width, survey.height) = (2, 2)
+  expect refusal(survey.terrain(), 5) == :infinite_elevation(1)
+  survey.elevations[1] = 1.0
+  expect refusal(survey.terrain(), 5) == :infinite_elevation(3)
+  survey.elevations[3] = 1.0
+  expect refusal(survey.terrain(), 5) == :sink_outside_grid(9)
+  survey.sinks[1] = 1
+  expect refusal(survey.terrain(), 5) == :sink_without_data(0)
+  survey.sinks[2] = 1
+  expect refusal(survey.terrain(), 5) == :sink_outside_grid(4)
+  survey.sinks[3] = 3
+  expect refusal(survey.terrain(), 5) == :wrong_grid_size
+  expect refusal(survey.terrain(), 4) is none
+}

@@ -2,7 +2,7 @@
 // spec, and call none of the code that they judge.
 
 import ./slopes { into_sink, off_edge }
-import ./terrain { Terrain }
+import ./terrain { Problem, Terrain }
 
 pub spec fn is_valid(terrain: Terrain, cell: Int) -> Bool {
   0 <= cell < terrain.elevations.size
@@ -43,6 +43,41 @@ pub spec fn is_acceptable(terrain: Terrain) -> Bool {
       elevation.is_finite() or not is_valid(terrain, cell)
     }
     and every sink in terrain.sinks { is_valid(terrain, sink) }
+}
+
+// Says that a reason for refusing a terrain is true of it, and that any cell it names is at fault.
+pub spec fn has_fault(terrain: Terrain, problem: Problem) -> Bool {
+  size = terrain.width * terrain.height
+  match problem {
+    :negative_size => terrain.width < 0 or terrain.height < 0
+    :too_many_cells => terrain.width >= 1 << 32 or terrain.height >= 1 << 32 or size >= 1 << 32
+    :wrong_grid_size => terrain.elevations.size != size
+    :infinite_elevation(cell) =>
+      is_valid(terrain, cell) and not terrain.elevations[cell].is_finite()
+    :sink_outside_grid(cell) => is_sink(terrain, cell) and cell >= size
+    :sink_without_data(cell) =>
+      is_sink(terrain, cell) and cell < size and not is_valid(terrain, cell)
+  }
+}
+
+// A fault's place in the order of reporting. The sizes come first, then the cells by their numbers,
+// and then the sinks as they're listed.
+pub spec fn precedence(terrain: Terrain, problem: Problem) -> Int {
+  match problem {
+    :negative_size => 0
+    :too_many_cells => 1
+    :wrong_grid_size => 2
+    :infinite_elevation(cell) => 3 + cell
+    :sink_outside_grid(cell) | :sink_without_data(cell) => {
+      3 + terrain.elevations.size + (terrain.sinks.find(cell) else terrain.sinks.size)
+    }
+  }
+}
+
+pub spec fn has_no_fault_before(terrain: Terrain, problem: Problem) -> Bool {
+  every other: Problem {
+    if has_fault(terrain, other) { precedence(terrain, problem) <= precedence(terrain, other) }
+  }
 }
 
 // Says that a route leads from a cell to an edge or a sink, over ground that's nowhere above

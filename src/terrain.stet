@@ -18,6 +18,9 @@ pub data Terrain {
 }
 
 // Why a terrain was refused. A case that holds a number names the cell at fault.
+//
+// Of several faults, the first in this order is given, with the lowest numbered infinite cell. But
+// the sinks are checked one by one as they're listed, and the output grids are checked last of all.
 pub type Problem =
   | negative_size
   // The grid, or one of its sides, has more than max_cells.
@@ -85,6 +88,8 @@ pub spec fn Land.describes(self, terrain: Terrain) -> Bool {
 pub fn Land.new(terrain: Terrain) -> Land fails Problem {
   claim succeeds == rules.is_acceptable(terrain)
   claim if succeeds { result.describes(terrain) }
+  claim if fails problem { rules.has_fault(terrain, problem) }
+  claim if fails problem { rules.has_no_fault_before(terrain, problem) }
 
   grid = terrain.grid()
   var kinds = List.filled(grid.size, Kind.inland)
