@@ -35,7 +35,7 @@ pub type Problem =
 export fn Problem.message(self) -> Str {
   match self {
     :negative_size => "the width or the height is negative"
-    :too_many_cells => "the grid has more than 4,294,967,295 cells"
+    :too_many_cells => "the grid, or one of its sides, has more than 4,294,967,295 cells"
     :wrong_grid_size => "a grid doesn't have width * height cells"
     :infinite_elevation(_) => "an elevation is infinite"
     :sink_outside_grid(_) => "a sink is outside the grid"

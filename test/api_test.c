@@ -57,17 +57,42 @@ static void test_gaps_are_left_out(void) {
   assert(counts[6] + counts[9] == size - 2);
 }
 
-static void test_a_refusal_says_why(void) {
-  drainage_Terrain terrain = terrain_of(valley);
-  terrain.sinks = (drainage_U32Slice){(const uint32_t[]){size}, 1};
+static drainage_Problem expect_refusal(drainage_Terrain terrain, int kind, const char *words) {
   drainage_NothingOrProblem result = drain(terrain);
   assert(result.kind == drainage_NothingOrProblem_failed && flows[0] == 0xAB);
-  assert(result.failed.kind == drainage_Problem_sink_outside_grid);
-  assert(result.failed.sink_outside_grid == size);
+  assert(result.failed.kind == kind);
 
-  const char *expected = "a sink is outside the grid";
   drainage_Str message = drainage_Problem_message(&result.failed);
-  assert(message.size == strlen(expected) && memcmp(message.data, expected, message.size) == 0);
+  assert(message.size == strlen(words) && memcmp(message.data, words, message.size) == 0);
+  return result.failed;
+}
+
+static void test_a_refusal_says_which_size_is_wrong(void) {
+  expect_refusal((drainage_Terrain){.width = 1, .height = INT64_MIN}, drainage_Problem_negative_size,
+                 "the width or the height is negative");
+  expect_refusal((drainage_Terrain){.width = 1, .height = 1}, drainage_Problem_wrong_grid_size,
+                 "a grid doesn't have width * height cells");
+
+  const char *too_many = "the grid, or one of its sides, has more than 4,294,967,295 cells";
+  expect_refusal((drainage_Terrain){.width = 65536, .height = 65536}, drainage_Problem_too_many_cells, too_many);
+  expect_refusal((drainage_Terrain){.width = 0, .height = INT64_MAX}, drainage_Problem_too_many_cells, too_many);
+}
+
+static void test_a_refusal_names_the_cell_at_fault(void) {
+  float elevations[size] = {[3] = NAN, [7] = -INFINITY};
+  drainage_Terrain terrain = terrain_of(elevations);
+  drainage_Problem problem =
+      expect_refusal(terrain, drainage_Problem_infinite_elevation, "an elevation is infinite");
+  assert(problem.infinite_elevation == 7);
+
+  elevations[7] = 0;
+  terrain.sinks = (drainage_U32Slice){(const uint32_t[]){size}, 1};
+  problem = expect_refusal(terrain, drainage_Problem_sink_outside_grid, "a sink is outside the grid");
+  assert(problem.sink_outside_grid == size);
+
+  terrain.sinks = (drainage_U32Slice){(const uint32_t[]){6, 3}, 2};
+  problem = expect_refusal(terrain, drainage_Problem_sink_without_data, "a sink is on a cell that has no data");
+  assert(problem.sink_without_data == 3);
 }
 
 static void test_an_empty_terrain_needs_no_memory(void) {
@@ -87,7 +112,8 @@ int main(void) {
   test_false_pits_are_filled();
   test_a_sink_keeps_its_water();
   test_gaps_are_left_out();
-  test_a_refusal_says_why();
+  test_a_refusal_says_which_size_is_wrong();
+  test_a_refusal_names_the_cell_at_fault();
   test_an_empty_terrain_needs_no_memory();
   test_overlapping_grids_stop_the_call();
   puts("api: passed");
