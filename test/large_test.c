@@ -1,13 +1,15 @@
 // Drains large terrains of several shapes, checks every cell of the answers, and prints the times.
-// The only argument is the number of cells on a side.
+// The only argument is the number of cells on a side. It also drains strips of every small width,
+// since the built library works in vectors, and a row can end anywhere in one.
 #include "drainage.h"
 #include <assert.h>
 #include <math.h>
 #include <stdio.h>
 #include <stdlib.h>
+#include <string.h>
 #include <time.h>
 
-static int64_t side;
+static int64_t width, height;
 
 // Returns a number from 0 to 1 that depends only on the arguments.
 static double noise(int64_t x, int64_t y, int64_t seed) {
@@ -17,75 +19,165 @@ static double noise(int64_t x, int64_t y, int64_t seed) {
 }
 
 static float hills(int64_t x, int64_t y) {
-  double height = 0;
+  double level = 0;
   for (int64_t span = 1; span <= 512; span *= 2) {
     int64_t i = x / span, j = y / span;
     double u = (double)(x % span) / span, v = (double)(y % span) / span;
-    height += span * ((1 - v) * ((1 - u) * noise(i, j, span) + u * noise(i + 1, j, span)) +
+    level += span * ((1 - v) * ((1 - u) * noise(i, j, span) + u * noise(i + 1, j, span)) +
                       v * ((1 - u) * noise(i, j + 1, span) + u * noise(i + 1, j + 1, span)));
   }
-  return (float)height;
+  return (float)level;
 }
 
 static float islands(int64_t x, int64_t y) {
-  float height = hills(x, y);
-  return height < 400 ? NAN : floorf(height / 4);
+  float level = hills(x, y);
+  return level < 400 ? NAN : floorf(level / 4);
 }
 
+static float terraces(int64_t x, int64_t y) { return floorf(hills(x, y) / 16) - 32; }
+static float rubble(int64_t x, int64_t y) { return (float)floor(noise(x, y, 0) * 5); }
+static float specks(int64_t x, int64_t y) { return rubble(x, y) < 3 ? rubble(x, y) * 1e-17f : 3; }
 static float static_noise(int64_t x, int64_t y) { return (float)noise(x, y, 0); }
 static float plain(int64_t x, int64_t y) { return (void)x, (void)y, 1; }
 
 // One level channel winds between walls, from a gap in the west border through half of all cells.
 static float maze(int64_t x, int64_t y) {
   if (x == 0 && y == 1) return 0;
-  if (x == 0 || y == 0 || x == side - 1 || y == side - 1) return 9;
-  return y % 2 == 1 || x == (y % 4 == 2 ? side - 2 : 1) ? 1 : 9;
+  if (x == 0 || y == 0 || x == width - 1 || y == height - 1) return 9;
+  return y % 2 == 1 || x == (y % 4 == 2 ? width - 2 : 1) ? 1 : 9;
 }
 
+// A shape, with the shares of its cells that are marked as sinks, and that hold `no_data`.
+typedef struct {
+  const char *name;
+  float (*shape)(int64_t, int64_t);
+  double sink_share, gap_share;
+  float no_data;
+} Survey;
+
+static const Survey surveys[] = {
+  {.name = "hills", .shape = hills},
+  {.name = "islands", .shape = islands},
+  {.name = "noise", .shape = static_noise},
+  {.name = "plain", .shape = plain},
+  {.name = "maze", .shape = maze},
+  {.name = "karst", .shape = islands, .sink_share = 0.001, .gap_share = 0.001, .no_data = -9999},
+  {.name = "terraces", .shape = terraces, .sink_share = 0.0005, .gap_share = 0.0005, .no_data = 9999},
+  {.name = "rubble", .shape = rubble, .sink_share = 0.02, .gap_share = 0.02, .no_data = 2.5},
+  {.name = "specks", .shape = specks},
+};
+
+static drainage_Terrain terrain;
 static float *elevations, *filled;
 static uint8_t *flows;
 static uint32_t *counts, *outlets;
+static bool *is_sink;
 
-// Returns the valid cell in a direction, or -1.
-static int64_t neighbor(int64_t x, int64_t y, int direction) {
-  x += (const int[]){1, 1, 0, -1, -1, -1, 0, 1}[direction];
-  y += (const int[]){0, 1, 1, 1, 0, -1, -1, -1}[direction];
-  bool is_inside = x >= 0 && x < side && y >= 0 && y < side;
-  return is_inside && !isnan(elevations[y * side + x]) ? y * side + x : -1;
+static void *allocate_grid(size_t item_size) {
+  void *grid = malloc(width * height * item_size);
+  assert(grid);
+  return grid;
+}
+
+static bool is_valid(int64_t cell) {
+  return !isnan(elevations[cell]) && !(terrain.no_data.is_some && elevations[cell] == terrain.no_data.value);
+}
+
+// The valid cell in each direction, or -1, and the range of those cells' filled levels.
+typedef struct { int64_t toward[8]; bool is_edge; float lowest, highest; } Neighbors;
+
+static Neighbors neighbors_of(int64_t cell) {
+  static const int eastward[] = {1, 1, 0, -1, -1, -1, 0, 1}, southward[] = {0, 1, 1, 1, 0, -1, -1, -1};
+  Neighbors around = {.lowest = INFINITY, .highest = -INFINITY};
+  int64_t column = cell % width, row = cell / width;
+  for (int direction = 0; direction < 8; direction++) {
+    int64_t x = column + eastward[direction], y = row + southward[direction], other = y * width + x;
+    if (x >= 0 && x < width && y >= 0 && y < height && is_valid(other)) {
+      around.toward[direction] = other;
+      if (filled[other] < around.lowest) around.lowest = filled[other];
+      if (filled[other] > around.highest) around.highest = filled[other];
+    } else {
+      around.toward[direction] = -1;
+      around.is_edge = true;
+    }
+  }
+  return around;
+}
+
+// Says that a way down is steeper than its rival. Squaring the drops leaves √2 out of it.
+static bool is_steeper(int64_t cell, const Neighbors *around, int way, int rival) {
+  float way_level = filled[around->toward[way]], rival_level = filled[around->toward[rival]];
+  if (way % 2 == rival % 2) return way_level < rival_level;
+  double drop = (double)filled[cell] - way_level, rival_drop = (double)filled[cell] - rival_level;
+  return drop * drop * (1 + rival % 2) > rival_drop * rival_drop * (1 + way % 2);
+}
+
+static int way_down(int64_t cell, const Neighbors *around) {
+  int best = -1;
+  for (int way = 0; way < 8; way++) {
+    int64_t next = around->toward[way];
+    if (next < 0 || filled[next] >= filled[cell]) continue;
+    if (best < 0 || is_steeper(cell, around, way, best)) best = way;
+  }
+  return best;
 }
 
 // Each check looks only at a cell and its neighbors. They rule out a loop too, since counts grow
 // along every step.
-static void check_cell(int64_t x, int64_t y) {
-  int64_t cell = y * side + x, upstream = 1;
-  bool is_edge = false;
-  float lowest = INFINITY;
+static void check_cell(int64_t cell) {
+  Neighbors around = neighbors_of(cell);
+  bool is_drained = is_sink[cell] || around.is_edge || around.lowest < elevations[cell];
+  assert(filled[cell] == (is_drained ? elevations[cell] : around.lowest));
+
+  if (is_sink[cell]) assert(flows[cell] == drainage_into_sink);
+  else if (around.lowest < filled[cell]) assert(flows[cell] == way_down(cell, &around));
+  else if (around.is_edge) assert(flows[cell] == drainage_off_edge);
+  else assert(flows[cell] < 8 && filled[around.toward[flows[cell]]] == filled[cell]);
+
+  int64_t upstream = 1;
   for (int direction = 0; direction < 8; direction++) {
-    int64_t other = neighbor(x, y, direction);
-    if (other < 0) {
-      is_edge = true;
+    int64_t other = around.toward[direction];
+    if (other >= 0 && flows[other] == (direction + 4) % 8) upstream += counts[other];
+  }
+
+  assert(counts[cell] == upstream);
+  assert(outlets[cell] == (flows[cell] < 8 ? outlets[around.toward[flows[cell]]] : cell));
+}
+
+static void check_grids(void) {
+  size_t valid = 0, drained = 0;
+  for (int64_t cell = 0; cell < width * height; cell++) {
+    if (is_valid(cell)) {
+      check_cell(cell);
+      valid++;
+      if (outlets[cell] == cell) drained += counts[cell];
     } else {
-      if (filled[other] < lowest) lowest = filled[other];
-      if (flows[other] == (direction + 4) % 8) upstream += counts[other];
+      assert(memcmp(&filled[cell], &elevations[cell], sizeof(float)) == 0);
+      assert(flows[cell] == drainage_no_flow && counts[cell] == 0 && outlets[cell] == drainage_no_outlet);
     }
   }
 
-  assert(filled[cell] == (is_edge || lowest < elevations[cell] ? elevations[cell] : lowest));
-  assert(counts[cell] == upstream);
-  if (flows[cell] == drainage_off_edge) {
-    assert(is_edge && outlets[cell] == cell);
-  } else {
-    assert(flows[cell] < 8);
-    int64_t next = neighbor(x, y, flows[cell]);
-    assert(next >= 0 && filled[next] <= filled[cell] && outlets[next] == outlets[cell]);
-  }
+  assert(drained == valid);
 }
 
-static void try_shape(const char *name, float (*shape)(int64_t, int64_t)) {
-  size_t size = side * side;
-  for (size_t cell = 0; cell < size; cell++) elevations[cell] = shape(cell % side, cell / side);
+// Drains and checks a survey at the current width and height. Returns the seconds that the call took.
+static double try_survey(const Survey *survey) {
+  size_t size = width * height, sink_count = 0;
+  elevations = allocate_grid(sizeof *elevations), filled = allocate_grid(sizeof *filled);
+  counts = allocate_grid(sizeof *counts), outlets = allocate_grid(sizeof *outlets);
+  flows = allocate_grid(sizeof *flows), is_sink = allocate_grid(sizeof *is_sink);
+  uint32_t *sinks = allocate_grid(sizeof *sinks);
 
-  drainage_Terrain terrain = {.width = side, .height = side, .elevations = {elevations, size}};
+  terrain = (drainage_Terrain){.width = width, .height = height, .elevations = {elevations, size},
+                               .no_data = {survey->gap_share > 0, survey->no_data}};
+  for (size_t cell = 0; cell < size; cell++) {
+    int64_t x = cell % width, y = cell / width;
+    elevations[cell] = noise(x, y, -1) < survey->gap_share ? survey->no_data : survey->shape(x, y);
+    is_sink[cell] = is_valid(cell) && noise(x, y, -2) < survey->sink_share;
+    if (is_sink[cell]) sinks[sink_count++] = cell;
+  }
+
+  terrain.sinks = (drainage_U32Slice){sinks, sink_count};
   clock_t start = clock();
   drainage_NothingOrProblem result = drainage_drain(
       &terrain, (drainage_MutableF32Slice){filled, size}, (drainage_MutableBytes){flows, size},
@@ -93,30 +185,23 @@ static void try_shape(const char *name, float (*shape)(int64_t, int64_t)) {
   double seconds = (double)(clock() - start) / CLOCKS_PER_SEC;
   assert(result.kind == drainage_NothingOrProblem_ok);
 
-  size_t valid = 0, drained = 0;
-  for (size_t cell = 0; cell < size; cell++) {
-    if (isnan(elevations[cell])) continue;
-    check_cell(cell % side, cell / side);
-    valid++;
-    if (flows[cell] == drainage_off_edge) drained += counts[cell];
-  }
-
-  assert(drained == valid);
-  printf("%-8s %6.2f s, %3.0f ns a cell\n", name, seconds, seconds * 1e9 / size);
+  check_grids();
+  free(elevations), free(filled), free(counts), free(outlets), free(flows), free(is_sink), free(sinks);
+  return seconds;
 }
 
 int main(int argc, char **argv) {
   assert(argc == 2);
-  side = atoi(argv[1]);
-  size_t size = side * side;
-  elevations = malloc(size * sizeof *elevations), filled = malloc(size * sizeof *filled);
-  counts = malloc(size * sizeof *counts), outlets = malloc(size * sizeof *outlets);
-  flows = malloc(size);
-  assert(elevations && filled && counts && outlets && flows);
+  for (size_t i = 0; i < sizeof surveys / sizeof *surveys; i++) {
+    // The name comes first, so that a failure shows which survey it's in.
+    printf("%-8s ", surveys[i].name);
+    fflush(stdout);
+    for (width = 1; width <= 70; width++) {
+      for (height = 1; height <= 81; height *= 3) try_survey(&surveys[i]);
+    }
 
-  try_shape("hills", hills);
-  try_shape("islands", islands);
-  try_shape("noise", static_noise);
-  try_shape("plain", plain);
-  try_shape("maze", maze);
+    width = height = atoi(argv[1]);
+    double seconds = try_survey(&surveys[i]);
+    printf("%6.2f s, %3.0f ns a cell\n", seconds, seconds * 1e9 / (width * height));
+  }
 }
