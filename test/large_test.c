@@ -160,6 +160,57 @@ static void check_grids(void) {
   assert(drained == valid);
 }
 
+static bool is_outfall(int64_t cell) {
+  Neighbors around = neighbors_of(cell);
+  return is_sink[cell] || around.is_edge || around.lowest < filled[cell];
+}
+
+static bool is_foot_of_bank(int64_t cell) { return neighbors_of(cell).highest > filled[cell]; }
+
+// Returns the fewest steps from each cell, over its own level, to a goal, or else UINT32_MAX.
+static uint32_t *steps_to(bool (*is_goal)(int64_t)) {
+  uint32_t *steps = allocate_grid(sizeof *steps), *queue = allocate_grid(sizeof *queue);
+  size_t queued = 0;
+  for (int64_t cell = 0; cell < width * height; cell++) {
+    steps[cell] = is_valid(cell) && is_goal(cell) ? 0 : UINT32_MAX;
+    if (steps[cell] == 0) queue[queued++] = cell;
+  }
+
+  for (size_t i = 0; i < queued; i++) {
+    int64_t cell = queue[i];
+    Neighbors around = neighbors_of(cell);
+    for (int direction = 0; direction < 8; direction++) {
+      int64_t next = around.toward[direction];
+      if (next < 0 || filled[next] != filled[cell] || steps[next] != UINT32_MAX) continue;
+      steps[next] = steps[cell] + 1;
+      queue[queued++] = next;
+    }
+  }
+
+  free(queue);
+  return steps;
+}
+
+static int way_across(int64_t cell, const uint32_t *to_outfall, const uint32_t *to_bank) {
+  static const int sides_first[] = {0, 2, 4, 6, 1, 3, 5, 7};
+  Neighbors around = neighbors_of(cell);
+  int best = -1;
+  for (int i = 0; i < 8; i++) {
+    int64_t next = around.toward[sides_first[i]];
+    if (filled[next] != filled[cell] || to_outfall[next] != to_outfall[cell] - 1) continue;
+    if (best < 0 || to_bank[next] > to_bank[around.toward[best]]) best = sides_first[i];
+  }
+  return best;
+}
+
+static void check_flats(void) {
+  uint32_t *to_outfall = steps_to(is_outfall), *to_bank = steps_to(is_foot_of_bank);
+  for (int64_t cell = 0; cell < width * height; cell++) {
+    if (is_valid(cell) && to_outfall[cell] > 0) assert(flows[cell] == way_across(cell, to_outfall, to_bank));
+  }
+  free(to_outfall), free(to_bank);
+}
+
 // Drains and checks a survey at the current width and height. Returns the seconds that the call took.
 static double try_survey(const Survey *survey) {
   size_t size = width * height, sink_count = 0;
@@ -186,6 +237,7 @@ static double try_survey(const Survey *survey) {
   assert(result.kind == drainage_NothingOrProblem_ok);
 
   check_grids();
+  check_flats();
   free(elevations), free(filled), free(counts), free(outlets), free(flows), free(is_sink), free(sinks);
   return seconds;
 }
