@@ -41,6 +41,30 @@ class DrainAsc(unittest.TestCase):
         self.assertEqual(self.lines("filled")[8], "18 11 16 13 13 13 12 11")
         self.assertEqual(self.lines("outlets")[8], "17 17 17 23 23 23 23 23")
 
+    def test_each_direction_gets_its_esri_code(self):
+        bowl = "ncols 3 nrows 3  9 9 9  9 1 9  9 9 9"
+        self.assertEqual(
+            self.drain(bowl, "1,1"), (0, "cells raised: 0, outlets: 1, cells drained: 9\n")
+        )
+        self.assertEqual(self.lines("flows")[6:], ["2 4 8", "1 0 16", "128 64 32"])
+        self.assertEqual(self.lines("counts")[6:], ["1 1 1", "1 9 1", "1 1 1"])
+
+    def test_every_sink_is_marked(self):
+        self.assertEqual(self.drain("ncols 3 nrows 2  6 5 4  3 2 1", "0,1", "1,0")[0], 0)
+        self.assertEqual(self.lines("outlets")[6:], ["3 1 5", "3 5 5"])
+
+    def test_every_layer_keeps_its_place_on_the_map_and_its_gaps(self):
+        header = ["ncols 3", "nrows 1", "xllcenter -500000.125", "yllcenter 4100000.75", "cellsize 0.5"]
+        self.assertEqual(self.drain("\n".join([*header, "NODATA_value 0", "1234.56787 0 -1"]))[0], 0)
+        for layer, no_data, row in [
+            ("filled", 0, "1234.56787 0 -1"),
+            ("flows", -1, "0 -1 0"),
+            ("counts", -1, "1 -1 1"),
+            ("outlets", -1, "0 -1 2"),
+        ]:
+            with self.subTest(layer):
+                self.assertEqual(self.lines(layer), [*header, f"NODATA_value {no_data}", row])
+
     def test_the_first_elevation_may_be_nan(self):
         self.assertEqual(self.drain("ncols 2 nrows 1 nan 4")[0], 0)
         self.assertEqual(self.lines("filled")[5:], ["NODATA_value nan", "nan 4"])
