@@ -69,10 +69,22 @@ class DrainAsc(unittest.TestCase):
         self.assertEqual(self.drain("ncols 2 nrows 1 nan 4")[0], 0)
         self.assertEqual(self.lines("filled")[5:], ["NODATA_value nan", "nan 4"])
 
+    def test_a_cell_that_repeats_the_no_data_value_is_a_gap(self):
+        for no_data in ["-3.4028235e+38", "7.038531e-26", f"{-sys.float_info.max:f}"]:
+            with self.subTest(no_data):
+                self.assertEqual(
+                    self.drain(f"ncols 2 nrows 1 NODATA_value {no_data} {no_data} 3"),
+                    (0, "cells raised: 0, outlets: 1, cells drained: 1\n"),
+                )
+
     def test_bad_input_is_refused(self):
         for text, sinks, complaint in [
             ("", [], "in.asc: the header needs ncols and nrows"),
             ("ncols 2 nrows 1 1", [], "in.asc: too few elevations"),
+            ("ncols 2 nrows 1 1." + "0" * 70, [], "in.asc: too few elevations"),
+            ("ncols 2 nrows 1 1." + "0" * 600, [], "in.asc: a word is too long"),
+            ("ncols 2 nrows", [], "in.asc: a header line has no number"),
+            ("ncols two", [], "in.asc: a header line has no number"),
             ("ncols 2 nrows 1 1 2 3", [], "in.asc: too many elevations"),
             ("ncols 2 nrows 1 1 2m", [], "2m: not an elevation"),
             ("ncols 2 nrows 1 1 inf", [], "in.asc: an elevation is infinite"),

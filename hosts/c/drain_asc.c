@@ -29,22 +29,36 @@ static int64_t parse_side(const char *path, double value) {
   return (int64_t)value;
 }
 
+// This has room for any double that's printed with %f, as some no-data values are.
+typedef char Word[512];
+
+// Returns false at the end of the file.
+static bool read_word(FILE *file, const char *path, Word word) {
+  if (fscanf(file, "%511s", word) != 1) return false;
+  if (strlen(word) == sizeof(Word) - 1) quit(path, "a word is too long");
+  return true;
+}
+
 static drainage_Terrain read_terrain(const char *path, Placement *place) {
   FILE *file = fopen(path, "r");
   if (!file) quit(path, strerror(errno));
 
   // Every key begins with one of these letters. So does "nan", which ends the header.
   drainage_Terrain terrain = {0};
-  char word[64];
-  double value;
+  Word word, number;
+  char *end;
   bool has_word;
-  while ((has_word = fscanf(file, "%63s", word) == 1) && strchr("ncxyNCXY", word[0]) &&
+  while ((has_word = read_word(file, path, word)) && strchr("ncxyNCXY", word[0]) &&
          strcasecmp(word, "nan") != 0) {
-    if (fscanf(file, "%lf", &value) != 1) quit(path, "a header line has no number");
+    if (!read_word(file, path, number)) quit(path, "a header line has no number");
+    double value = strtod(number, &end);
+    if (*end) quit(path, "a header line has no number");
+
     if (!strcasecmp(word, "ncols")) terrain.width = parse_side(path, value);
     else if (!strcasecmp(word, "nrows")) terrain.height = parse_side(path, value);
     else if (!strcasecmp(word, "cellsize")) place->cell_size = value;
-    else if (!strcasecmp(word, "nodata_value")) terrain.no_data = (drainage_F32OrNone){true, (float)value};
+    // This is read as the cells are, since going by way of a double can give another float.
+    else if (!strcasecmp(word, "nodata_value")) terrain.no_data = (drainage_F32OrNone){true, strtof(number, NULL)};
     else if (!strcasecmp(word, "xllcorner") || !strcasecmp(word, "xllcenter")) place->x = value, strcpy(place->x_key, word);
     else if (!strcasecmp(word, "yllcorner") || !strcasecmp(word, "yllcenter")) place->y = value, strcpy(place->y_key, word);
     else quit(word, "unknown header line");
@@ -57,10 +71,9 @@ static drainage_Terrain read_terrain(const char *path, Placement *place) {
   float *elevations = allocate(size, sizeof *elevations);
   for (size_t cell = 0; cell < size; cell++) {
     if (!has_word) quit(path, "too few elevations");
-    char *end;
     elevations[cell] = strtof(word, &end);
     if (*end) quit(word, "not an elevation");
-    has_word = fscanf(file, "%63s", word) == 1;
+    has_word = read_word(file, path, word);
   }
 
   if (has_word) quit(path, "too many elevations");
