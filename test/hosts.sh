@@ -16,6 +16,8 @@ compile test/api_test.c api_test
 compile hosts/c/drain_asc.c drain_asc
 python3 -B test/drain_asc.py "$work/drain_asc"
 
+python3 -B test/readme.py "$work"
+
 # Set SIDE to time a larger grid.
 compile test/large_test.c large_test
 "$work/large_test" "${SIDE:-2000}"

@@ -1,0 +1,52 @@
+"""Runs the examples in README.md, and checks that they print what it says. hosts.sh runs this."""
+
+import re
+import shutil
+import subprocess
+import sys
+import tempfile
+import textwrap
+import unittest
+from pathlib import Path
+
+LIBRARY = Path(sys.argv.pop())
+README = Path("README.md").read_text()
+
+
+def section(title):
+    return README.split(f"\n## {title}\n")[1].split("\n## ")[0]
+
+
+class Readme(unittest.TestCase):
+    def setUp(self):
+        folder = tempfile.TemporaryDirectory()
+        self.addCleanup(folder.cleanup)
+        self.folder = Path(folder.name)
+        shutil.copytree(LIBRARY, self.folder / "dist")
+        shutil.copytree("hosts", self.folder / "hosts")
+
+    def output_of(self, *commands):
+        script = "\n".join(commands)
+        return subprocess.check_output(["sh", "-ec", script], cwd=self.folder, text=True)
+
+    def test_the_small_caller_runs_as_shown(self):
+        script, printed = map(textwrap.dedent, re.findall(r"(?m)(?:^    .*\n)+", section("Try it")))
+        release, *commands = script.splitlines()
+
+        # The library that hosts.sh built stands in for a release, which would run the gate again.
+        self.assertEqual(release, "stet release --lib c drainage.stet -o dist")
+        self.assertEqual(self.output_of(*commands), printed)
+        self.assertCountEqual(
+            [path.name for path in self.folder.glob("dist/*.asc")],
+            re.findall(r"valley_\w+\.asc", section("Try it")),
+        )
+
+    def test_the_c_example_prints_what_its_comment_says(self):
+        [source] = re.findall(r"(?s)```c\n(.*?)```", README)
+        [printed] = re.findall(r'// Prints "(.*)"', source)
+        (self.folder / "example.c").write_text(source)
+        build = "cc -Wall -Wextra -Werror -iquote dist example.c dist/libdrainage.a -lm -o example"
+        self.assertEqual(self.output_of(build, "./example"), printed + "\n")
+
+
+unittest.main()
