@@ -3,7 +3,19 @@
 #include <assert.h>
 #include <math.h>
 #include <stdio.h>
+#include <stdlib.h>
 #include <string.h>
+
+#ifdef __SSE2__
+#include <pmmintrin.h>
+#endif
+
+// Jobs save these numbers in their files. The claims use only the names of most.
+static_assert(drainage_east == 0 && drainage_southeast == 1 && drainage_south == 2 &&
+                  drainage_southwest == 3 && drainage_west == 4 && drainage_northwest == 5 &&
+                  drainage_north == 6 && drainage_northeast == 7 && drainage_off_edge == 8 &&
+                  drainage_into_sink == 9 && drainage_no_flow == 10,
+              "the flow codes have changed");
 
 enum { width = 5, height = 3, size = width * height };
 
@@ -108,6 +120,52 @@ static void test_overlapping_grids_stop_the_call(void) {
   assert(drainage_TRY(&heap, drain(in_place)) != drainage_RETURNED && flows[0] == 0xAB);
 }
 
+// Lays the two inputs and the four outputs apart, and then moves one to the last cell of another.
+static drainage_TryStatus drain_with_overlap(int fixed, int moved) {
+  static const size_t item_sizes[6] = {4, 4, 4, 1, 4, 4};
+  char *memory = calloc(6, 256);
+  assert(memory);
+  void *starts[6];
+  for (int i = 0; i < 6; i++) starts[i] = memory + 256 * i;
+  starts[moved] = memory + 256 * fixed + (size - 1) * item_sizes[fixed] / 4 * 4;
+
+  drainage_Terrain terrain = terrain_of(starts[0]);
+  terrain.sinks = (drainage_U32Slice){starts[1], size};
+  drainage_TryStatus status = drainage_TRY(NULL, drainage_drain(
+      &terrain, (drainage_MutableF32Slice){starts[2], size}, (drainage_MutableBytes){starts[3], size},
+      (drainage_MutableU32Slice){starts[4], size}, (drainage_MutableU32Slice){starts[5], size}));
+  for (int i = 0; i < 6 * 256; i++) assert(status == drainage_RETURNED || memory[i] == 0);
+  free(memory);
+  return status;
+}
+
+static void test_no_output_may_overlap_anything(void) {
+  for (int moved = 2; moved < 6; moved++) {
+    for (int fixed = 0; fixed < 6; fixed++) {
+      assert(drain_with_overlap(fixed, moved) == (fixed == moved ? drainage_RETURNED : drainage_PANICKED));
+    }
+  }
+}
+
+static void test_a_job_can_survive_running_out_of_memory(void) {
+  static drainage_Heap heap = {.limit = 1};
+  assert(drainage_TRY(&heap, drain(terrain_of(valley))) == drainage_OUT_OF_MEMORY);
+  test_false_pits_are_filled();
+}
+
+// A job that's built with -ffast-math takes the smallest floats for 0. The proofs don't.
+static void test_a_jobs_floating_point_mode_changes_nothing(void) {
+#ifdef __SSE2__
+  static const float elevations[size] = {[9] = -0x1p-149f};
+  unsigned usual = _mm_getcsr(), flushing = _MM_FLUSH_ZERO_ON | _MM_DENORMALS_ZERO_ON;
+  _mm_setcsr(usual | flushing);
+  assert(drain(terrain_of(elevations)).kind == drainage_NothingOrProblem_ok);
+  assert((_mm_getcsr() & flushing) == flushing);
+  _mm_setcsr(usual);
+  assert(flows[4] == drainage_south);
+#endif
+}
+
 int main(void) {
   test_false_pits_are_filled();
   test_a_sink_keeps_its_water();
@@ -116,5 +174,8 @@ int main(void) {
   test_a_refusal_names_the_cell_at_fault();
   test_an_empty_terrain_needs_no_memory();
   test_overlapping_grids_stop_the_call();
+  test_no_output_may_overlap_anything();
+  test_a_job_can_survive_running_out_of_memory();
+  test_a_jobs_floating_point_mode_changes_nothing();
   puts("api: passed");
 }
