@@ -15,6 +15,7 @@ proof fn edges_are_as_defined(terrain: Terrain, grid: Grid, kinds: [Kind], cell:
 
   claim is_surrounded(grid, kinds, cell) == not rules.is_edge(terrain, cell)
 
+  // The rules find a neighbor by its row and column, and the grid by an offset. The two agree.
   prove every direction in 0..8 {
     (rules.neighbor(terrain, cell, direction) is not none)
       == (grid.has_neighbor(cell, u8(direction))
