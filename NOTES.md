@@ -1,7 +1,9 @@
 # Notes
 
 ## Open questions about the spec
-None.
+- Does "steepest" have to be exact between a side and a corner? Their slopes are compared in 64-bit
+  floats, so two that agree to about 15 digits may tie or change places. That's far finer than an
+  elevation's 7 digits, so it's been left.
 
 ## Rules that must always hold
 1. No cell is lowered.

@@ -55,7 +55,8 @@ the border or beside a cell with no data.
 
 The grids are yours, and there's nothing to free. The call aborts the process if they overlap each
 other or the terrain, or if memory runs out, unless you make it inside the header's `drainage_TRY`.
-Besides the 17 bytes a cell that you provide, it took under 5 on the terrains in test/large_test.c.
+Besides the 17 bytes a cell that you provide, it took under 5 on the terrains in test/large_test.c,
+apart from one that's strewn with gaps and sinks, which took just over 9.
 On one core, 100 million cells took 32 s for hilly ground, and 67 s for pure noise. NOTES.md has the
 rules for ties and refusals.
 
@@ -66,8 +67,7 @@ defines their words.
 - A marked sink keeps its water. Any other valid cell sends it to a lower neighbor on the filled
   grid, if it has one. If not, an edge cell is an outlet, and an inland one sends it to a level neighbor.
 - That lower neighbor is the steepest. Of two sides, or two corners, water takes the lower, or else
-  the first clockwise from east. A side and a corner are compared by their slopes in 64-bit floats, so
-  the proof doesn't say which is taken if those agree to about 15 digits.
+  the first clockwise from east. Of a side and a corner, it takes the greater slope in 64-bit floats.
 - Water crosses a flat in the fewest steps. Of the ways that take as few, each step goes to the cell
   farthest from higher ground, then to a side before a corner, and then to the first clockwise from east.
 - Following the directions from any valid cell ends at an edge or a sink, which is the one in `outlets`.
@@ -79,7 +79,23 @@ defines their words.
 - A refusal's reason is true, and any cell that it names is at fault. Of several faults, it gives the
   first in NOTES.md's order.
 
+## Where the proofs stop
+- A slope is rounded. If a side and a corner agree to about 15 digits, water may take the one that's
+  very slightly less steep. Nothing is rounded between two sides, or two corners.
+- They're about the Stet source, and end at `drain`. They take on trust the compiler, and that your
+  job passes true sizes and leaves the grids alone during the call.
+- They say nothing about time or memory.
+
+## What's checked on every call
+- That no output grid overlaps another, the elevations or the sinks.
+
 ## What's only tested
+`stet test --scripts` runs the tests.
 - That a side and a corner whose slopes round to one number count as a tie.
-- The C interface and the small caller. Overlapping grids are checked for on every call, but it's up
-  to you to pass true sizes.
+- The words of each refusal's message, and the numbers behind the names of the flow codes.
+- That the library as built for C keeps the rules. test/large_test.c checks every cell of nine
+  terrains of 4 million cells, and of narrow strips of each. It runs only the vector code that suits
+  the machine it's on, and no test comes near the largest grid allowed.
+- The C interface, including a call that runs out of memory, and on x86-64, a job that takes tiny
+  floats for 0.
+- The small caller, and the two examples above.
