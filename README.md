@@ -95,7 +95,9 @@ defines their words.
 - The words of each refusal's message, and the numbers behind the names of the flow codes.
 - That the library as built for C keeps the rules. test/large_test.c checks every cell of nine
   terrains of 4 million cells, and of narrow strips of each. It runs only the vector code that suits
-  the machine it's on, and no test comes near the largest grid allowed.
+  the machine it's on.
+- That it drains the largest grid allowed, when that's all gaps but for three small islands. The test
+  is slow/largest.sh, which you run by hand. It takes about two minutes, and 9 GB.
 - The C interface, including a call that runs out of memory, and on x86-64, a job that takes tiny
   floats for 0.
 - The small caller, and the two examples above.
