@@ -68,6 +68,7 @@ defines their words.
   grid, if it has one. If not, an edge cell is an outlet, and an inland one sends it to a level neighbor.
 - That lower neighbor is the steepest. Of two sides, or two corners, water takes the lower, or else
   the first clockwise from east. Of a side and a corner, it takes the greater slope in 64-bit floats.
+  If the best side and the best corner round to one slope, it takes the first clockwise from east.
 - Water crosses a flat in the fewest steps. Of the ways that take as few, each step goes to the cell
   farthest from higher ground, then to a side before a corner, and then to the first clockwise from east.
 - Following the directions from any valid cell ends at an edge or a sink, which is the one in `outlets`.
@@ -91,7 +92,6 @@ defines their words.
 
 ## What's only tested
 `stet test --scripts` runs the tests.
-- That a side and a corner whose slopes round to one number count as a tie.
 - The words of each refusal's message, and the numbers behind the names of the flow codes.
 - That the library as built for C keeps the rules. test/large_test.c checks every cell of nine
   terrains of 4 million cells, and of narrow strips of each. It runs only the vector code that suits

@@ -137,6 +137,16 @@ test side_or_corner {
   665_857.0, 195_025.0, 7.51e-7 => "6"
 }
 
+test "of a side and a corner whose slopes round to one number, water takes the first" {
+  (side, corner) = (each(0, 2, 4, 6), each(1, 3, 5, 7))
+  var survey = Survey { width: 3, height: 3, elevations: List.filled(9, F32(665_857)) }
+  for (direction, level) in [(side, F32(195_025)), (corner, F32(7.51e-7))] {
+    survey.elevations[survey.neighbor(4, direction) else panic("the middle is inland")] = level
+  }
+
+  expect drained(survey).flows[4] == min(side, corner)
+}
+
 const open_valley: List<Str> = ["99999", "95555", "95555", "95555", "99999"]
 
 test "water leaves a level valley by the outlet in its middle" {

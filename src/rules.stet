@@ -131,12 +131,28 @@ pub spec fn prefers(level: F32, way: Int, way_level: F32, rival: Int, rival_leve
   }
 }
 
-// Says that a flow is preferred to every way down from its cell.
+// Says that a side and a corner have slopes that round to one number, and that the rival is the
+// first of them clockwise from east.
+pub spec fn loses_tie(level: F32, way: Int, way_level: F32, rival: Int, rival_level: F32) -> Bool {
+  way % 2 != rival % 2
+    and rival < way
+    and slope(level, way, way_level) == slope(level, rival, rival_level)
+}
+
+// Says that a flow is preferred to every way down from its cell. It may lose a tie only to a rival
+// that's out of the running, because a step of the same length ends lower.
 pub spec fn is_steepest(terrain: Terrain, filled: [F32], cell: Int, flow: u8) -> Bool {
   every direction in 0..8 {
     if neighbor(terrain, cell, direction) is some(rival) and filled[rival] < filled[cell] {
       neighbor(terrain, cell, flow) is some(next)
         and prefers(filled[cell], flow, filled[next], direction, filled[rival])
+        and if loses_tie(filled[cell], flow, filled[next], direction, filled[rival]) {
+          any other in 0..8 {
+            other % 2 == direction % 2
+              and neighbor(terrain, cell, other) is some(lower)
+              and filled[lower] < filled[rival]
+          }
+        }
     }
   }
 }

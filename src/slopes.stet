@@ -3,7 +3,7 @@
 part proofs/slopes
 
 import ./grid { Cell, Direction, Grid, east, southeast }
-import ./rules { prefers, slope }
+import ./rules { loses_tie, prefers, slope }
 import ./terrain { Land }
 
 // A cell's flow is one of the eight directions, or else one of these.
@@ -51,13 +51,20 @@ pub spec fn is_sloped(land: Land, filled: [F32], cell: Cell, flow: u8) -> Bool {
     }
 }
 
-// Says that a flow is preferred to every way down, unless the cell is a gap or a sink.
+// Says what `rules.is_steepest` does, unless the cell is a gap or a sink.
 pub spec fn is_best_descent(land: Land, filled: [F32], cell: Cell, flow: u8) -> Bool {
   land.kinds[cell] is :missing | :sink or every direction: Direction {
     if land.neighbor(cell, direction) is some(rival) and filled[rival] < filled[cell] {
       flow < 8
         and land.neighbor(cell, flow) is some(next)
         and prefers(filled[cell], flow, filled[next], direction, filled[rival])
+        and if loses_tie(filled[cell], flow, filled[next], direction, filled[rival]) {
+          any other: Direction {
+            other % 2 == direction % 2
+              and land.neighbor(cell, other) is some(lower)
+              and filled[lower] < filled[rival]
+          }
+        }
     }
   }
 }
@@ -100,7 +107,14 @@ spec fn is_descent(grid: Grid, filled: [F32], cell: Int, flow: u8) -> Bool {
     next = filled[cell + grid.offset(flow)]
     return next < filled[cell] and every direction in 0..8 {
       rival = filled[cell + grid.offset(direction)]
-      if rival < filled[cell] { prefers(filled[cell], flow, next, direction, rival) }
+      if rival < filled[cell] {
+        prefers(filled[cell], flow, next, direction, rival)
+          and if loses_tie(filled[cell], flow, next, direction, rival) {
+            any other in 0..8 {
+              other % 2 == direction % 2 and filled[cell + grid.offset(other)] < rival
+            }
+          }
+      }
     }
   }
 
@@ -131,6 +145,16 @@ inline fn steepest(level: F32, otherwise: u8, level_toward: fn(Direction) -> F32
   claim every rival: Direction {
     if level_toward(rival) < level {
       result < 8 and prefers(level, result, level_toward(result), rival, level_toward(rival))
+    }
+  }
+
+  claim every rival: Direction {
+    if result < 8
+        and level_toward(rival) < level
+        and loses_tie(level, result, level_toward(result), rival, level_toward(rival)) {
+      any other: Direction {
+        other % 2 == rival % 2 and level_toward(other) < level_toward(rival)
+      }
     }
   }
 
