@@ -83,6 +83,8 @@ class DrainAsc(unittest.TestCase):
             ("ncols 2 nrows 1 1", [], "in.asc: too few elevations"),
             ("ncols 2 nrows 1 1." + "0" * 70, [], "in.asc: too few elevations"),
             ("ncols 2 nrows 1 1." + "0" * 600, [], "in.asc: a word is too long"),
+            ("ncols 2 nrows 1 1234 12\0\0", [], "in.asc: a zero byte isn't text"),
+            ("ncols 2 nrows 1 1234 \0\0\0\0", [], "in.asc: a zero byte isn't text"),
             ("ncols 2 nrows", [], "in.asc: a header line has no number"),
             ("ncols two", [], "in.asc: a header line has no number"),
             ("ncols 2 nrows 1 1 2 3", [], "in.asc: too many elevations"),
