@@ -1,5 +1,7 @@
 """Tests the small caller, whose path is the only argument. hosts.sh runs this."""
 
+import itertools
+import re
 import subprocess
 import sys
 import tempfile
@@ -17,9 +19,9 @@ class DrainAsc(unittest.TestCase):
         self.folder = Path(folder.name)
 
     def drain(self, text, *sinks):
-        (self.folder / "in.asc").write_text(text)
+        (self.folder / "in.asc").write_bytes(text.encode("latin-1"))
         done = subprocess.run(
-            [PROGRAM, "in.asc", "out", *sinks], cwd=self.folder, capture_output=True, text=True
+            [PROGRAM, "in.asc", "out", *sinks], cwd=self.folder, capture_output=True, encoding="latin-1"
         )
         return done.returncode, done.stdout + done.stderr
 
@@ -76,6 +78,19 @@ class DrainAsc(unittest.TestCase):
                     self.drain(f"ncols 2 nrows 1 NODATA_value {no_data} {no_data} 3"),
                     (0, "cells raised: 0, outlets: 1, cells drained: 1\n"),
                 )
+
+    def test_a_damaged_number_is_read_whole_or_refused(self):
+        for form, read_back in [
+            ("ncols 1 nrows 1 cellsize {} 7", lambda lines: lines[4].split()[1]),
+            ("ncols 1 nrows 1 {}", lambda lines: lines[6]),
+        ]:
+            for place, byte in itertools.product(range(3), range(256)):
+                word = "123"[:place] + chr(byte) + "123"[place + 1 :]
+                is_number = re.fullmatch(r"\s*[-+]?[\d.]+([eE]\d)?\s*", word, re.ASCII)
+                with self.subTest(text=form.format(word)):
+                    self.assertEqual(self.drain(form.format(word))[0], 0 if is_number else 1)
+                    if is_number:
+                        self.assertAlmostEqual(float(read_back(self.lines("filled"))), float(word), 6)
 
     def test_bad_input_is_refused(self):
         for text, sinks, complaint in [
