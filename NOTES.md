@@ -45,4 +45,4 @@
   number of elevations, the lowest numbered infinite cell, the first bad sink in the job's list, and
   an output grid of the wrong size.
 - The small caller writes Esri's direction codes, which double from 1 for east to 128 for northeast, and
-  0 for an outlet. It refuses a file that has a word of over 510 characters.
+  0 for an outlet. It refuses a file that has a zero byte, or a word of over 510 characters.

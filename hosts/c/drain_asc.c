@@ -1,5 +1,6 @@
 // A small mapping job. It drains a terrain in Esri's ASCII grid format, and writes four more grids.
 #include "drainage.h"
+#include <ctype.h>
 #include <errno.h>
 #include <inttypes.h>
 #include <math.h>
@@ -34,9 +35,18 @@ typedef char Word[512];
 
 // Returns false at the end of the file.
 static bool read_word(FILE *file, const char *path, Word word) {
-  if (fscanf(file, "%511s", word) != 1) return false;
-  if (strlen(word) == sizeof(Word) - 1) quit(path, "a word is too long");
-  return true;
+  int byte = getc(file);
+  while (isspace(byte)) byte = getc(file);
+
+  size_t size = 0;
+  for (; byte != EOF && !isspace(byte); byte = getc(file)) {
+    if (byte == 0) quit(path, "a zero byte isn't text");
+    word[size++] = (char)byte;
+    if (size == sizeof(Word) - 1) quit(path, "a word is too long");
+  }
+
+  word[size] = 0;
+  return size > 0;
 }
 
 static drainage_Terrain read_terrain(const char *path, Placement *place) {
