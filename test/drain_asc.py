@@ -114,5 +114,19 @@ class DrainAsc(unittest.TestCase):
                 self.assertEqual(self.drain(text, *sinks), (1, f"drain_asc: {complaint}\n"))
                 self.assertEqual(list(self.folder.glob("out*")), [])
 
+    def test_a_failed_read_or_write_is_reported(self):
+        (self.folder / "in.asc").write_text(VALLEY)
+        full = "No space left on device"
+        for command, complaint in [
+            ('"$0" . a', ".: Is a directory"),
+            ('"$0" in.asc b > /dev/full', f"standard output: {full}"),
+            ('ln -s /dev/full c_outlets.asc; "$0" in.asc c', f"c_outlets.asc: {full}"),
+        ]:
+            with self.subTest(command):
+                done = subprocess.run(
+                    ["sh", "-c", command, PROGRAM], cwd=self.folder, capture_output=True, text=True
+                )
+                self.assertEqual((done.returncode, done.stderr), (1, f"drain_asc: {complaint}\n"))
+
 
 unittest.main()
