@@ -45,6 +45,7 @@ static bool read_word(FILE *file, const char *path, Word word) {
     if (size == sizeof(Word) - 1) quit(path, "a word is too long");
   }
 
+  if (ferror(file)) quit(path, strerror(errno));
   word[size] = 0;
   return size > 0;
 }
@@ -168,5 +169,6 @@ int main(int argc, char **argv) {
   }
 
   printf("cells raised: %zu, outlets: %zu, cells drained: %zu\n", raised, outlets, drained);
+  if (ferror(stdout) || fclose(stdout)) quit("standard output", strerror(errno));
   return 0;
 }
