@@ -79,6 +79,12 @@ class DrainAsc(unittest.TestCase):
                     (0, "cells raised: 0, outlets: 1, cells drained: 1\n"),
                 )
 
+    def test_the_no_data_value_has_esris_default(self):
+        self.assertEqual(
+            self.drain(VALLEY.replace("NODATA_value -9999\n", "")),
+            (0, "cells raised: 6, outlets: 1, cells drained: 39\n"),
+        )
+
     def test_a_damaged_number_is_read_whole_or_refused(self):
         for form, read_back in [
             ("ncols 1 nrows 1 cellsize {} 7", lambda lines: lines[4].split()[1]),
