@@ -85,6 +85,19 @@ class DrainAsc(unittest.TestCase):
             (0, "cells raised: 6, outlets: 1, cells drained: 39\n"),
         )
 
+    def test_every_layer_has_just_the_gaps_that_the_header_defines(self):
+        cells = ["-9999", "-9998", "-1", "0", "9999", "nan"]
+        for declared in [None, *cells]:
+            with self.subTest(declared):
+                line = f"NODATA_value {declared}" if declared else ""
+                self.assertEqual(self.drain(" ".join(["ncols 6 nrows 1", line, *cells]))[0], 0)
+                for layer in ["filled", "flows", "counts", "outlets"]:
+                    (_, no_data), row = map(str.split, self.lines(layer)[5:])
+                    self.assertEqual(
+                        [word == no_data for word in row],
+                        [cell in ["nan", declared or "-9999"] for cell in cells],
+                    )
+
     def test_a_damaged_number_is_read_whole_or_refused(self):
         for form, read_back in [
             ("ncols 1 nrows 1 cellsize {} 7", lambda lines: lines[4].split()[1]),
