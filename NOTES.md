@@ -46,3 +46,4 @@
   an output grid of the wrong size.
 - The small caller writes Esri's direction codes, which double from 1 for east to 128 for northeast, and
   0 for an outlet. It refuses a file that has a zero byte, or a word of over 510 characters.
+- If a file has no NODATA_value, the small caller uses Esri's default of -9999.

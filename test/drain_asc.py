@@ -69,7 +69,7 @@ class DrainAsc(unittest.TestCase):
 
     def test_the_first_elevation_may_be_nan(self):
         self.assertEqual(self.drain("ncols 2 nrows 1 nan 4")[0], 0)
-        self.assertEqual(self.lines("filled")[5:], ["NODATA_value nan", "nan 4"])
+        self.assertEqual(self.lines("filled")[5:], ["NODATA_value -9999", "-9999 4"])
 
     def test_a_cell_that_repeats_the_no_data_value_is_a_gap(self):
         for no_data in ["-3.4028235e+38", "7.038531e-26", f"{-sys.float_info.max:f}"]:

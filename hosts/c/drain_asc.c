@@ -54,8 +54,10 @@ static drainage_Terrain read_terrain(const char *path, Placement *place) {
   FILE *file = fopen(path, "r");
   if (!file) quit(path, strerror(errno));
 
+  // This is the format's default, for a header that has no NODATA_value.
+  drainage_Terrain terrain = {.no_data = {true, -9999}};
+
   // Every key begins with one of these letters. So does "nan", which ends the header.
-  drainage_Terrain terrain = {0};
   Word word, number;
   char *end;
   bool has_word;
@@ -116,7 +118,7 @@ static void write_layer(const char *prefix, Layer layer, const drainage_Terrain 
   FILE *file = fopen(path, "w");
   if (!file) quit(path, strerror(errno));
 
-  float no_data = layer != filled_layer ? -1 : terrain->no_data.is_some ? terrain->no_data.value : NAN;
+  float no_data = layer == filled_layer ? terrain->no_data.value : -1;
   fprintf(file, "ncols %" PRId64 "\nnrows %" PRId64 "\n", terrain->width, terrain->height);
   fprintf(file, "%s %.17g\n%s %.17g\n", place->x_key, place->x, place->y_key, place->y);
   fprintf(file, "cellsize %.17g\nNODATA_value %.9g\n", place->cell_size, no_data);
