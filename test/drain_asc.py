@@ -71,6 +71,12 @@ class DrainAsc(unittest.TestCase):
         self.assertEqual(self.drain("ncols 2 nrows 1 nan 4")[0], 0)
         self.assertEqual(self.lines("filled")[5:], ["NODATA_value -9999", "-9999 4"])
 
+    def test_the_first_elevation_may_be_nan_as_windows_prints_it(self):
+        self.assertEqual(
+            self.drain("ncols 2 nrows 1 nan(snan) 4"),
+            (0, "cells raised: 0, outlets: 1, cells drained: 1\n"),
+        )
+
     def test_a_cell_that_repeats_the_no_data_value_is_a_gap(self):
         for no_data in ["-3.4028235e+38", "7.038531e-26", f"{-sys.float_info.max:f}"]:
             with self.subTest(no_data):
