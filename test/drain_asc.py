@@ -77,6 +77,14 @@ class DrainAsc(unittest.TestCase):
             (0, "cells raised: 0, outlets: 1, cells drained: 1\n"),
         )
 
+    def test_the_first_elevation_is_read_as_any_other_is(self):
+        numbers = ["7", ".5", "1E2", "nan", "NaN", "nan()", "nan(ind)", "NAN(0x1)"]
+        for word in map("".join, itertools.product(["", "+", "-"], numbers)):
+            with self.subTest(word):
+                self.assertEqual(self.drain(f"ncols 2 nrows 1 {word} {word}")[0], 0)
+                first, second = self.lines("filled")[6].split()
+                self.assertEqual(first, second)
+
     def test_a_cell_that_repeats_the_no_data_value_is_a_gap(self):
         for no_data in ["-3.4028235e+38", "7.038531e-26", f"{-sys.float_info.max:f}"]:
             with self.subTest(no_data):
