@@ -62,7 +62,7 @@ static drainage_Terrain read_terrain(const char *path, Placement *place) {
   char *end;
   bool has_word;
   while ((has_word = read_word(file, path, word)) && strchr("ncxyNCXY", word[0]) &&
-         strcasecmp(word, "nan") != 0) {
+         strncasecmp(word, "nan", 3) != 0) {
     if (!read_word(file, path, number)) quit(path, "a header line has no number");
     double value = strtod(number, &end);
     if (*end) quit(path, "a header line has no number");
