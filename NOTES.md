@@ -3,7 +3,15 @@
 ## Open questions about the spec
 - Does "steepest" have to be exact between a side and a corner? Their slopes are compared in 64-bit
   floats, so two that agree to about 15 digits may tie or change places. That's far finer than an
-  elevation's 7 digits, so it's been left.
+  elevation's 7 digits, so it's been left. For example, water at 85.4550629 takes a corner at
+  -0.000519593537, though a side at 25.028841 is steeper by 5 parts in 10^18.
+- Should running out of memory be a refusal? Today it aborts the job, unless the call is inside
+  `drainage_TRY`. A refusal would need the job to pass in working memory for the worst case.
+- Does "no cell is lowered" apply to the digits in the small caller's files? It rounds each elevation
+  to a 32-bit float, so 100.1 comes back as 100.099998. That's the same float, but a reader that uses
+  64 bits sees it as lower. It could repeat the input's own words instead.
+- Should the small caller keep the old layers until all four new ones are written? Today it overwrites
+  them one by one, even if one is its input. So a failed write exits with 1, and leaves a mixture.
 
 ## Rules that must always hold
 1. No cell is lowered.
@@ -14,10 +22,12 @@
    outlet grid names.
 5. A cell's count is the land that drains through it, so the counts at all outlets add up to exactly
    the number of valid cells.
-6. A terrain that's refused leaves my grids as they were, and no terrain crashes my job.
+6. A terrain that's refused leaves my grids as they were, and no terrain crashes my job if it has the
+   memory.
 7. Water crosses a flat in the fewest steps, and at every step takes the cell that the rule for ties
    names.
-8. Water that has a way down takes the steepest, unless it's in a marked sink.
+8. Water that has a way down takes the steepest, unless it's in a marked sink. A side and a corner are
+   compared in 64-bit floats.
 9. A refusal's reason is true of what I passed, and any cell that it names is at fault.
 
 ## Other rules
@@ -46,4 +56,5 @@
   an output grid of the wrong size.
 - The small caller writes Esri's direction codes, which double from 1 for east to 128 for northeast, and
   0 for an outlet. It refuses a file that has a zero byte, or a word of over 510 characters.
-- If a file has no NODATA_value, the small caller uses Esri's default of -9999.
+- If a file has no NODATA_value, the small caller uses Esri's default of -9999. If it has no origin
+  or cellsize, the layers get 0, 0 and 1.

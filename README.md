@@ -55,8 +55,11 @@ the border or beside a cell with no data.
 
 The grids are yours, and there's nothing to free. The call aborts the process if they overlap each
 other or the terrain, or if memory runs out, unless you make it inside the header's `drainage_TRY`.
-Besides the 17 bytes a cell that you provide, it took under 5 on the terrains in test/large_test.c,
-apart from one that's strewn with gaps and sinks, which took just over 9.
+A call that runs out of memory there may leave the grids half written.
+
+Besides the 17 bytes a cell that you provide, a call took under 5 on the terrains in test/large_test.c,
+apart from one that's strewn with gaps and sinks, which took just over 9. That's no upper limit. A
+lattice of small pits took 13, and 21 when every cell between the pits was a sink.
 On one core, 100 million cells took 32 s for hilly ground, and 67 s for pure noise. NOTES.md has the
 rules for ties and refusals.
 
@@ -66,9 +69,9 @@ defines their words.
 - No cell is lowered, and none ends above the highest ground on any route from it to an edge or a sink.
 - A marked sink keeps its water. Any other valid cell sends it to a lower neighbor on the filled
   grid, if it has one. If not, an edge cell is an outlet, and an inland one sends it to a level neighbor.
-- That lower neighbor is the steepest. Of two sides, or two corners, water takes the lower, or else
-  the first clockwise from east. Of a side and a corner, it takes the greater slope in 64-bit floats.
-  If the best side and the best corner round to one slope, it takes the first clockwise from east.
+- That lower neighbor is the steepest, but for rounding. Of two sides, or two corners, water takes the
+  lower. Of the best side and the best corner, it takes the greater slope in 64-bit floats. Either kind
+  of tie goes to the first clockwise from east.
 - Water crosses a flat in the fewest steps. Of the ways that take as few, each step goes to the cell
   farthest from higher ground, then to a side before a corner, and then to the first clockwise from east.
 - Following the directions from any valid cell ends at an edge or a sink, which is the one in `outlets`.
