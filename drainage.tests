@@ -252,3 +252,34 @@ test "as a terrain's faults are mended one by one, each refusal names the next" 
   expect refusal(survey.terrain(), 5) == :wrong_grid_size
   expect refusal(survey.terrain(), 4) is none
 }
+
+// Cells 7 to 13 are the middle row, and cell 10 has no data.
+const bridge: List<Str> = ["9999999", "965.321", "9999999"]
+
+fn culvert_refusal(ends: [(Int, Int)]) -> Problem? {
+  refusal(drawn(bridge).with_culverts(ends).terrain(), 21)
+}
+
+test "a refusal names the first bad culvert, and its first reason" {
+  expect culvert_refusal([(9, 11), (10, 21)]) == :culvert_outside_grid(1)
+  expect culvert_refusal([(10, 10)]) == :culvert_without_data(0)
+  expect culvert_refusal([(8, 8), (9, 21)]) == :culvert_to_itself(0)
+  expect culvert_refusal([(9, 11), (9, 11), (9, 12)]) == :culvert_with_second_exit(2)
+  expect culvert_refusal([(9, 11), (9, 9)]) == :culvert_to_itself(1)
+}
+
+test "either end of a culvert can be at fault" {
+  outside = each(21, (1 << 32) - 1)
+  expect culvert_refusal([each((9, outside), (outside, 9))]) == :culvert_outside_grid(0)
+  expect culvert_refusal([each((9, 10), (10, 9))]) == :culvert_without_data(0)
+}
+
+test "culverts may be listed twice, share an exit, and form a ring" {
+  expect culvert_refusal([(0, 20), (0, 20), (8, 20), (20, 9), (9, 0)]) is none
+}
+
+test "a bad culvert is blamed after a bad sink, and before a grid of the wrong size" {
+  survey = drawn(bridge).with_culverts([(8, 8)])
+  expect refusal(Survey { ..survey, sinks: [10] }.terrain(), 21) == :sink_without_data(10)
+  expect refusal(survey.terrain(), 20) == :culvert_to_itself(0)
+}

@@ -2,6 +2,7 @@
 
 import math
 import random
+import ./culverts { Culvert }
 import ./terrain { Terrain }
 
 pub type Side = Int where 0 <= it <= 14
@@ -27,6 +28,7 @@ pub data Survey {
   elevations: List<F32>,
   no_data: F32 = -9999.0,
   sinks: List<u32> = [],
+  culverts: List<Culvert> = [],
 }
 
 const extremes = [
@@ -79,6 +81,12 @@ pub fn drawn(rows: [Str], no_data: F32 = -9999.0) -> Survey {
   survey
 }
 
+// Lists these culverts, each as its inlet and its exit.
+pub fn Survey.with_culverts(self, ends: [(Int, Int)]) -> Survey {
+  culverts = ends.map(((inlet, exit)) => Culvert { inlet: u32(inlet), exit: u32(exit) })
+  Survey { ..self, culverts }
+}
+
 pub fn Survey.terrain(self) -> Terrain {
   Terrain {
     width: @width,
@@ -86,6 +94,7 @@ pub fn Survey.terrain(self) -> Terrain {
     elevations: @elevations,
     no_data: @no_data,
     sinks: @sinks,
+    culverts: @culverts,
   }
 }
 

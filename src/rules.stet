@@ -34,6 +34,28 @@ pub spec fn is_sink(terrain: Terrain, cell: Int) -> Bool {
   any sink in terrain.sinks { sink == cell }
 }
 
+// Returns the exit of the culvert that's listed for an inlet, if there is one.
+pub spec fn exit_of(terrain: Terrain, cell: Int) -> Int? {
+  index = terrain.culverts.find_where(culvert => culvert.inlet == cell) else return none
+  terrain.culverts[index].exit
+}
+
+// Says that an earlier culvert than the one at `index` has the same inlet and another exit.
+pub spec fn is_second_exit(terrain: Terrain, index: Int) -> Bool {
+  terrain.culverts.get(index) is some(culvert) and any earlier in 0..index {
+    terrain.culverts[earlier].inlet == culvert.inlet
+      and terrain.culverts[earlier].exit != culvert.exit
+  }
+}
+
+pub spec fn is_good_culvert(terrain: Terrain, index: Int) -> Bool {
+  terrain.culverts.get(index) is some(culvert)
+    and is_valid(terrain, culvert.inlet)
+    and is_valid(terrain, culvert.exit)
+    and culvert.inlet != culvert.exit
+    and not is_second_exit(terrain, index)
+}
+
 pub spec fn is_acceptable(terrain: Terrain) -> Bool {
   0 <= terrain.width < 1 << 32
     and 0 <= terrain.height < 1 << 32
@@ -43,9 +65,11 @@ pub spec fn is_acceptable(terrain: Terrain) -> Bool {
       elevation.is_finite() or not is_valid(terrain, cell)
     }
     and every sink in terrain.sinks { is_valid(terrain, sink) }
+    and every index in 0..terrain.culverts.size { is_good_culvert(terrain, index) }
 }
 
-// Says that a reason for refusing a terrain is true of it, and that any cell it names is at fault.
+// Says that a reason for refusing a terrain is true of it, and that any cell or culvert that it
+// names is at fault.
 pub spec fn has_fault(terrain: Terrain, problem: Problem) -> Bool {
   size = terrain.width * terrain.height
   match problem {
@@ -57,12 +81,22 @@ pub spec fn has_fault(terrain: Terrain, problem: Problem) -> Bool {
     :sink_outside_grid(cell) => is_sink(terrain, cell) and cell >= size
     :sink_without_data(cell) =>
       is_sink(terrain, cell) and cell < size and not is_valid(terrain, cell)
+    :culvert_outside_grid(index) => terrain.culverts.get(index) is some(culvert)
+      and (culvert.inlet >= size or culvert.exit >= size)
+    :culvert_without_data(index) => terrain.culverts.get(index) is some(culvert)
+      and ((culvert.inlet < size and not is_valid(terrain, culvert.inlet))
+        or (culvert.exit < size and not is_valid(terrain, culvert.exit)))
+    :culvert_to_itself(index) =>
+      terrain.culverts.get(index) is some(culvert) and culvert.inlet == culvert.exit
+    :culvert_with_second_exit(index) => is_second_exit(terrain, index)
   }
 }
 
 // A fault's place in the order of reporting. The sizes come first, then the cells by their numbers,
-// and then the sinks as they're listed.
+// then the sinks as they're listed, and then the culverts as they're listed, with four reasons
+// each.
 pub spec fn precedence(terrain: Terrain, problem: Problem) -> Int {
+  after_sinks = 4 + terrain.elevations.size + terrain.sinks.size
   match problem {
     :negative_size => 0
     :too_many_cells => 1
@@ -71,6 +105,10 @@ pub spec fn precedence(terrain: Terrain, problem: Problem) -> Int {
     :sink_outside_grid(cell) | :sink_without_data(cell) => {
       3 + terrain.elevations.size + (terrain.sinks.find(cell) else terrain.sinks.size)
     }
+    :culvert_outside_grid(index) => after_sinks + 4 * index
+    :culvert_without_data(index) => after_sinks + 4 * index + 1
+    :culvert_to_itself(index) => after_sinks + 4 * index + 2
+    :culvert_with_second_exit(index) => after_sinks + 4 * index + 3
   }
 }
 

@@ -2,6 +2,7 @@
 
 part proofs/terrain
 
+import ./culverts { Culvert, Culverts }
 import ./grid { Cell, Direction, Grid, directions, max_cells, opposite }
 import ./rules
 
@@ -15,12 +16,16 @@ pub data Terrain {
   no_data: F32? = none,
   // The cells that really swallow water, each as row * width + column, in any order.
   sinks: [u32] = [],
+  // The pipes that carry water under the ground, in any order. An inlet may have only one exit.
+  culverts: [Culvert] = [],
 }
 
-// Why a terrain was refused. A case that holds a number names the cell at fault.
+// Why a terrain was refused. A case that holds a number names the cell at fault, or for a culvert,
+// its place in the list, from 0.
 //
 // Of several faults, the first in this order is given, with the lowest numbered infinite cell. But
-// the sinks are checked one by one as they're listed, and the output grids are checked last of all.
+// the sinks, and then the culverts, are checked one by one as they're listed, and the output grids
+// are checked last of all.
 pub type Problem =
   | negative_size
   // The grid, or one of its sides, has more than max_cells.
@@ -30,6 +35,11 @@ pub type Problem =
   | infinite_elevation(u32)
   | sink_outside_grid(u32)
   | sink_without_data(u32)
+  | culvert_outside_grid(Size)
+  | culvert_without_data(Size)
+  | culvert_to_itself(Size)
+  // An earlier culvert has the same inlet and another exit.
+  | culvert_with_second_exit(Size)
 
 // Says what's wrong, in words.
 export fn Problem.message(self) -> Str {
@@ -40,6 +50,10 @@ export fn Problem.message(self) -> Str {
     :infinite_elevation(_) => "an elevation is infinite"
     :sink_outside_grid(_) => "a sink is outside the grid"
     :sink_without_data(_) => "a sink is on a cell that has no data"
+    :culvert_outside_grid(_) => "a culvert has an end outside the grid"
+    :culvert_without_data(_) => "a culvert has an end on a cell that has no data"
+    :culvert_to_itself(_) => "a culvert has both ends in one cell"
+    :culvert_with_second_exit(_) => "a culvert gives its inlet a second exit"
   }
 }
 
@@ -52,12 +66,23 @@ pub type Land {
   pub readonly grid: Grid,
   pub readonly elevations: [F32],
   pub readonly kinds: List<Kind>,
+  pub readonly culverts: Culverts,
 }
   claim @elevations.size == @grid.size, @kinds.size == @grid.size
   claim every cell, kind in @kinds { kind is :missing or @elevations[cell].is_finite() }
   claim every cell, kind in @kinds {
     if kind is :inland { is_surrounded(@grid, @kinds, cell) }
   }
+
+  claim joins_valid_cells(@culverts, @kinds)
+
+pub spec fn joins_valid_cells(culverts: Culverts, kinds: [Kind]) -> Bool {
+  every cell: Cell {
+    if culverts.exit_of(cell) is some(exit) {
+      max(cell, exit) < kinds.size and kinds[cell] is not :missing and kinds[exit] is not :missing
+    }
+  }
+}
 
 // Says that a cell is off the border, and that none of its neighbors is missing.
 pub spec fn is_surrounded(grid: Grid, kinds: [Kind], cell: Int) -> Bool {
@@ -71,6 +96,7 @@ pub spec fn Land.describes(self, terrain: Terrain) -> Bool {
   @grid.width == terrain.width
     and @grid.size == terrain.width * terrain.height
     and identical(@elevations, terrain.elevations)
+    and every cell in 0..@grid.size { @culverts.exit_of(cell) == rules.exit_of(terrain, cell) }
     and every cell, kind in @kinds {
       kind
         == if not rules.is_valid(terrain, cell) {
@@ -134,7 +160,8 @@ pub fn Land.new(terrain: Terrain) -> Land fails Problem {
     kinds[sink] = :sink
   }
 
-  Land { grid, elevations: terrain.elevations, kinds }
+  culverts = check_culverts(terrain, kinds)
+  Land { grid, elevations: terrain.elevations, kinds, culverts }
 }
 
 // Returns the valid cell that a direction leads to, if there is one.
@@ -157,6 +184,19 @@ fn Terrain.grid(self) -> Grid fails Problem {
 
 fn Terrain.is_missing(self, cell: Cell) -> Bool {
   @elevations[cell].is_nan() or @no_data == @elevations[cell]
+}
+
+fn check_culverts(terrain: Terrain, kinds: [Kind]) -> Culverts fails Problem {
+  var exits = Map<u32, u32>()
+  for index, culvert in terrain.culverts {
+    Culvert { inlet, exit } = culvert
+    if max(inlet, exit) >= kinds.size { fail :culvert_outside_grid(index) }
+    if kinds[inlet] is :missing or kinds[exit] is :missing { fail :culvert_without_data(index) }
+    if inlet == exit { fail :culvert_to_itself(index) }
+    if exits.get_or_insert(inlet, exit) != exit { fail :culvert_with_second_exit(index) }
+  }
+
+  Culverts(exits)
 }
 
 fn mark_border(grid: Grid, edit kinds: [Kind]) {

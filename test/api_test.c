@@ -107,6 +107,30 @@ static void test_a_refusal_names_the_cell_at_fault(void) {
   assert(problem.sink_without_data == 3);
 }
 
+static void test_a_refusal_names_the_culvert_at_fault(void) {
+  drainage_Culvert culverts[] = {{.inlet = 6, .exit = 8}, {.inlet = 6, .exit = 8}, {.inlet = 6, .exit = size}};
+  const float elevations[size] = {[3] = NAN};
+  drainage_Terrain terrain = terrain_of(elevations);
+  terrain.culverts = (drainage_CulvertSlice){culverts, 3};
+  drainage_Problem problem =
+      expect_refusal(terrain, drainage_Problem_culvert_outside_grid, "a culvert has an end outside the grid");
+  assert(problem.culvert_outside_grid == 2);
+
+  culverts[2].exit = 3;
+  problem = expect_refusal(terrain, drainage_Problem_culvert_without_data,
+                           "a culvert has an end on a cell that has no data");
+  assert(problem.culvert_without_data == 2);
+
+  culverts[2].exit = 6;
+  problem = expect_refusal(terrain, drainage_Problem_culvert_to_itself, "a culvert has both ends in one cell");
+  assert(problem.culvert_to_itself == 2);
+
+  culverts[2].exit = 9;
+  problem = expect_refusal(terrain, drainage_Problem_culvert_with_second_exit,
+                           "a culvert gives its inlet a second exit");
+  assert(problem.culvert_with_second_exit == 2);
+}
+
 static void test_an_empty_terrain_needs_no_memory(void) {
   drainage_NothingOrProblem result =
       drainage_drain(&(drainage_Terrain){0}, (drainage_MutableF32Slice){0}, (drainage_MutableBytes){0},
@@ -120,28 +144,30 @@ static void test_overlapping_grids_stop_the_call(void) {
   assert(drainage_TRY(&heap, drain(in_place)) != drainage_RETURNED && flows[0] == 0xAB);
 }
 
-// Lays the two inputs and the four outputs apart, and then moves one to the last cell of another.
+// Lays the three inputs and the four outputs apart, and then moves one to the last cell of another.
 static drainage_TryStatus drain_with_overlap(int fixed, int moved) {
-  static const size_t item_sizes[6] = {4, 4, 4, 1, 4, 4};
-  char *memory = calloc(6, 256);
+  static const size_t item_sizes[7] = {4, 4, 8, 4, 1, 4, 4};
+  char *memory = calloc(7, 256);
   assert(memory);
-  void *starts[6];
-  for (int i = 0; i < 6; i++) starts[i] = memory + 256 * i;
+  void *starts[7];
+  for (int i = 0; i < 7; i++) starts[i] = memory + 256 * i;
   starts[moved] = memory + 256 * fixed + (size - 1) * item_sizes[fixed] / 4 * 4;
 
   drainage_Terrain terrain = terrain_of(starts[0]);
   terrain.sinks = (drainage_U32Slice){starts[1], size};
+  // These culverts would be refused, so they're only listed when something overlaps them.
+  if (fixed == 2) terrain.culverts = (drainage_CulvertSlice){starts[2], size};
   drainage_TryStatus status = drainage_TRY(NULL, drainage_drain(
-      &terrain, (drainage_MutableF32Slice){starts[2], size}, (drainage_MutableBytes){starts[3], size},
-      (drainage_MutableU32Slice){starts[4], size}, (drainage_MutableU32Slice){starts[5], size}));
-  for (int i = 0; i < 6 * 256; i++) assert(status == drainage_RETURNED || memory[i] == 0);
+      &terrain, (drainage_MutableF32Slice){starts[3], size}, (drainage_MutableBytes){starts[4], size},
+      (drainage_MutableU32Slice){starts[5], size}, (drainage_MutableU32Slice){starts[6], size}));
+  for (int i = 0; i < 7 * 256; i++) assert(status == drainage_RETURNED || memory[i] == 0);
   free(memory);
   return status;
 }
 
 static void test_no_output_may_overlap_anything(void) {
-  for (int moved = 2; moved < 6; moved++) {
-    for (int fixed = 0; fixed < 6; fixed++) {
+  for (int moved = 3; moved < 7; moved++) {
+    for (int fixed = 0; fixed < 7; fixed++) {
       assert(drain_with_overlap(fixed, moved) == (fixed == moved ? drainage_RETURNED : drainage_PANICKED));
     }
   }
@@ -172,6 +198,7 @@ int main(void) {
   test_gaps_are_left_out();
   test_a_refusal_says_which_size_is_wrong();
   test_a_refusal_names_the_cell_at_fault();
+  test_a_refusal_names_the_culvert_at_fault();
   test_an_empty_terrain_needs_no_memory();
   test_overlapping_grids_stop_the_call();
   test_no_output_may_overlap_anything();
