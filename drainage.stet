@@ -6,19 +6,19 @@ import ./src/fill { fill_hollows, is_least_raised }
 import ./src/flats { cross_flats, is_best_way, is_measured, unreached }
 import ./src/rivers { count_upstream, find_outlets, no_outlet }
 import ./src/rules {
-  Landmark, Steps, is_nearer, is_within, ends_at, has_fault, has_no_fault_before, is_acceptable,
-  is_at, is_best_crossing, is_escape, is_held_up_to, is_outlet, is_right_flow, is_sink, is_steepest,
-  is_valid, reaches, tributary_total,
+  Landmark, Steps, is_nearer, is_within, ends_at, has_fault, has_lower_exit, has_no_fault_before,
+  is_acceptable, is_at, is_best_crossing, is_escape, is_held_up_to, is_outlet, is_right_flow,
+  is_sink, is_steepest, is_valid, reaches, tributary_total,
 }
-import ./src/slopes { Ranks, follow_slopes, is_loop_free, no_flow }
+import ./src/slopes { Ranks, follow_slopes, into_culvert, is_loop_free, no_flow }
 import ./src/terrain { Land, Problem, Terrain }
 
 // Drains a terrain into four grids, each of width * height cells. They needn't be initialized, and
 // mustn't overlap each other or the terrain. If the terrain is refused, they aren't touched.
 //
 // - `filled` gets the elevations, with each hollow raised to its spill level.
-// - `flows` gets the direction in which each cell's water leaves, or else off_edge or into_sink at
-//   an outlet.
+// - `flows` gets the direction in which each cell's water leaves, or into_culvert at an inlet that
+//   takes its culvert, or else off_edge or into_sink at an outlet.
 // - `counts` gets the number of cells that drain through each cell, itself included.
 // - `outlets` gets the outlet that each cell reaches, as row * width + column.
 //
@@ -76,10 +76,27 @@ export fn drain(
     }
   }
 
-  // Water that has a way down takes the steepest, and a tie goes to the first clockwise from east.
+  // Water only enters a culvert at an inlet that the job listed. It doesn't run uphill there, and
+  // shares the fate of the water at that culvert's exit.
   claim if succeeds {
     every cell in 0..size {
-      if is_valid(terrain, cell) and not is_sink(terrain, cell) {
+      if flows[cell] == into_culvert {
+        any culvert in terrain.culverts {
+          culvert.inlet == cell
+            and filled[culvert.exit] <= filled[cell]
+            and outlets[culvert.exit] == outlets[cell]
+        }
+      }
+    }
+  }
+
+  // Water that goes down over the ground takes the steepest way, and a tie goes to the first
+  // clockwise from east.
+  claim if succeeds {
+    every cell in 0..size {
+      if is_valid(terrain, cell)
+          and not is_sink(terrain, cell)
+          and not has_lower_exit(terrain, filled, cell) {
         is_steepest(terrain, filled, cell, flows[cell])
       }
     }
@@ -140,8 +157,8 @@ export fn drain(
   ranks =
     cross_flats(land, filled, depths, edit flows, to_outfall: edit counts, to_bank: edit outlets)
   proof flats_are_crossed_by_the_rule(terrain, land, filled, sloped, flows, counts, outlets)
-  count_upstream(land.grid, flows, ranks, edit counts)
-  find_outlets(land.grid, flows, ranks, edit outlets)
+  count_upstream(land.grid, land.culverts, flows, ranks, edit counts, awaited: edit outlets)
+  find_outlets(land.grid, land.culverts, flows, ranks, edit outlets)
 
   prove every cell in 0..size { is_held_up_to(terrain, cell, filled[cell]) } by {
     cell_is_not_overfilled(terrain, land, filled, cell)
@@ -154,7 +171,9 @@ export fn drain(
   }
 
   prove every cell in 0..size {
-    if is_valid(terrain, cell) and not is_sink(terrain, cell) {
+    if is_valid(terrain, cell)
+        and not is_sink(terrain, cell)
+        and not has_lower_exit(terrain, filled, cell) {
       is_steepest(terrain, filled, cell, flows[cell])
     }
   } by {

@@ -38,7 +38,7 @@ fn expect_every_rule(survey: Survey) {
     }
 
     var cell = source, steps = 0
-    while survey.neighbor(cell, flows[cell]) is some(next) {
+    while survey.destination(cell, flows[cell]) is some(next) {
       expect filled[next] <= filled[cell] and steps < valid.size
       drops[cell] += 1
       (cell, steps) = (next, steps + 1)
@@ -282,4 +282,45 @@ test "a bad culvert is blamed after a bad sink, and before a grid of the wrong s
   survey = drawn(bridge).with_culverts([(8, 8)])
   expect refusal(Survey { ..survey, sinks: [10] }.terrain(), 21) == :sink_without_data(10)
   expect refusal(survey.terrain(), 20) == :culvert_to_itself(0)
+}
+
+// A row between two rows of 9s, with culverts from one of its columns to another.
+fn valley(row: Str, ends: [(Int, Int)]) -> Survey {
+  wall = "9".repeat(row.size)
+  drawn([wall, row, wall])
+    .with_culverts(ends.map(((inlet, exit)) => (row.size + inlet, row.size + exit)))
+}
+
+// Checks every rule, and returns the middle row's levels, flows and counts. In the flows, C is an
+// inlet that takes its culvert, O is an outlet at an edge and K is one at a sink.
+fn middle_row(survey: Survey) -> Text {
+  expect_every_rule(survey)
+  Grids { filled, flows, counts, .. } = drained(survey)
+  cells = List.filled_by(survey.width, column => survey.width + column)
+  levels = cells.map(cell => if survey.is_valid(cell) { "{filled[cell]}" } else { "." }).join("")
+  letters = cells.map(cell => "E?S?W?N?OK.C"[flows[cell]..flows[cell] + 1]).join("")
+  totals = cells.map(cell => "{counts[cell]}").join(" ")
+  "{levels} {letters} {totals}"
+}
+
+test "a culvert comes before a steeper neighbor" {
+  expect middle_row(valley("47860", [(2, 1)])) == "47860 OWCEO 7 2 1 3 8"
+}
+
+test "a culvert carries a river over a gap in the survey" {
+  expect middle_row(valley("965.321", [])) == "965.321 EEO.EEO 1 6 9 0 5 8 11"
+  expect middle_row(valley("965.321", [(2, 4)])) == "965.321 EEC.EEO 1 6 9 0 14 17 20"
+}
+
+test "a sink keeps its water, even at an inlet" {
+  road = Survey { ..valley("9548321", [(2, 4)]), sinks: [9] }
+  expect middle_row(road) == "9548321 EEKEEEO 1 6 9 1 6 9 12"
+}
+
+test "any number of culverts may share an exit" {
+  size = each(256, 257, 700)
+  elevations = List.filled_by(size, cell => F32(min(cell, 1)))
+  ends = List.filled_by(size - 1, cell => (cell + 1, 0))
+  grids = drained(Survey { width: size, height: 1, elevations }.with_culverts(ends))
+  expect grids.counts[0] == size and grids.counts[1..].all(count => count == 1)
 }

@@ -70,7 +70,7 @@ pub fn cross_flats(
 
   claim never panics
   claim terminates
-  claim is_loop_free(land.grid, flows, result)
+  claim is_loop_free(land.grid, land.culverts, flows, result)
   claim every cell, flow in flows {
     if (old flows)[cell] == on_flat {
       flow < 8 and land.neighbor(cell, flow) is some(next) and filled[next] == filled[cell]

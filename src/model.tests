@@ -117,6 +117,18 @@ pub fn Survey.neighbor(self, cell: Int, direction: Int) -> Int? {
   if @is_valid(row * @width + column) { row * @width + column } else { none }
 }
 
+pub fn Survey.culvert_exit(self, cell: Int) -> Int? {
+  Int(try @culverts.first_where(culvert => culvert.inlet == cell)?.exit)
+}
+
+// The flow code of an inlet that takes its culvert.
+const culvert_way = 11
+
+// Returns the cell that a direction or a culvert leads to, if there is one.
+pub fn Survey.destination(self, cell: Int, way: Int) -> Int? {
+  if way == culvert_way { @culvert_exit(cell) } else { @neighbor(cell, way) }
+}
+
 pub fn Survey.neighbors(self, cell: Int) -> List<Int> {
   List.filled_by(8, direction => @neighbor(cell, direction)).filter_map(neighbor => neighbor)
 }
@@ -159,8 +171,11 @@ fn Descent.is_steeper_than(self, other: Descent) -> Bool {
   difference.value() > 0.0
 }
 
-// Returns the first direction that's as steep as any, or none if no neighbor is lower.
+// Returns the culvert if its exit is lower, or else the first direction that's as steep as any, or
+// none if no neighbor is lower.
 pub fn Survey.way_down(self, levels: [F32], cell: Int) -> Int? {
+  if @culvert_exit(cell) is some(exit) and levels[exit] < levels[cell] { return culvert_way }
+
   descents = List.filled_by(8, direction => direction).filter_map(direction => {
     (from, to) = (F64(levels[cell]), F64(levels[try @neighbor(cell, direction)]))
     if to >= from { return none }
@@ -198,9 +213,7 @@ pub fn Survey.steps_to(self, levels: [F32], is_goal: fn(Int) -> Bool) -> List<In
 
 // Returns each cell that's on a flat, with the direction that the rule for flats names.
 pub fn Survey.crossings(self, levels: [F32]) -> List<(Int, Int)> {
-  to_outfall = @steps_to(levels, cell => {
-    @is_exit(cell) or @neighbors(cell).any(neighbor => levels[neighbor] < levels[cell])
-  })
+  to_outfall = @steps_to(levels, cell => { @is_exit(cell) or @way_down(levels, cell) is not none })
 
   to_bank = @steps_to(levels, cell => {
     @neighbors(cell).any(neighbor => levels[neighbor] > levels[cell])
@@ -219,7 +232,7 @@ pub fn Survey.crossings(self, levels: [F32]) -> List<(Int, Int)> {
 }
 
 // Draws directions as on a numeric keypad, where 8 is north and 3 is southeast. E is an outlet on
-// an edge, S is a sink and `.` is a gap.
+// an edge, S is a sink, C is an inlet that takes its culvert and `.` is a gap.
 pub fn Survey.draw(self, flows: [u8]) -> List<Text> {
-  flows.chunks(@width).map(row => row.map(flow => "63214789ES.?"[flow..flow + 1]).join(""))
+  flows.chunks(@width).map(row => row.map(flow => "63214789ES.C?"[flow..flow + 1]).join(""))
 }

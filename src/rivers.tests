@@ -19,15 +19,22 @@ const two_basins = [
 // Only proofs read the ranks.
 fn no_ranks() -> ProofOnly<Ranks> { proof_only(Ranks { of: [] }) }
 
+fn no_culverts() -> Culverts { Culverts(Map()) }
+
+fn counts_of(grid: Grid, culverts: Culverts, flows: [u8]) -> List<u32> {
+  var counts = List.filled(grid.size, u32(99)), awaited = List.filled(grid.size, u32(99))
+  count_upstream(grid, culverts, flows, no_ranks(), edit counts, edit awaited)
+  counts
+}
+
 test "a count includes the cell itself, and all of its tributaries" {
-  var counts = List.filled(12, u32(99))
-  count_upstream(Grid { width: 4, size: 12 }, two_basins, no_ranks(), edit counts)
+  counts = counts_of(Grid { width: 4, size: 12 }, no_culverts(), two_basins)
   expect counts == [1, 0, 4, 3, 6, 3, 5, 2, 1, 1, 1, 1]
 }
 
 test "each cell gets the outlet of its own basin" {
   var outlets = List.filled(12, u32(99))
-  find_outlets(Grid { width: 4, size: 12 }, two_basins, no_ranks(), edit outlets)
+  find_outlets(Grid { width: 4, size: 12 }, no_culverts(), two_basins, no_ranks(), edit outlets)
   expect outlets == [4, no_outlet, 6, 6, 4, 4, 6, 6, 4, 4, 4, 6]
 }
 
@@ -36,9 +43,9 @@ test "a long river is counted whichever way it runs" {
   (flow, mouth) = each((east, size - 1), (west, 0))
   flows = List.filled_by(size, cell => if cell == mouth { off_edge } else { flow })
 
-  var counts = List.filled(size, u32(0)), outlets = List.filled(size, u32(0))
-  count_upstream(Grid { width: size, size }, flows, no_ranks(), edit counts)
-  find_outlets(Grid { width: size, size }, flows, no_ranks(), edit outlets)
+  counts = counts_of(Grid { width: size, size }, no_culverts(), flows)
+  var outlets = List.filled(size, u32(0))
+  find_outlets(Grid { width: size, size }, no_culverts(), flows, no_ranks(), edit outlets)
   for cell in 0..size {
     expect counts[cell] == size - (cell - mouth).abs() and outlets[cell] == mouth
   }

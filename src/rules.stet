@@ -1,7 +1,7 @@
 // The words in which `drain` states its promises. They're written in rows and columns, from the
 // spec, and call none of the code that they judge.
 
-import ./slopes { into_sink, off_edge }
+import ./slopes { into_culvert, into_sink, off_edge }
 import ./terrain { Problem, Terrain }
 
 pub spec fn is_valid(terrain: Terrain, cell: Int) -> Bool {
@@ -38,6 +38,15 @@ pub spec fn is_sink(terrain: Terrain, cell: Int) -> Bool {
 pub spec fn exit_of(terrain: Terrain, cell: Int) -> Int? {
   index = terrain.culverts.find_where(culvert => culvert.inlet == cell) else return none
   terrain.culverts[index].exit
+}
+
+// Returns the valid cell that a direction leads to, or the exit that `into_culvert` does.
+pub spec fn destination(terrain: Terrain, cell: Int, way: Int) -> Int? {
+  if way == into_culvert { exit_of(terrain, cell) } else { neighbor(terrain, cell, way) }
+}
+
+pub spec fn has_lower_exit(terrain: Terrain, filled: [F32], cell: Int) -> Bool {
+  exit_of(terrain, cell) is some(exit) and filled[exit] < filled[cell]
 }
 
 // Says that an earlier culvert than the one at `index` has the same inlet and another exit.
@@ -137,10 +146,11 @@ pub spec fn is_held_up_to(terrain: Terrain, cell: Int, surface: F32) -> Bool {
   }
 }
 
-// A sink keeps its water. Any other cell sends it to a lower neighbor if there is one. Failing
-// that, it leaves the grid at an edge, and goes to a level neighbor inland.
+// A sink keeps its water. Any other cell sends it to a lower exit if it has one, or else to a lower
+// neighbor. Failing that, it leaves the grid at an edge, and goes to a level cell inland.
 pub spec fn is_right_flow(terrain: Terrain, filled: [F32], cell: Int, flow: u8) -> Bool {
   if is_sink(terrain, cell) { return flow == into_sink }
+  if has_lower_exit(terrain, filled, cell) { return flow == into_culvert }
   if any direction in 0..8 {
     neighbor(terrain, cell, direction) is some(next) and filled[next] < filled[cell]
   } {
@@ -203,7 +213,8 @@ pub spec fn ends_at(terrain: Terrain, flows: [u8], cell: Int, steps: Int, outlet
 
   flow = flows.get(cell) else return false
   if steps <= 0 { return cell == outlet and is_outlet(flow) }
-  neighbor(terrain, cell, flow) is some(next) and ends_at(terrain, flows, next, steps - 1, outlet)
+  destination(terrain, cell, flow) is some(next)
+    and ends_at(terrain, flows, next, steps - 1, outlet)
 }
 
 pub spec data Steps { count: Int }
@@ -224,9 +235,12 @@ pub type Landmark = outfall | foot_of_bank
 
 pub spec fn is_at(terrain: Terrain, filled: [F32], landmark: Landmark, cell: Int) -> Bool {
   match landmark {
-    :outfall => is_sink(terrain, cell) or is_edge(terrain, cell) or any direction in 0..8 {
-      neighbor(terrain, cell, direction) is some(next) and filled[next] < filled[cell]
-    }
+    :outfall => is_sink(terrain, cell)
+      or is_edge(terrain, cell)
+      or has_lower_exit(terrain, filled, cell)
+      or any direction in 0..8 {
+        neighbor(terrain, cell, direction) is some(next) and filled[next] < filled[cell]
+      }
     :foot_of_bank => any direction in 0..8 {
       neighbor(terrain, cell, direction) is some(next) and filled[next] > filled[cell]
     }
@@ -283,7 +297,7 @@ pub spec fn is_best_crossing(terrain: Terrain, filled: [F32], cell: Int, flow: u
 
 // Adds up the counts of the cells that send their water straight to this one.
 pub spec fn tributary_total(terrain: Terrain, flows: [u8], counts: [u32], cell: Int) -> Int {
-  range_list(0, flows.size).sum(source => if neighbor(terrain, source, flows[source]) == cell {
+  range_list(0, flows.size).sum(source => if destination(terrain, source, flows[source]) == cell {
     counts[source]
   } else {
     0

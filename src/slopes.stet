@@ -1,14 +1,15 @@
-// Sends the water of each cell to its steepest downhill neighbor.
+// Sends the water of each cell to its steepest downhill neighbor, or down its culvert.
 
 part proofs/slopes
 
+import ./culverts { Culverts }
 import ./grid { Cell, Direction, Grid, east, southeast }
 import ./rules { loses_tie, prefers, slope }
 import ./terrain { Land }
 
 // A cell's flow is one of the eight directions, or else one of these.
 
-// An outlet: the cell is on an edge, and none of its neighbors is lower.
+// An outlet: the cell is on an edge, and has no way down.
 export const off_edge: u8 = 8
 
 // An outlet: the cell is a marked sink.
@@ -17,19 +18,29 @@ export const into_sink: u8 = 9
 // The cell has no data.
 export const no_flow: u8 = 10
 
-// An inland cell with no lower neighbor. Crossing the flats replaces this with a direction.
-pub const on_flat: u8 = 11
+// The cell is an inlet, and its water goes to its culvert's exit.
+export const into_culvert: u8 = 11
+
+// An inland cell with no way down. Crossing the flats replaces this with a way across.
+pub const on_flat: u8 = 12
+
+// Returns the cell to which a flow sends its water, or none at an outlet or a gap.
+pub inline fn downstream(grid: Grid, culverts: Culverts, cell: Cell, flow: u8) -> Int? {
+  if flow < 8 { return grid.step(cell, flow) }
+  if flow == into_culvert { Int(try culverts.exit_of(cell)) } else { none }
+}
 
 // A number for each cell, which shows that the flows have no loop by falling at every step.
 pub spec data Ranks { of: List<Int> }
 
-// Says that each direction leads to a valid cell of lower rank.
-pub spec fn is_loop_free(grid: Grid, flows: [u8], ranks: Ranks) -> Bool {
+// Says that water only ever goes on to a valid cell of lower rank.
+pub spec fn is_loop_free(grid: Grid, culverts: Culverts, flows: [u8], ranks: Ranks) -> Bool {
   flows.size == grid.size and ranks.of.size == grid.size and every cell, flow in flows {
-    next = cell + grid.offset(flow)
     0 <= ranks.of[cell] < 1 << 64
-      and if flow < 8 {
+      and if downstream(grid, culverts, cell, flow) is some(next) {
         0 <= next < grid.size and flows[next] != no_flow and ranks.of[next] < ranks.of[cell]
+      } else {
+        flow != into_culvert
       }
   }
 }
@@ -37,10 +48,11 @@ pub spec fn is_loop_free(grid: Grid, flows: [u8], ranks: Ranks) -> Bool {
 // The length of a step across a side, over that of a step across a corner.
 const corner_factor = 0.5.sqrt()
 
-// Says that a flow suits the cell's kind, and goes downhill unless no neighbor is lower.
+// Says that a flow suits the cell's kind, and goes downhill unless there's no way down.
 pub spec fn is_sloped(land: Land, filled: [F32], cell: Cell, flow: u8) -> Bool {
   if land.kinds[cell] is :missing { return flow == no_flow }
   if land.kinds[cell] is :sink { return flow == into_sink }
+  if has_lower_exit(land, filled, cell) { return flow == into_culvert }
   if flow < 8 {
     return land.neighbor(cell, flow) is some(next) and filled[next] < filled[cell]
   }
@@ -51,22 +63,24 @@ pub spec fn is_sloped(land: Land, filled: [F32], cell: Cell, flow: u8) -> Bool {
     }
 }
 
-// Says what `rules.is_steepest` does, unless the cell is a gap or a sink.
+// Says what `rules.is_steepest` does, unless the cell is a gap or a sink, or has a lower exit.
 pub spec fn is_best_descent(land: Land, filled: [F32], cell: Cell, flow: u8) -> Bool {
-  land.kinds[cell] is :missing | :sink or every direction: Direction {
-    if land.neighbor(cell, direction) is some(rival) and filled[rival] < filled[cell] {
-      flow < 8
-        and land.neighbor(cell, flow) is some(next)
-        and prefers(filled[cell], flow, filled[next], direction, filled[rival])
-        and if loses_tie(filled[cell], flow, filled[next], direction, filled[rival]) {
-          any other: Direction {
-            other % 2 == direction % 2
-              and land.neighbor(cell, other) is some(lower)
-              and filled[lower] < filled[rival]
+  land.kinds[cell] is :missing | :sink
+    or has_lower_exit(land, filled, cell)
+    or every direction: Direction {
+      if land.neighbor(cell, direction) is some(rival) and filled[rival] < filled[cell] {
+        flow < 8
+          and land.neighbor(cell, flow) is some(next)
+          and prefers(filled[cell], flow, filled[next], direction, filled[rival])
+          and if loses_tie(filled[cell], flow, filled[next], direction, filled[rival]) {
+            any other: Direction {
+              other % 2 == direction % 2
+                and land.neighbor(cell, other) is some(lower)
+                and filled[lower] < filled[rival]
+            }
           }
-        }
+      }
     }
-  }
 }
 
 pub fn follow_slopes(land: Land, filled: [F32], edit flows: [u8]) {
@@ -81,12 +95,19 @@ pub fn follow_slopes(land: Land, filled: [F32], edit flows: [u8]) {
     invariant every other in 0..cell { is_best_descent(land, filled, other, flows[other]) }
 
     match kind {
+      :inland | :edge if has_lower_exit(land, filled, cell) => flows[cell] = into_culvert
       :inland => {}
       :missing => flows[cell] = no_flow
       :sink => flows[cell] = into_sink
       :edge => flows[cell] = descend_from_edge(land, filled, cell)
     }
   }
+}
+
+pub inline fn has_lower_exit(land: Land, filled: [F32], cell: Cell) -> Bool {
+  require filled.size == land.grid.size, cell < filled.size
+
+  land.culverts.exit_of(cell) is some(exit) and filled[exit] < filled[cell]
 }
 
 // Treating every cell alike lets this loop run in vectors. The caller corrects those not inland.
@@ -125,7 +146,10 @@ spec fn is_descent(grid: Grid, filled: [F32], cell: Int, flow: u8) -> Bool {
 fn descend_from_edge(land: Land, filled: [F32], cell: Cell) -> u8 {
   require filled.size == land.grid.size, cell < filled.size
 
-  claim if land.kinds[cell] is :edge { is_sloped(land, filled, cell, result) }
+  claim if land.kinds[cell] is :edge and not has_lower_exit(land, filled, cell) {
+    is_sloped(land, filled, cell, result)
+  }
+
   claim is_best_descent(land, filled, cell, result)
 
   steepest(filled[cell], off_edge, direction => filled[land.neighbor(cell, direction) else cell])

@@ -14,7 +14,7 @@
 static_assert(drainage_east == 0 && drainage_southeast == 1 && drainage_south == 2 &&
                   drainage_southwest == 3 && drainage_west == 4 && drainage_northwest == 5 &&
                   drainage_north == 6 && drainage_northeast == 7 && drainage_off_edge == 8 &&
-                  drainage_into_sink == 9 && drainage_no_flow == 10,
+                  drainage_into_sink == 9 && drainage_no_flow == 10 && drainage_into_culvert == 11,
               "the flow codes have changed");
 
 enum { width = 5, height = 3, size = width * height };

@@ -70,7 +70,9 @@ proof fn flow_is_right(
   }
 
   claim is_right_flow(terrain, filled, cell, flow)
-  claim is_sink(terrain, cell) or is_steepest(terrain, filled, cell, flow)
+  claim is_sink(terrain, cell)
+    or has_lower_exit(terrain, filled, cell)
+    or is_steepest(terrain, filled, cell, flow)
 
   neighbors_are_as_defined(terrain, land, cell)
 }
@@ -241,10 +243,10 @@ proof fn flats_are_crossed_by_the_rule(
 // Says that the stages and the rules read each flow in the same way.
 spec fn is_linked(terrain: Terrain, land: Land, flows: [u8]) -> Bool {
   flows.size == land.grid.size and every cell, flow in flows {
-    flow <= no_flow
+    flow <= into_culvert
       and (flow == no_flow) == (not is_valid(terrain, cell))
-      and rules.neighbor(terrain, cell, flow)
-        == if flow < 8 { some(cell + land.grid.offset(flow)) } else { none }
+      and rules.destination(terrain, cell, flow)
+        == slopes.downstream(land.grid, land.culverts, cell, flow)
   }
 }
 
@@ -257,11 +259,16 @@ spec fn steps_to_outlet(
   cell: Int,
 ) -> Int {
   require is_linked(terrain, land, flows),
-    is_loop_free(land.grid, flows, ranks),
+    is_loop_free(land.grid, land.culverts, flows, ranks),
     outlets.size == flows.size
   require every other, flow in flows {
     flow == no_flow
-      or outlets[other] == if flow < 8 { outlets[other + land.grid.offset(flow)] } else { other }
+      or outlets[other]
+        == if slopes.downstream(land.grid, land.culverts, other, flow) is some(next) {
+          outlets[next]
+        } else {
+          other
+        }
   }
 
   require 0 <= cell < flows.size, flows[cell] != no_flow
@@ -269,8 +276,8 @@ spec fn steps_to_outlet(
 
   claim result >= 0 and ends_at(terrain, flows, cell, result, outlets[cell])
 
-  if flows[cell] >= 8 { return 0 }
-  1 + steps_to_outlet(terrain, land, flows, ranks, outlets, cell + land.grid.offset(flows[cell]))
+  next = slopes.downstream(land.grid, land.culverts, cell, flows[cell]) else return 0
+  1 + steps_to_outlet(terrain, land, flows, ranks, outlets, next)
 }
 
 proof fn counts_are_as_defined(terrain: Terrain, land: Land, flows: [u8], counts: [u32]) {
@@ -280,7 +287,7 @@ proof fn counts_are_as_defined(terrain: Terrain, land: Land, flows: [u8], counts
 
   claim every cell in 0..flows.size {
     tributary_total(terrain, flows, counts, cell)
-      == rivers.tributary_total(land.grid, flows, counts, cell)
+      == rivers.tributary_total(land.grid, land.culverts, flows, counts, cell)
   }
 
   claim cells.sum(cell => if is_outlet(flows[cell]) { counts[cell] } else { 0 })
