@@ -65,8 +65,8 @@ fn expect_every_rule(survey: Survey) {
 test "a generated terrain keeps every rule" (sample: Sample) { expect_every_rule(sample.survey()) }
 
 test "a larger terrain keeps every rule" {
-  (gaps, sinks) = each((0, 0), (1, 0), (0, 1))
-  sample = Sample { width: 0, height: 0, relief: each(Relief.all), gaps, sinks, seed: 2 }
+  (gaps, sinks, culverts) = each((0, 0, 0), (1, 0, 0), (0, 1, 0), (0, 0, 1))
+  sample = Sample { width: 0, height: 0, relief: each(Relief.all), gaps, sinks, culverts, seed: 2 }
   expect_every_rule(sample.survey_of_size(29, 41))
 }
 
@@ -323,4 +323,17 @@ test "any number of culverts may share an exit" {
   ends = List.filled_by(size - 1, cell => (cell + 1, 0))
   grids = drained(Survey { width: size, height: 1, elevations }.with_culverts(ends))
   expect grids.counts[0] == size and grids.counts[1..].all(count => count == 1)
+}
+
+fn ditch(ends: [(Int, Int)]) -> Text { middle_row(valley("5555555", ends)) }
+
+// A level culvert is taken if it ties or is shorter, and can shorten a neighbor's way too.
+test ditch {
+  []       => "5555555 OWWEEEO 9 6 3 3 6 9 12"
+  [(2, 5)] => "5555555 OWCEEEO 6 3 3 3 6 12 15"
+  [(2, 6)] => "5555555 OWCWEEO 6 3 6 3 3 6 15"
+}
+
+test "a level culvert changes nothing if it's the longer way, or starts at an outlet" {
+  expect drained(valley("5555555", [each((2, 4), (0, 6))])) == drained(valley("5555555", []))
 }

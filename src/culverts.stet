@@ -1,7 +1,7 @@
 // The pipes that carry water under the ground, and how to find those at a cell.
 
 import bitset { BitSet }
-import ./grid { Cell }
+import ./grid { Cell, max_cells }
 
 // A pipe that runs one way between two cells, at any distance. Each is row * width + column.
 pub data Culvert { inlet: u32, exit: u32 }
@@ -9,10 +9,18 @@ pub data Culvert { inlet: u32, exit: u32 }
 // A terrain's culverts, each of them once.
 pub type Culverts {
   exits: Map<u32, u32>,
+  // These are sorted by exit and then by inlet, so the order of the job's list can't change an
+  // answer.
+  by_exit: List<Culvert>,
   // The cells at which a culvert starts or ends. Few do, so this saves nearly every search.
   ends: BitSet,
 }
   claim every inlet, exit in @exits { @ends.has(inlet) and @ends.has(exit) }
+  claim every culvert in @by_exit { @exits.get(culvert.inlet) == culvert.exit }
+  claim every inlet, exit in @exits { @by_exit.has(Culvert { inlet, exit }) }
+  claim every later in 0..@by_exit.size {
+    every earlier in 0..later { @by_exit[earlier].exit <= @by_exit[later].exit }
+  }
 
 // `exits` has the exit of each inlet.
 pub fn Culverts.new(take exits: Map<u32, u32>) -> Culverts {
@@ -24,10 +32,29 @@ pub fn Culverts.new(take exits: Map<u32, u32>) -> Culverts {
     ends.add(exit)
   }
 
-  Culverts { exits, ends }
+  var by_exit = exits.map((inlet, exit) => Culvert { inlet, exit })
+  by_exit.sort_by(culvert => (culvert.exit, culvert.inlet))
+  Culverts { exits, by_exit, ends }
 }
 
 // Returns the exit of the culvert whose inlet is this cell, if there is one.
 pub inline fn Culverts.exit_of(self, cell: Cell) -> u32? {
   if @ends.has(cell) { @exits.get(u32(cell)) } else { none }
+}
+
+// Returns the culverts whose exit is this cell.
+pub inline fn Culverts.ending_at(self, cell: Cell) -> [Culvert] {
+  claim every culvert in result {
+    culvert.inlet < max_cells and @exit_of(culvert.inlet) == cell
+  }
+
+  claim every inlet: Cell {
+    if @exit_of(inlet) == cell {
+      any culvert in result { culvert.inlet == inlet }
+    }
+  }
+
+  if not @ends.has(cell) { return [] }
+  rest = @by_exit[@by_exit.partition_point(culvert => culvert.exit < cell)..]
+  rest[..rest.partition_point(culvert => culvert.exit == cell)]
 }

@@ -8,7 +8,7 @@ part proofs/flats
 
 import ./fill { Depths, has_no_hollows, is_least_raised }
 import ./grid { Cell, Direction, Grid, directions, max_cells, opposite }
-import ./slopes { Ranks, is_loop_free, is_sloped, on_flat }
+import ./slopes { Ranks, downstream, into_culvert, is_loop_free, is_sloped, on_flat }
 import ./terrain { Land }
 
 // Of two ways that take as many steps, one across a side is shorter.
@@ -17,10 +17,14 @@ const sides_first: [Direction; 8] = [0, 2, 4, 6, 1, 3, 5, 7]
 // The distance of a cell that a search hasn't got to. It's more than any true distance.
 pub const unreached: u32 = max_cells
 
+// The steps that a distance counts. A level culvert is one step, from its inlet to its exit.
+pub type Ways = overland | with_culverts
+
 // Says that each distance is the fewest level steps to a 0, or is `unreached` if there's no way.
-pub spec fn is_measured(land: Land, filled: [F32], distances: [u32]) -> Bool {
+pub spec fn is_measured(land: Land, filled: [F32], ways: Ways, distances: [u32]) -> Bool {
   distances.size == land.grid.size and every cell in 0..land.grid.size {
-    is_explained(land, filled, distances, cell) and is_spread(land, filled, distances, cell)
+    is_explained(land, filled, ways, distances, cell)
+      and is_spread(land, filled, ways, distances, cell)
   }
 }
 
@@ -35,8 +39,21 @@ pub spec fn bank_mark(land: Land, filled: [F32], cell: Int) -> Int {
   }
 }
 
-// Says that a direction leads nearer an outfall, and wins the tie with every other that does.
+// Says that a flow takes a culvert that leads nearer an outfall, or else the best direction.
 pub spec fn is_best_way(
+  land: Land,
+  filled: [F32],
+  to_outfall: [u32],
+  to_bank: [u32],
+  cell: Cell,
+  flow: Int,
+) -> Bool {
+  if has_closer_exit(land, filled, to_outfall, cell) { return flow == into_culvert }
+  is_best_direction(land.grid, filled, to_outfall, to_bank, cell, flow)
+}
+
+// Says that a direction leads nearer an outfall, and wins the tie with every other that does.
+pub spec fn is_best_direction(
   grid: Grid,
   filled: [F32],
   to_outfall: [u32],
@@ -53,8 +70,15 @@ pub spec fn is_best_way(
     }
 }
 
-// Replaces each `on_flat` with a direction. `to_outfall` and `to_bank` are scratch space. The
-// result is for proofs, and shows that there's no loop.
+// Says that a flow leads to a valid neighbor, or to the cell's exit, at the same level.
+pub spec fn is_level_flow(land: Land, filled: [F32], cell: Cell, flow: u8) -> Bool {
+  downstream(land.grid, land.culverts, cell, flow) is some(next)
+    and (flow == into_culvert or land.neighbor(cell, flow) == next)
+    and filled[next] == filled[cell]
+}
+
+// Replaces each `on_flat` with a direction or a culvert. `to_outfall` and `to_bank` are scratch
+// space. The result is for proofs, and shows that there's no loop.
 pub fn cross_flats(
   land: Land,
   filled: [F32],
@@ -73,48 +97,54 @@ pub fn cross_flats(
   claim is_loop_free(land.grid, land.culverts, flows, result)
   claim every cell, flow in flows {
     if (old flows)[cell] == on_flat {
-      flow < 8 and land.neighbor(cell, flow) is some(next) and filled[next] == filled[cell]
+      is_level_flow(land, filled, cell, flow)
     } else {
       flow == (old flows)[cell]
     }
   }
 
-  claim is_measured(land, filled, to_outfall) and is_measured(land, filled, to_bank)
+  claim is_measured(land, filled, :with_culverts, to_outfall)
+    and is_measured(land, filled, :overland, to_bank)
   claim every cell, flow in old flows {
     (to_outfall[cell] == 0) == (flow != on_flat)
       and (to_bank[cell] == 0) == (bank_mark(land, filled, cell) == 0)
   }
 
   claim every cell, flow in flows {
-    if (old flows)[cell] == on_flat {
-      is_best_way(land.grid, filled, to_outfall, to_bank, cell, flow)
-    }
+    if (old flows)[cell] == on_flat { is_best_way(land, filled, to_outfall, to_bank, cell, flow) }
   }
 
   grid = land.grid
   prove has_level_flats(land, filled, flows)
   mark_outfalls(flows, edit to_outfall)
-  measure_distances(land, filled, edit to_outfall)
+  measure_distances(land, filled, :with_culverts, edit to_outfall)
   prove every cell, flow in flows {
-    if flow == on_flat { has_way_across(grid, filled, to_outfall, cell) }
+    if flow == on_flat {
+      has_closer_exit(land, filled, to_outfall, cell)
+        or has_way_across(grid, filled, to_outfall, cell)
+    }
   } by {
     flat_is_reached(land, filled, depths, flows, to_outfall, cell)
   }
 
   mark_feet_of_banks(land, filled, edit to_bank)
-  measure_distances(land, filled, edit to_bank)
+  measure_distances(land, filled, :overland, edit to_bank)
 
   for cell in 0..grid.size {
     invariant every other, flow in flows {
       if other < cell and (old flows)[other] == on_flat {
-        is_best_way(grid, filled, to_outfall, to_bank, other, flow)
+        is_best_way(land, filled, to_outfall, to_bank, other, flow)
       } else {
         flow == (old flows)[other]
       }
     }
 
     if flows[cell] == on_flat {
-      flows[cell] = way_across(grid, filled, to_outfall, to_bank, cell)
+      flows[cell] = if has_closer_exit(land, filled, to_outfall, cell) {
+        into_culvert
+      } else {
+        way_across(grid, filled, to_outfall, to_bank, cell)
+      }
     }
   }
 
@@ -191,13 +221,13 @@ simd fn mark_feet_as_if_off_border(land: Land, filled: [F32], edit distances: [u
 
 // Gives each `unreached` cell the fewest steps, over its own level, to a cell that's marked with 0.
 // If there's no such way, it stays unreached.
-fn measure_distances(land: Land, filled: [F32], edit distances: [u32]) {
+fn measure_distances(land: Land, filled: [F32], ways: Ways, edit distances: [u32]) {
   require filled.size == land.grid.size, distances.size == land.grid.size
   proved require every cell, distance in distances {
     distance == 0 or (distance == unreached and land.kinds[cell] is not :missing)
   }
 
-  claim is_measured(land, filled, distances)
+  claim is_measured(land, filled, ways, distances)
   claim every cell, distance in distances { (distance == 0) == ((old distances)[cell] == 0) }
 
   // Nearly every cell of a hillside is marked, so the queue starts one step away from the marks.
@@ -207,7 +237,7 @@ fn measure_distances(land: Land, filled: [F32], edit distances: [u32]) {
       distance
         == if other < cell
             and (old distances)[other] == unreached
-            and is_beside(land, filled, old distances, other, 0) {
+            and is_beside(land, filled, ways, old distances, other, 0) {
               1
             } else {
               (old distances)[other]
@@ -222,28 +252,29 @@ fn measure_distances(land: Land, filled: [F32], edit distances: [u32]) {
       }
     }
 
-    if distances[cell] == unreached and is_beside_mark(land, filled, distances, cell) {
+    if distances[cell] == unreached and is_beside_mark(land, filled, ways, distances, cell) {
       distances[cell] = 1
       queue.push_back(u32(cell))
     }
   }
 
   proof level_steps_lead_back(land, filled)
-  prove every cell in 0..land.grid.size { is_explained(land, filled, distances, cell) }
+  prove every cell in 0..land.grid.size { is_explained(land, filled, ways, distances, cell) }
   prove every cell in 0..land.grid.size {
-    if distances[cell] == 0 { is_spread(land, filled, distances, cell) }
+    if distances[cell] == 0 { is_spread(land, filled, ways, distances, cell) }
   }
 
-  search_outward(land, filled, queue, edit distances)
+  search_outward(land, filled, ways, queue, edit distances)
 }
 
-fn is_beside_mark(land: Land, filled: [F32], distances: [u32], cell: Cell) -> Bool {
+fn is_beside_mark(land: Land, filled: [F32], ways: Ways, distances: [u32], cell: Cell) -> Bool {
   require filled.size == land.grid.size, distances.size == land.grid.size, cell < land.grid.size
 
   claim if land.kinds[cell] is not :missing {
-    result == is_beside(land, filled, distances, cell, 0)
+    result == is_beside(land, filled, ways, distances, cell, 0)
   }
 
+  if level_exit(land, filled, ways, cell) is some(exit) and distances[exit] == 0 { return true }
   directions.any(direction => {
     distances.get(land.grid.step(cell, direction)) == 0
       and is_level_toward(land, filled, cell, direction)
@@ -251,22 +282,28 @@ fn is_beside_mark(land: Land, filled: [F32], distances: [u32], cell: Cell) -> Bo
 }
 
 // Searches each level breadth first from the queued cells, which are those whose distance is 1.
-fn search_outward(land: Land, filled: [F32], take queue: Deque<u32>, edit distances: [u32]) {
+fn search_outward(
+  land: Land,
+  filled: [F32],
+  ways: Ways,
+  take queue: Deque<u32>,
+  edit distances: [u32],
+) {
   require filled.size == land.grid.size, distances.size == land.grid.size
-  proved require is_searching(land, filled, distances, queue.items(), -1)
+  proved require is_searching(land, filled, ways, distances, queue.items(), -1)
 
   claim never panics
-  claim is_measured(land, filled, distances)
+  claim is_measured(land, filled, ways, distances)
   claim every cell, distance in distances { (distance == 0) == ((old distances)[cell] == 0) }
 
   while queue.pop_front() is some(cell) {
     // The queue is in order of distance, so the first way that's found to a cell is a shortest one.
-    invariant is_searching(land, filled, distances, queue.items(), -1)
+    invariant is_searching(land, filled, ways, distances, queue.items(), -1)
     decreases distances.count_of(unreached) + queue.size
 
     spec work = distances.count_of(unreached) + queue.size
     for done, direction in directions {
-      invariant is_searching(land, filled, distances, queue.items(), cell)
+      invariant is_searching(land, filled, ways, distances, queue.items(), cell)
       invariant is_next(land, distances, queue.items(), cell)
       invariant every way in 0..done {
         if is_level_step(land, filled, cell, way) {
@@ -278,12 +315,54 @@ fn search_outward(land: Land, filled: [F32], take queue: Deque<u32>, edit distan
 
       neighbor = land.grid.step(cell, direction)
       if distances.get(neighbor) == unreached and is_level_toward(land, filled, cell, direction) {
-        proof reaching_keeps_the_search(land, filled, distances, queue.items(), cell, direction)
+        proof level_step_leads_back(land, filled, cell, direction)
+        proof reaching_keeps_the_search(
+          land,
+          filled,
+          ways,
+          distances,
+          queue.items(),
+          cell,
+          neighbor,
+        )
         distances[neighbor] = distances[cell] + 1
         queue.push_back(u32(neighbor))
       }
     }
+
+    if ways is :overland { continue }
+
+    // The search runs against the water, so it goes through a culvert from the exit to the inlet.
+    culverts = land.culverts.ending_at(cell)
+    for done, culvert in culverts {
+      invariant is_searching(land, filled, ways, distances, queue.items(), cell)
+      invariant is_next(land, distances, queue.items(), cell)
+      invariant is_spread_overland(land, filled, distances, cell)
+      invariant every earlier in 0..done {
+        if filled[culverts[earlier].inlet] == filled[cell] {
+          distances[culverts[earlier].inlet] != unreached
+        }
+      }
+
+      invariant distances.count_of(unreached) + queue.size == work
+
+      inlet = culvert.inlet
+      if distances[inlet] == unreached and filled[inlet] == filled[cell] {
+        proof reaching_keeps_the_search(land, filled, ways, distances, queue.items(), cell, inlet)
+        distances[inlet] = distances[cell] + 1
+        queue.push_back(inlet)
+      }
+    }
   }
+}
+
+// Returns the exit of a cell's culvert, if that's at the cell's own level and `ways` counts it.
+inline fn level_exit(land: Land, filled: [F32], ways: Ways, cell: Cell) -> u32? {
+  require filled.size == land.grid.size, cell < land.grid.size
+
+  if ways is :overland { return none }
+  exit = try land.culverts.exit_of(cell)
+  if filled[exit] == filled[cell] { exit } else { none }
 }
 
 // Says whether a direction leads to a valid neighbor at the cell's own level. Finding the neighbor
@@ -299,6 +378,12 @@ inline fn is_level_toward(land: Land, filled: [F32], cell: Cell, direction: Dire
     and (land.kinds[cell] is :inland or land.neighbor(cell, direction) is not none)
 }
 
+inline fn has_closer_exit(land: Land, filled: [F32], to_outfall: [u32], cell: Cell) -> Bool {
+  require filled.size == land.grid.size, to_outfall.size == land.grid.size, cell < land.grid.size
+
+  land.culverts.exit_of(cell) is some(exit) and is_closer(filled, to_outfall, exit, cell)
+}
+
 fn way_across(
   grid: Grid,
   filled: [F32],
@@ -309,7 +394,7 @@ fn way_across(
   require filled.size == grid.size, to_outfall.size == grid.size, to_bank.size == grid.size
   proved require has_way_across(grid, filled, to_outfall, cell)
 
-  claim is_best_way(grid, filled, to_outfall, to_bank, cell, result)
+  claim is_best_direction(grid, filled, to_outfall, to_bank, cell, result)
 
   var best: Direction? = none, best_clearance = -1
   for done, direction in sides_first {

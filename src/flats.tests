@@ -47,7 +47,7 @@ test "each flat cell leaves its flat in the fewest steps, and no other changes" 
   steps = survey.steps_to(filled, cell => before[cell] != on_flat)
   for cell, flow in after {
     if before[cell] == on_flat {
-      expect survey.neighbor(cell, flow) is some(next)
+      expect survey.destination(cell, flow) is some(next)
         and filled[next] == filled[cell]
         and steps[next] == steps[cell] - 1
     } else {

@@ -12,12 +12,14 @@ pub type Percent = Int where 0 <= it <= 12
 // extreme heights try the ends of a float's range.
 pub type Relief = two_heights | four_heights | plain | rough | extreme
 
+// Three times `culverts` is the percentage of cells that are inlets.
 pub data Sample {
   width: Side,
   height: Side,
   relief: Relief,
   gaps: Percent,
   sinks: Percent,
+  culverts: Percent = 0,
   seed: u32,
 }
 
@@ -61,6 +63,18 @@ pub fn Sample.survey_of_size(self, width: Size, height: Size) -> Survey {
       :rough => F32(rng.below(2000) - 1000) / 8.0
       :extreme => extremes[rng.below(extremes.size)]
     })
+  }
+
+  // Half of the culverts lead to an end of an earlier one, which makes chains and shared exits.
+  valid = survey.valid_cells()
+  var ends = List<Int>()
+  for inlet in valid {
+    if rng.below(100) >= 3 * @culverts { continue }
+    exit = rng.choice(if ends.size > 0 and rng.below(2) == 0 { ends } else { valid })
+      else panic("there's a valid cell")
+    if exit == inlet { continue }
+    survey.culverts.push(Culvert { inlet: u32(inlet), exit: u32(exit) })
+    ends.extend([inlet, exit])
   }
 
   survey
@@ -133,6 +147,11 @@ pub fn Survey.neighbors(self, cell: Int) -> List<Int> {
   List.filled_by(8, direction => @neighbor(cell, direction)).filter_map(neighbor => neighbor)
 }
 
+// Returns a cell's neighbors, and its culvert's exit.
+fn Survey.destinations(self, cell: Int) -> List<Int> {
+  List.filled_by(culvert_way + 1, way => @destination(cell, way)).filter_map(next => next)
+}
+
 pub fn Survey.is_exit(self, cell: Int) -> Bool {
   @sinks.has(u32(cell)) or @neighbors(cell).size < 8
 }
@@ -189,7 +208,7 @@ pub fn Survey.way_down(self, levels: [F32], cell: Int) -> Int? {
 }
 
 // Returns the fewest steps from each valid cell, over its own level, to one that `is_goal` picks. A
-// cell that can't reach any gets the number of cells.
+// culvert is one step. A cell that can't reach any gets the number of cells.
 pub fn Survey.steps_to(self, levels: [F32], is_goal: fn(Int) -> Bool) -> List<Int> {
   valid = @valid_cells()
   var steps = List.filled(levels.size, levels.size), is_shrinking = true
@@ -200,9 +219,9 @@ pub fn Survey.steps_to(self, levels: [F32], is_goal: fn(Int) -> Bool) -> List<In
   while is_shrinking {
     is_shrinking = false
     for cell in valid {
-      for neighbor in @neighbors(cell) {
-        if levels[neighbor] == levels[cell] and steps[neighbor] + 1 < steps[cell] {
-          (steps[cell], is_shrinking) = (steps[neighbor] + 1, true)
+      for next in @destinations(cell) {
+        if levels[next] == levels[cell] and steps[next] + 1 < steps[cell] {
+          (steps[cell], is_shrinking) = (steps[next] + 1, true)
         }
       }
     }
@@ -211,11 +230,11 @@ pub fn Survey.steps_to(self, levels: [F32], is_goal: fn(Int) -> Bool) -> List<In
   steps
 }
 
-// Returns each cell that's on a flat, with the direction that the rule for flats names.
+// Returns each cell that's on a flat, with the way that the rule for flats names.
 pub fn Survey.crossings(self, levels: [F32]) -> List<(Int, Int)> {
   to_outfall = @steps_to(levels, cell => { @is_exit(cell) or @way_down(levels, cell) is not none })
 
-  to_bank = @steps_to(levels, cell => {
+  to_bank = @with_culverts([]).steps_to(levels, cell => {
     @neighbors(cell).any(neighbor => levels[neighbor] > levels[cell])
   })
 
@@ -225,6 +244,12 @@ pub fn Survey.crossings(self, levels: [F32]) -> List<(Int, Int)> {
       if levels[next] != levels[cell] { return none }
       (to_outfall[next], -to_bank[next], direction % 2, direction)
     })
+
+    if @culvert_exit(cell) is some(exit)
+        and levels[exit] == levels[cell]
+        and not choices.any(choice => choice.0 < to_outfall[exit]) {
+      return (cell, culvert_way)
+    }
 
     (_, _, _, direction) = choices.min() else panic("a flat has a level neighbor")
     (cell, direction)

@@ -158,7 +158,7 @@ pub spec fn is_right_flow(terrain: Terrain, filled: [F32], cell: Int, flow: u8) 
   }
 
   if is_edge(terrain, cell) { return flow == off_edge }
-  neighbor(terrain, cell, flow) is some(next) and filled[next] == filled[cell]
+  destination(terrain, cell, flow) is some(next) and filled[next] == filled[cell]
 }
 
 // The drop from one level to another, over the length of a step in that direction, in 64-bit
@@ -229,6 +229,12 @@ pub spec fn level_neighbor(terrain: Terrain, filled: [F32], cell: Int, direction
   if filled[next] == filled[cell] { next } else { none }
 }
 
+// Returns the exit of a cell's culvert, if there is one and it's at the same level.
+pub spec fn level_exit(terrain: Terrain, filled: [F32], cell: Int) -> Int? {
+  exit = exit_of(terrain, cell) else return none
+  if is_valid(terrain, exit) and filled[exit] == filled[cell] { exit } else { none }
+}
+
 // The two kinds of cell from which distances are measured. An outfall has a way down or is an
 // outlet, and a bank's foot has a higher neighbor.
 pub type Landmark = outfall | foot_of_bank
@@ -247,7 +253,8 @@ pub spec fn is_at(terrain: Terrain, filled: [F32], landmark: Landmark, cell: Int
   }
 }
 
-// Says that at most so many steps lead from a cell to a landmark, over cells of its own level.
+// Says that at most so many steps lead from a cell to a landmark, over cells of its own level. A
+// culvert is a step on the way to an outfall, but not on the way to a bank.
 pub spec fn is_within(
   terrain: Terrain,
   filled: [F32],
@@ -264,6 +271,10 @@ pub spec fn is_within(
       level_neighbor(terrain, filled, cell, direction) is some(next)
         and is_within(terrain, filled, landmark, next, steps - 1)
     })
+    or (steps > 0
+      and landmark is :outfall
+      and level_exit(terrain, filled, cell) is some(exit)
+      and is_within(terrain, filled, landmark, exit, steps - 1))
 }
 
 // Says that a cell takes fewer steps to a landmark than another. If neither reaches one, they tie.
@@ -280,10 +291,15 @@ pub spec fn is_nearer(
   }
 }
 
-// Says that a flow leads to a level neighbor that's nearer an outfall. Of those, it's the farthest
-// from higher ground, and then a side comes before a corner, and then the first clockwise from
-// east.
+// Says that a flow takes the cell's culvert, if that's level and its exit is nearer an outfall.
+// Otherwise it leads to a level neighbor that's nearer an outfall. Of those, it's the farthest from
+// higher ground, and then a side comes before a corner, and then the first clockwise from east.
 pub spec fn is_best_crossing(terrain: Terrain, filled: [F32], cell: Int, flow: u8) -> Bool {
+  if level_exit(terrain, filled, cell) is some(exit)
+      and is_nearer(terrain, filled, :outfall, exit, cell) {
+    return flow == into_culvert
+  }
+
   next = level_neighbor(terrain, filled, cell, flow) else return false
   is_nearer(terrain, filled, :outfall, next, cell) and every direction in 0..8 {
     if level_neighbor(terrain, filled, cell, direction) is some(rival)

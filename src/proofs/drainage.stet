@@ -64,7 +64,7 @@ proof fn flow_is_right(
   require slopes.is_sloped(land, filled, cell, sloped)
   require slopes.is_best_descent(land, filled, cell, sloped)
   require if sloped == slopes.on_flat {
-    flow < 8 and land.neighbor(cell, flow) is some(next) and filled[next] == filled[cell]
+    flats.is_level_flow(land, filled, cell, flow)
   } else {
     flow == sloped
   }
@@ -87,7 +87,12 @@ spec fn is_distance_to(
 ) -> Bool {
   land.describes(terrain)
     and filled.size == land.grid.size
-    and is_measured(land, filled, distances)
+    and is_measured(
+      land,
+      filled,
+      if landmark is :outfall { :with_culverts } else { :overland },
+      distances,
+    )
     and every cell in 0..land.grid.size {
       if is_valid(terrain, cell) {
         (distances[cell] == 0) == is_at(terrain, filled, landmark, cell)
@@ -172,7 +177,7 @@ proof fn best_way_is_best_crossing(
   require is_distance_to(terrain, land, filled, :outfall, to_outfall)
   require is_distance_to(terrain, land, filled, :foot_of_bank, to_bank)
   require is_valid(terrain, cell), not rules.is_edge(terrain, cell)
-  require is_best_way(land.grid, filled, to_outfall, to_bank, cell, flow)
+  require is_best_way(land, filled, to_outfall, to_bank, cell, flow)
 
   claim is_best_crossing(terrain, filled, cell, flow)
 
@@ -206,13 +211,14 @@ proof fn flats_are_crossed_by_the_rule(
 ) {
   require land.describes(terrain), filled.size == land.grid.size
   require sloped.size == land.grid.size, flows.size == land.grid.size
-  require is_measured(land, filled, to_outfall), is_measured(land, filled, to_bank)
+  require is_measured(land, filled, :with_culverts, to_outfall),
+    is_measured(land, filled, :overland, to_bank)
   require every cell, flow in sloped {
     slopes.is_sloped(land, filled, cell, flow)
       and (to_outfall[cell] == 0) == (flow != slopes.on_flat)
       and (to_bank[cell] == 0) == (flats.bank_mark(land, filled, cell) == 0)
       and if flow == slopes.on_flat {
-        is_best_way(land.grid, filled, to_outfall, to_bank, cell, flows[cell])
+        is_best_way(land, filled, to_outfall, to_bank, cell, flows[cell])
       }
   }
 

@@ -5,11 +5,12 @@ spec fn rank(level: F32, to_outfall: u32) -> Int {
   (if level == 0.0 { F32(0) } else { level }).ordered_bits() * (1 << 32) + to_outfall
 }
 
-// Says that each flat cell is inland, and has no lower neighbor.
+// Says that each flat cell is inland, and has no lower neighbor or exit.
 spec fn has_level_flats(land: Land, filled: [F32], flows: [u8]) -> Bool {
   filled.size == land.grid.size and flows.size == land.grid.size and every cell, flow in flows {
     if flow == on_flat {
       land.kinds[cell] is :inland
+        and not slopes.has_lower_exit(land, filled, cell)
         and land.grid.width < cell < land.grid.size - land.grid.width - 1
         and every direction in 0..8 { filled[cell + land.grid.offset(direction)] >= filled[cell] }
     }
@@ -54,23 +55,40 @@ spec fn is_below_step(land: Land, filled: [F32], cell: Int, count: Int) -> Bool 
   }
 }
 
-// Says that a cell has a level neighbor at this distance.
-spec fn is_beside(land: Land, filled: [F32], distances: [u32], cell: Int, distance: Int) -> Bool {
-  any direction in 0..8 {
-    is_level_step(land, filled, cell, direction)
-      and distances[cell + land.grid.offset(direction)] == distance
-  }
+// Says that a cell has a level neighbor or exit at this distance.
+spec fn is_beside(
+  land: Land,
+  filled: [F32],
+  ways: Ways,
+  distances: [u32],
+  cell: Int,
+  distance: Int,
+) -> Bool {
+  (level_exit(land, filled, ways, cell) is some(exit) and distances[exit] == distance)
+    or any direction in 0..8 {
+      is_level_step(land, filled, cell, direction)
+        and distances[cell + land.grid.offset(direction)] == distance
+    }
 }
 
 // Says that a distance isn't too short, since there's a way that takes so many steps.
-spec fn is_explained(land: Land, filled: [F32], distances: [u32], cell: Int) -> Bool {
+spec fn is_explained(land: Land, filled: [F32], ways: Ways, distances: [u32], cell: Int) -> Bool {
   distances[cell] == 0
     or distances[cell] == unreached
-    or is_beside(land, filled, distances, cell, distances[cell] - 1)
+    or is_beside(land, filled, ways, distances, cell, distances[cell] - 1)
 }
 
-// Says that no level neighbor's distance is too long for the way through this cell.
-spec fn is_spread(land: Land, filled: [F32], distances: [u32], cell: Int) -> Bool {
+// Says that no level neighbor's or inlet's distance is too long for the way through this cell.
+spec fn is_spread(land: Land, filled: [F32], ways: Ways, distances: [u32], cell: Int) -> Bool {
+  is_spread_overland(land, filled, distances, cell)
+    and (distances[cell] == unreached or every inlet in 0..land.grid.size {
+      if level_exit(land, filled, ways, inlet) == cell {
+        distances[inlet] != unreached and distances[inlet] <= distances[cell] + 1
+      }
+    })
+}
+
+spec fn is_spread_overland(land: Land, filled: [F32], distances: [u32], cell: Int) -> Bool {
   distances[cell] == unreached or every direction in 0..8 {
     if is_level_step(land, filled, cell, direction) {
       next = cell + land.grid.offset(direction)
@@ -100,6 +118,7 @@ spec fn is_next(land: Land, distances: [u32], queue: [u32], cell: Int) -> Bool {
 spec fn is_searching(
   land: Land,
   filled: [F32],
+  ways: Ways,
   distances: [u32],
   queue: [u32],
   current: Int,
@@ -117,10 +136,10 @@ spec fn is_searching(
     and (queue.size == 0 or every distance in distances {
       distance == unreached or distance <= distances[queue[0]] + 1
     })
-    and every cell in 0..land.grid.size { is_explained(land, filled, distances, cell) }
+    and every cell in 0..land.grid.size { is_explained(land, filled, ways, distances, cell) }
     and every cell in 0..land.grid.size {
       cell == current
-        or is_spread(land, filled, distances, cell)
+        or is_spread(land, filled, ways, distances, cell)
         or any queued in queue { queued == cell }
     }
 }
@@ -128,23 +147,24 @@ spec fn is_searching(
 proof fn reaching_keeps_the_search(
   land: Land,
   filled: [F32],
+  ways: Ways,
   distances: [u32],
   queue: [u32],
   cell: Int,
-  direction: Int,
+  next: Int,
 ) {
-  require is_searching(land, filled, distances, queue, cell), is_next(land, distances, queue, cell)
-  require is_level_step(land, filled, cell, direction)
-  require distances[cell + land.grid.offset(direction)] == unreached
+  require is_searching(land, filled, ways, distances, queue, cell),
+    is_next(land, distances, queue, cell)
+  require 0 <= next < land.grid.size, distances[next] == unreached
+  require level_exit(land, filled, ways, next) == cell or any direction in 0..8 {
+    is_level_step(land, filled, next, direction) and next + land.grid.offset(direction) == cell
+  }
 
-  spec next = cell + land.grid.offset(direction)
   spec after = distances.with_item_at(next, u32(distances[cell] + 1))
 
   claim distances[cell] + 1 < unreached
-  claim is_searching(land, filled, after, queue + [u32(next)], cell)
+  claim is_searching(land, filled, ways, after, queue + [u32(next)], cell)
   claim is_next(land, after, queue + [u32(next)], cell)
-
-  level_step_leads_back(land, filled, cell, direction)
 }
 
 // A direction's place in `sides_first`.
@@ -175,12 +195,14 @@ proof fn flat_is_reached(
   cell: Int,
 ) {
   require has_no_hollows(land, filled, depths) and has_level_flats(land, filled, flows)
-  require is_measured(land, filled, to_outfall)
+  require is_measured(land, filled, :with_culverts, to_outfall)
   require every other, flow in flows { (to_outfall[other] == 0) == (flow != on_flat) }
   require 0 <= cell < land.grid.size and flows[cell] == on_flat
   decreases depths.of[cell]
 
-  claim to_outfall[cell] != unreached and has_way_across(land.grid, filled, to_outfall, cell)
+  claim to_outfall[cell] != unreached
+  claim has_closer_exit(land, filled, to_outfall, cell)
+    or has_way_across(land.grid, filled, to_outfall, cell)
 
   prove every direction in 0..8 {
     next = cell + land.grid.offset(direction)
