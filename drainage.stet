@@ -64,7 +64,7 @@ export fn drain(
     }
   }
 
-  // No cell is raised above the highest ground on any way out of it.
+  // No cell is raised above the highest ground on any way out of it, by ground and culverts.
   claim if succeeds {
     every cell in 0..size { is_held_up_to(terrain, cell, filled[cell]) }
   }

@@ -1,3 +1,4 @@
+import random
 import ./src/model { Relief, Sample, Survey, drawn }
 import ./src/rivers { no_outlet }
 import ./src/slopes { into_sink, no_flow, off_edge }
@@ -313,8 +314,7 @@ test "a culvert carries a river over a gap in the survey" {
 }
 
 test "a sink keeps its water, even at an inlet" {
-  road = Survey { ..valley("9548321", [(2, 4)]), sinks: [9] }
-  expect middle_row(road) == "9548321 EEKEEEO 1 6 9 1 6 9 12"
+  expect middle_row(Survey { ..road([(2, 4)]), sinks: [9] }) == "9548321 EEKEEEO 1 6 9 1 6 9 12"
 }
 
 test "any number of culverts may share an exit" {
@@ -336,4 +336,70 @@ test ditch {
 
 test "a level culvert changes nothing if it's the longer way, or starts at an outlet" {
   expect drained(valley("5555555", [each((2, 4), (0, 6))])) == drained(valley("5555555", []))
+}
+
+fn road(ends: [(Int, Int)]) -> Survey { valley("9548321", ends) }
+
+test "a culvert keeps a road from being a dam" {
+  expect middle_row(road([])) == "9888321 EEEEEEO 1 6 9 10 15 18 21"
+  expect middle_row(road([(2, 4)])) == "9548321 EECEEEO 1 6 9 1 15 18 21"
+  expect drained(road([(2, 4)])).outlets.all(outlet => outlet == 13)
+}
+
+test "a culvert that's entered backwards, or again, changes nothing" {
+  expect drained(road([(4, 2)])) == drained(road([]))
+  expect drained(road([(4, 2), (2, 4), (2, 4)])) == drained(road([(2, 4)]))
+}
+
+test "a hollow below an inlet is filled up to the inlet" {
+  expect middle_row(valley("9528321", [(1, 4)])) == "9558321 ECWEEEO 1 9 3 1 15 18 21"
+}
+
+test "a hollow at an exit backs the water up through the culvert" {
+  survey = valley("9528341", [(2, 4)])
+  expect middle_row(survey) == "9548441 EECEEEO 1 6 10 1 15 16 21"
+  expect drained(valley("9528341", [(2, 4), (4, 2)])) == drained(survey)
+}
+
+test "two hollows drain to a shared exit" {
+  expect middle_row(valley("9586831", [(1, 5), (3, 5)])) == "9586831 ECWCEEO 1 9 1 3 1 18 21"
+}
+
+test "water leaves a ring of culverts without going round it" {
+  ring = valley("9182837", [(1, 3), (3, 5), (5, 1)])
+  expect middle_row(ring) == "9787877 ECECEEO 1 7 1 13 1 18 21"
+}
+
+test "every way to join four cells by culverts keeps every rule" {
+  places = [1, 3, 5, 6]
+  ends = places.map(inlet => (inlet, each(places))).filter(((inlet, exit)) => inlet != exit)
+  expect_every_rule(valley(each("9182837", "5555555", "9383831", "2484849"), ends))
+}
+
+fn expect_same_bits(first: Grids, second: Grids) {
+  expect first.filled.map(level => level.bits()) == second.filled.map(level => level.bits())
+  expect (first.flows, first.counts, first.outlets) == (second.flows, second.counts, second.outlets)
+}
+
+test "neither the order of the culverts nor a repeat changes any bit" (sample: Sample) {
+  survey = sample.survey()
+  var rng = random.new(sample.seed)
+  var culverts = survey.culverts + survey.culverts.filter(_ => rng.below(2) == 0)
+  rng.shuffle(edit culverts)
+  expect_same_bits(drained(Survey { ..survey, culverts }), drained(survey))
+}
+
+test "nor does the order decide which zero a hollow between two inlets is raised to" {
+  var survey = valley("9000900", [(1, 5), (3, 5)])
+  (survey.elevations[8], survey.elevations[9], survey.elevations[12]) = (-0.0, -1.0, -1.0)
+  expect_same_bits(
+    drained(Survey { ..survey, culverts: survey.culverts.reversed() }),
+    drained(survey),
+  )
+}
+
+test "culverts never leave a cell higher than it is without them" (sample: Sample) {
+  survey = sample.survey()
+  (piped, dammed) = (drained(survey), drained(survey.with_culverts([])))
+  expect survey.valid_cells().all(cell => piped.filled[cell] <= dammed.filled[cell])
 }

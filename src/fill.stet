@@ -4,10 +4,13 @@
 // and a cell is settled at the level at which the water first gets to it. As in Zhou, Sun and Fu
 // (2016), ground that slopes up from a settled cell is settled at once, so that few cells go in the
 // heap.
+//
+// The flood runs against the way that water drains, so it goes through a culvert from the exit to
+// the inlet.
 
 part proofs/fill
 
-import ./grid { Cell, Grid, directions, opposite }
+import ./grid { Cell, directions, opposite }
 import ./terrain { Land }
 
 // A settled cell that holds the water back from lower ground until it has risen to the cell's
@@ -29,34 +32,40 @@ type Flood {
 // For each cell, the number of steps in which the flood got to it.
 pub spec data Depths { of: List<Int> }
 
-// Says that each inland cell has a neighbor that's no higher, and that the flood got to first.
+// Says that each inland cell has a neighbor or an exit that's no higher, and that the flood got to
+// first.
 pub spec fn has_no_hollows(land: Land, filled: [F32], depths: Depths) -> Bool {
   filled.size == land.grid.size
     and depths.of.size == land.grid.size
     and every cell, kind in land.kinds {
-      depths.of[cell] >= 0 and if kind is :inland { has_way_down(land.grid, filled, depths, cell) }
+      depths.of[cell] >= 0 and if kind is :inland { has_way_down(land, filled, depths, cell) }
     }
 }
 
-pub spec fn has_way_down(grid: Grid, filled: [F32], depths: Depths, cell: Int) -> Bool {
-  any direction in 0..8 {
-    next = cell + grid.offset(direction)
-    0 <= cell < filled.size
-      and 0 <= next < filled.size
-      and depths.of.size == filled.size
-      and filled[next] <= filled[cell]
-      and depths.of[next] < depths.of[cell]
-  }
+pub spec fn has_way_down(land: Land, filled: [F32], depths: Depths, cell: Cell) -> Bool {
+  (land.culverts.exit_of(cell) is some(exit) and is_way_down(filled, depths, cell, exit))
+    or any direction in 0..8 {
+      is_way_down(filled, depths, cell, cell + land.grid.offset(direction))
+    }
 }
 
-// Says that only inland cells are raised, and that none is raised above any of its neighbors.
+pub spec fn is_way_down(filled: [F32], depths: Depths, cell: Int, next: Int) -> Bool {
+  0 <= cell < filled.size
+    and 0 <= next < filled.size
+    and depths.of.size == filled.size
+    and filled[next] <= filled[cell]
+    and depths.of[next] < depths.of[cell]
+}
+
+// Says that only inland cells are raised, and that none is raised above a neighbor or its exit.
 pub spec fn is_least_raised(land: Land, filled: [F32]) -> Bool {
   filled.size == land.grid.size and every cell, kind in land.kinds {
     identical(filled[cell], land.elevations[cell])
       or (kind is :inland
         and filled[cell].is_finite()
         and filled[cell] > land.elevations[cell]
-        and every direction in 0..8 { filled[cell] <= filled[cell + land.grid.offset(direction)] })
+        and every direction in 0..8 { filled[cell] <= filled[cell + land.grid.offset(direction)] }
+        and if land.culverts.exit_of(cell) is some(exit) { filled[cell] <= filled[exit] })
   }
 }
 
@@ -125,7 +134,8 @@ fn Flood.empty_front(edit self, land: Land, edit filled: [F32]) {
   }
 }
 
-// Settles the neighbors that are no lower than the cell, and the others too if it's under water.
+// Settles the neighbors and inlets that are no lower than the cell, and the others too if it's
+// under water.
 fn Flood.spread_from(edit self, land: Land, cell: Cell, edit filled: [F32]) {
   proved require @is_sound(land, filled)
     and @is_fenced(land, cell)
@@ -155,15 +165,38 @@ fn Flood.spread_from(edit self, land: Land, cell: Cell, edit filled: [F32]) {
     }
   }
 
+  culverts = land.culverts.ending_at(cell)
+  for done, culvert in culverts {
+    invariant identical(filled[cell], level) and identical(@water, old @water)
+    invariant @work_left() <= (old self).work_left()
+    invariant if is_ridge {
+      level > @water
+    } else {
+      every way in 0..8 { not @is_waiting(cell + land.grid.offset(way)) }
+        and every earlier in 0..done { not @is_waiting(culverts[earlier].inlet) }
+    }
+
+    if not @is_waiting(culvert.inlet) { continue }
+
+    if filled[culvert.inlet] < level and level > @water {
+      is_ridge = true
+    } else {
+      @settle(land, culvert.inlet, cell, edit filled)
+    }
+  }
+
   if is_ridge { @ridges.push(u32(cell)) }
 }
 
-// Settles a cell that's been reached from its neighbor `shore`, and raises it to that one's level.
+// Settles a cell that's been reached from `shore`, its neighbor or exit, and raises it to that
+// one's level.
 inline fn Flood.settle(edit self, land: Land, cell: Cell, shore: Cell, edit filled: [F32]) {
   proved require @is_sound(land, filled)
     and @is_fenced(land, shore)
     and @is_shore(land, filled, shore)
-  proved require @is_waiting(cell) and any way in 0..8 { cell + land.grid.offset(way) == shore }
+  proved require @is_waiting(cell)
+  proved require land.culverts.exit_of(cell) == shore
+    or any way in 0..8 { cell + land.grid.offset(way) == shore }
   proved require filled[cell] >= filled[shore] or filled[shore] <= @water
 
   claim @is_sound(land, filled) and @is_fenced(land, shore)
@@ -196,7 +229,8 @@ fn Flood.build_dams(edit self, land: Land, filled: [F32]) {
     invariant @is_sound(land, filled) and @is_fenced(land, -1)
     invariant @work_left() <= (old self).work_left()
 
-    if directions.any(direction => @is_waiting(land.grid.step(cell, direction))) {
+    if directions.any(direction => @is_waiting(land.grid.step(cell, direction)))
+        or land.culverts.ending_at(cell).any(culvert => @is_waiting(culvert.inlet)) {
       @dams.push(Dam { key: filled[cell].ordered_bits(), cell }, is_lower)
     }
   }

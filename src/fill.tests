@@ -37,6 +37,7 @@ test "every cell ends at the model's spill level" (sample: Sample) {
 }
 
 test "so does every cell of a larger terrain" {
-  sample = Sample { width: 0, height: 0, relief: each(Relief.all), gaps: 0, sinks: 0, seed: 1 }
+  (relief, culverts) = (each(Relief.all), each(0, 1))
+  sample = Sample { width: 0, height: 0, relief, gaps: 0, sinks: 0, culverts, seed: 1 }
   expect_spill_levels(sample.survey_of_size(47, 31))
 }

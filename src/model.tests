@@ -165,8 +165,8 @@ pub fn Survey.spill_levels(self) -> List<F32> {
   while is_draining {
     is_draining = false
     for cell in inland {
-      for neighbor in @neighbors(cell) {
-        level = max(@elevations[cell], levels[neighbor])
+      for next in @destinations(cell) {
+        level = max(@elevations[cell], levels[next])
         if level < levels[cell] { (levels[cell], is_draining) = (level, true) }
       }
     }

@@ -128,13 +128,13 @@ pub spec fn has_no_fault_before(terrain: Terrain, problem: Problem) -> Bool {
 }
 
 // Says that a route leads from a cell to an edge or a sink, over ground that's nowhere above
-// `level`.
+// `level`. It may pass through culverts, where only the two ends count.
 pub spec fn is_escape(terrain: Terrain, cell: Int, route: [u8], level: F32) -> Bool {
   decreases route.size
 
   if not (is_valid(terrain, cell) and terrain.elevations[cell] <= level) { return false }
-  direction = route.first() else return is_edge(terrain, cell) or is_sink(terrain, cell)
-  neighbor(terrain, cell, direction) is some(next) and is_escape(terrain, next, route[1..], level)
+  way = route.first() else return is_edge(terrain, cell) or is_sink(terrain, cell)
+  destination(terrain, cell, way) is some(next) and is_escape(terrain, next, route[1..], level)
 }
 
 // Says that water couldn't escape from a cell at any level below `surface`.

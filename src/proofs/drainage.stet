@@ -47,7 +47,7 @@ proof fn escape_is_not_below(
   claim filled[cell] <= level
 
   neighbors_are_as_defined(terrain, land, cell)
-  if route.size > 0 and rules.neighbor(terrain, cell, route[0]) is some(next) {
+  if route.size > 0 and rules.destination(terrain, cell, route[0]) is some(next) {
     escape_is_not_below(terrain, land, filled, next, route[1..], level)
   }
 }

@@ -7,7 +7,8 @@ spec fn Flood.is_sound(self, land: Land, filled: [F32]) -> Bool {
     and @has_true_queues(land, filled)
 }
 
-// A cell is only raised once it's settled, to no higher than the water or its settled neighbors.
+// A cell is only raised once it's settled, to no higher than the water, its settled neighbors or
+// its settled exit.
 spec fn Flood.has_true_levels(self, land: Land, filled: [F32]) -> Bool {
   filled.size == land.grid.size
     and @is_settled.size == land.grid.size
@@ -22,6 +23,9 @@ spec fn Flood.has_true_levels(self, land: Land, filled: [F32]) -> Bool {
           and every direction in 0..8 {
             next = cell + land.grid.offset(direction)
             if @is_settled[next] { filled[cell] <= filled[next] }
+          }
+          and if land.culverts.exit_of(cell) is some(exit) and @is_settled[exit] {
+            filled[cell] <= filled[exit]
           })
     }
 }
@@ -34,10 +38,13 @@ spec fn Flood.has_true_depths(self, land: Land, filled: [F32]) -> Bool {
     and every depth in @depths.of { depth >= 0 }
     and every cell, kind in land.kinds {
       if kind is :inland and @is_settled[cell] {
-        any direction in 0..8 {
-          next = cell + land.grid.offset(direction)
-          @is_settled[next] and filled[next] <= filled[cell] and @depths.of[next] < @depths.of[cell]
-        }
+        (land.culverts.exit_of(cell) is some(exit)
+            and @is_settled[exit]
+            and is_way_down(filled, @depths, cell, exit))
+          or any direction in 0..8 {
+            next = cell + land.grid.offset(direction)
+            @is_settled[next] and is_way_down(filled, @depths, cell, next)
+          }
       }
     }
 }
@@ -67,16 +74,19 @@ spec fn Flood.is_queued(self, cell: Int) -> Bool {
     or any dam in @dams.items() { dam.cell == cell }
 }
 
-// Says that each settled cell beside a waiting one is queued, apart from `current`, which is -1
-// when no cell is being looked at.
+// Says that each settled cell with a waiting neighbor or inlet is queued, apart from `current`,
+// which is -1 when no cell is being looked at.
 spec fn Flood.is_fenced(self, land: Land, current: Int) -> Bool {
   @is_settled.size == land.grid.size and every cell, is_settled in @is_settled {
-    if is_settled and cell != current and @is_beside_waiting(land.grid, cell) { @is_queued(cell) }
+    if is_settled and cell != current and @leads_to_waiting(land, cell) { @is_queued(cell) }
   }
 }
 
-spec fn Flood.is_beside_waiting(self, grid: Grid, cell: Int) -> Bool {
-  any direction in 0..8 { @is_settled.get(cell + grid.offset(direction)) == false }
+spec fn Flood.leads_to_waiting(self, land: Land, cell: Int) -> Bool {
+  any direction in 0..8 { @is_settled.get(cell + land.grid.offset(direction)) == false }
+    or any inlet in 0..land.grid.size {
+      land.culverts.exit_of(inlet) == cell and @is_settled.get(inlet) == false
+    }
 }
 
 // A cell only moves on, from waiting to the front, the ridges and the dams.
