@@ -12,16 +12,25 @@ PROGRAM = sys.argv.pop()
 VALLEY = Path("hosts/c/valley.asc").read_text()
 
 
+def between_walls(row):
+    """Returns a grid with a digit or a dot for each cell of its middle row, between two rows of 9s."""
+    wall = "9" * len(row)
+    return f"ncols {len(row)} nrows 3 " + " ".join(wall + row + wall).replace(".", "-9999")
+
+
+ROAD, BRIDGE = between_walls("9548321"), between_walls("965.321")
+
+
 class DrainAsc(unittest.TestCase):
     def setUp(self):
         folder = tempfile.TemporaryDirectory()
         self.addCleanup(folder.cleanup)
         self.folder = Path(folder.name)
 
-    def drain(self, text, *sinks):
+    def drain(self, text, *places):
         (self.folder / "in.asc").write_bytes(text.encode("latin-1"))
         done = subprocess.run(
-            [PROGRAM, "in.asc", "out", *sinks], cwd=self.folder, capture_output=True, encoding="latin-1"
+            [PROGRAM, "in.asc", "out", *places], cwd=self.folder, capture_output=True, encoding="latin-1"
         )
         return done.returncode, done.stdout + done.stderr
 
@@ -54,6 +63,53 @@ class DrainAsc(unittest.TestCase):
     def test_every_sink_is_marked(self):
         self.assertEqual(self.drain("ncols 3 nrows 2  6 5 4  3 2 1", "0,1", "1,0")[0], 0)
         self.assertEqual(self.lines("outlets")[6:], ["3 1 5", "3 5 5"])
+
+    def test_a_culvert_carries_water_under_a_road(self):
+        self.assertEqual(
+            self.drain(ROAD, "1,2:1,4"),
+            (0, "cells raised: 0, outlets: 1, cells drained: 21\nculvert 1,2:1,4 drains 9\n"),
+        )
+        self.assertEqual(self.lines("filled")[7], "9 5 4 8 3 2 1")
+        self.assertEqual(self.lines("flows")[7], "1 1 256 1 1 1 0")
+        self.assertEqual(self.lines("counts")[7], "1 6 9 1 15 18 21")
+        self.assertEqual(self.lines("outlets")[6:], ["13 13 13 13 13 13 13"] * 3)
+
+    def test_each_culvert_given_gets_a_line(self):
+        for text, places, totals in [
+            (ROAD, ["1,4:1,2"], [0]),
+            (ROAD, ["1,4:1,2", "1,2:1,4", "1,2:1,4"], [0, 9, 9]),
+            (ROAD, ["1,2:1,4", "1,2"], [0]),
+            (ROAD, ["0,1", "1,2:1,4", "2,1", "0,0:1,6"], [6, 1]),
+            (between_walls("9182837"), ["1,1:1,3", "1,3:1,5", "1,5:1,1"], [7, 13, 0]),
+        ]:
+            with self.subTest(places):
+                status, printed = self.drain(text, *places)
+                culverts = [place for place in places if ":" in place]
+                lines = [f"culvert {culvert} drains {total}" for culvert, total in zip(culverts, totals)]
+                self.assertEqual((status, printed.splitlines()[1:]), (0, lines))
+
+    def test_a_bad_culvert_is_quoted(self):
+        malformed = "a culvert is written as ROW,COLUMN:ROW,COLUMN"
+        outside = "a culvert has an end outside the grid"
+        for culvert, complaint in [
+            *[(text, malformed) for text in ["1,2:", ":1,4", ":", "1:1,4", "1,2:1", "1,2:1,4:1,5", "1,2:1,4x"]],
+            *[(text, outside) for text in ["1,2:0,7", "3,0:1,2", "1,2:2,-1", "1,2:4294967297,4", "1,3:0,7"]],
+            ("1,2:1,3", "a culvert has an end on a cell that has no data"),
+            ("1,2:1,2", "a culvert has both ends in one cell"),
+            ("1,1:1,5", "a culvert gives its inlet a second exit"),
+        ]:
+            with self.subTest(culvert):
+                self.assertEqual(
+                    self.drain(BRIDGE, "0,0", "1,1:1,4", "0,1", culvert, "2,2:9,9"),
+                    (1, f"drain_asc: {culvert}: {complaint}\n"),
+                )
+                self.assertEqual(list(self.folder.glob("out*")), [])
+
+    def test_a_bad_sink_is_blamed_before_a_refused_culvert(self):
+        self.assertEqual(
+            self.drain(BRIDGE, "1,2:0,7", "1,3"),
+            (1, "drain_asc: in.asc: a sink is on a cell that has no data\n"),
+        )
 
     def test_every_layer_keeps_its_place_on_the_map_and_its_gaps(self):
         header = ["ncols 3", "nrows 1", "xllcenter -500000.125", "yllcenter 4100000.75", "cellsize 0.5"]

@@ -95,16 +95,46 @@ static drainage_Terrain read_terrain(const char *path, Placement *place) {
   return terrain;
 }
 
-static uint32_t parse_sink(const char *text, const drainage_Terrain *terrain) {
+// No grid has a cell with this number.
+static const uint32_t outside_grid = UINT32_MAX;
+
+// Reads ROW,COLUMN and then the character `ending`. Returns false if the text doesn't begin that way.
+static bool parse_cell(const char *text, char ending, const drainage_Terrain *terrain, uint32_t *cell) {
   char *comma, *end;
   long long row = strtoll(text, &comma, 10);
-  if (comma == text || *comma != ',') quit(text, "a sink is written as ROW,COLUMN");
+  if (comma == text || *comma != ',') return false;
   long long column = strtoll(comma + 1, &end, 10);
-  if (end == comma + 1 || *end) quit(text, "a sink is written as ROW,COLUMN");
-  if (row < 0 || row >= terrain->height || column < 0 || column >= terrain->width) {
-    quit(text, "that sink is outside the grid");
+  if (end == comma + 1 || *end != ending) return false;
+  bool is_inside = row >= 0 && row < terrain->height && column >= 0 && column < terrain->width;
+  *cell = is_inside ? (uint32_t)(row * terrain->width + column) : outside_grid;
+  return true;
+}
+
+static uint32_t parse_sink(const char *text, const drainage_Terrain *terrain) {
+  uint32_t sink;
+  if (!parse_cell(text, 0, terrain, &sink)) quit(text, "a sink is written as ROW,COLUMN");
+  if (sink == outside_grid) quit(text, "that sink is outside the grid");
+  return sink;
+}
+
+// An end that's outside the grid is left for the library to refuse, so that it names the first bad culvert.
+static drainage_Culvert parse_culvert(const char *text, const drainage_Terrain *terrain) {
+  drainage_Culvert culvert;
+  if (!parse_cell(text, ':', terrain, &culvert.inlet) || !parse_cell(strchr(text, ':') + 1, 0, terrain, &culvert.exit)) {
+    quit(text, "a culvert is written as ROW,COLUMN:ROW,COLUMN");
   }
-  return (uint32_t)(row * terrain->width + column);
+  return culvert;
+}
+
+// Returns the argument that a refusal is about.
+static const char *blamed(const drainage_Problem *problem, const char *path, const char **culvert_texts) {
+  switch (problem->kind) {
+    case drainage_Problem_culvert_outside_grid: return culvert_texts[problem->culvert_outside_grid];
+    case drainage_Problem_culvert_without_data: return culvert_texts[problem->culvert_without_data];
+    case drainage_Problem_culvert_to_itself: return culvert_texts[problem->culvert_to_itself];
+    case drainage_Problem_culvert_with_second_exit: return culvert_texts[problem->culvert_with_second_exit];
+    default: return path;
+  }
 }
 
 typedef struct { float *filled; uint8_t *flows; uint32_t *counts, *outlets; } Grids;
@@ -127,7 +157,8 @@ static void write_layer(const char *prefix, Layer layer, const drainage_Terrain 
     uint8_t flow = grids->flows[cell];
     if (flow == drainage_no_flow) fprintf(file, "%.9g", no_data);
     else if (layer == filled_layer) fprintf(file, "%.9g", grids->filled[cell]);
-    // Esri's codes double with each turn clockwise from east, and an outlet is 0.
+    // Esri's codes double with each turn clockwise from east, and an outlet is 0. They have none for a culvert.
+    else if (layer == flows_layer && flow == drainage_into_culvert) fputs("256", file);
     else if (layer == flows_layer) fprintf(file, "%d", flow <= drainage_northeast ? 1 << flow : 0);
     else fprintf(file, "%" PRIu32, layer == counts_layer ? grids->counts[cell] : grids->outlets[cell]);
     fputc((cell + 1) % (size_t)terrain->width ? ' ' : '\n', file);
@@ -139,17 +170,29 @@ static void write_layer(const char *prefix, Layer layer, const drainage_Terrain 
 
 int main(int argc, char **argv) {
   if (argc < 3) {
-    fputs("usage: drain_asc TERRAIN.asc OUTPUT_PREFIX [SINK_ROW,SINK_COLUMN ...]\n", stderr);
+    fputs("usage: drain_asc TERRAIN.asc OUTPUT_PREFIX [SINK | CULVERT ...]\n"
+          "A sink is ROW,COLUMN. A culvert is ROW,COLUMN:ROW,COLUMN, with its inlet first.\n", stderr);
     return 2;
   }
 
   Placement place = {.cell_size = 1, .x_key = "xllcorner", .y_key = "yllcorner"};
   drainage_Terrain terrain = read_terrain(argv[1], &place);
 
-  size_t size = terrain.elevations.size, sink_count = (size_t)argc - 3;
-  uint32_t *sinks = allocate(sink_count, sizeof *sinks);
-  for (size_t i = 0; i < sink_count; i++) sinks[i] = parse_sink(argv[3 + i], &terrain);
+  size_t size = terrain.elevations.size, sink_count = 0, culvert_count = 0;
+  uint32_t *sinks = allocate((size_t)argc, sizeof *sinks);
+  drainage_Culvert *culverts = allocate((size_t)argc, sizeof *culverts);
+  const char **culvert_texts = allocate((size_t)argc, sizeof *culvert_texts);
+  for (int i = 3; i < argc; i++) {
+    if (strchr(argv[i], ':')) {
+      culvert_texts[culvert_count] = argv[i];
+      culverts[culvert_count++] = parse_culvert(argv[i], &terrain);
+    } else {
+      sinks[sink_count++] = parse_sink(argv[i], &terrain);
+    }
+  }
+
   terrain.sinks = (drainage_U32Slice){sinks, sink_count};
+  terrain.culverts = (drainage_CulvertSlice){culverts, culvert_count};
 
   Grids grids = {allocate(size, sizeof(float)), allocate(size, sizeof(uint8_t)),
                  allocate(size, sizeof(uint32_t)), allocate(size, sizeof(uint32_t))};
@@ -158,7 +201,8 @@ int main(int argc, char **argv) {
       (drainage_MutableU32Slice){grids.counts, size}, (drainage_MutableU32Slice){grids.outlets, size});
   if (result.kind == drainage_NothingOrProblem_failed) {
     drainage_Str message = drainage_Problem_message(&result.failed);
-    fprintf(stderr, "drain_asc: %s: %.*s\n", argv[1], (int)message.size, message.data);
+    const char *subject = blamed(&result.failed, argv[1], culvert_texts);
+    fprintf(stderr, "drain_asc: %s: %.*s\n", subject, (int)message.size, message.data);
     return 1;
   }
 
@@ -171,6 +215,12 @@ int main(int argc, char **argv) {
   }
 
   printf("cells raised: %zu, outlets: %zu, cells drained: %zu\n", raised, outlets, drained);
+  for (size_t i = 0; i < culvert_count; i++) {
+    uint32_t inlet = culverts[i].inlet;
+    bool is_taken = grids.flows[inlet] == drainage_into_culvert;
+    printf("culvert %s drains %" PRIu32 "\n", culvert_texts[i], is_taken ? grids.counts[inlet] : 0);
+  }
+
   if (ferror(stdout) || fclose(stdout)) quit("standard output", strerror(errno));
   return 0;
 }
