@@ -49,10 +49,10 @@ static void *map_grid(size_t item_size) {
 typedef struct { float *elevations, *filled; uint8_t *flows; uint32_t *counts, *outlets; } Grids;
 
 // An elevation of 0 is a gap.
-static void drain(Grids grids, size_t columns, size_t rows, drainage_U32Slice sinks) {
+static void drain(Grids grids, size_t columns, size_t rows, drainage_U32Slice sinks, drainage_CulvertSlice culverts) {
   size_t cells = columns * rows;
   drainage_Terrain terrain = {.width = columns, .height = rows, .elevations = {grids.elevations, cells},
-                              .no_data = {true, 0}, .sinks = sinks};
+                              .no_data = {true, 0}, .sinks = sinks, .culverts = culverts};
   drainage_NothingOrProblem result = drainage_drain(
       &terrain, (drainage_MutableF32Slice){grids.filled, cells}, (drainage_MutableBytes){grids.flows, cells},
       (drainage_MutableU32Slice){grids.counts, cells}, (drainage_MutableU32Slice){grids.outlets, cells});
@@ -73,8 +73,20 @@ int main(void) {
     for (int island = 0; island < island_count; island++) whole.elevations[placed(island, cell)] = alone.elevations[cell];
   }
 
-  drain(alone, island_side, island_side, (drainage_U32Slice){&sink, 1});
-  drain(whole, width, height, (drainage_U32Slice){sinks, island_count});
+  // The first culvert starts at the island's last cell.
+  enum { culvert_count = 100 };
+  drainage_Culvert culverts[culvert_count], all_culverts[island_count * culvert_count];
+  for (int i = 0; i < culvert_count; i++) {
+    uint32_t inlet = island_size - 1 - 37 * i, exit = rand() % inlet;
+    culverts[i] = (drainage_Culvert){.inlet = inlet, .exit = exit};
+    for (int island = 0; island < island_count; island++) {
+      all_culverts[island * culvert_count + i] = (drainage_Culvert){.inlet = placed(island, inlet), .exit = placed(island, exit)};
+    }
+  }
+
+  drain(alone, island_side, island_side, (drainage_U32Slice){&sink, 1}, (drainage_CulvertSlice){culverts, culvert_count});
+  drain(whole, width, height, (drainage_U32Slice){sinks, island_count},
+        (drainage_CulvertSlice){all_culverts, island_count * culvert_count});
 
   for (int island = 0; island < island_count; island++) {
     for (size_t cell = 0; cell < island_size; cell++) {

@@ -1,6 +1,7 @@
 // Drains large terrains of several shapes, checks every cell of the answers, and prints the times.
-// The only argument is the number of cells on a side. It also drains strips of every small width,
-// since the built library works in vectors, and a row can end anywhere in one.
+// The arguments are the number of cells on a side, and the name of a survey if only one is wanted.
+// It also drains strips of every small width, since the built library works in vectors, and a row
+// can end anywhere in one.
 #include "drainage.h"
 #include <assert.h>
 #include <math.h>
@@ -47,12 +48,16 @@ static float maze(int64_t x, int64_t y) {
   return y % 2 == 1 || x == (y % 4 == 2 ? width - 2 : 1) ? 1 : 9;
 }
 
-// A shape, with the shares of its cells that are marked as sinks, and that hold `no_data`.
+// Where culverts lead: a few cells on, to any cell, all to one cell, or each to the next one's inlet.
+typedef enum { nearby, anywhere, to_one_exit, in_a_ring } Layout;
+
+// A shape, with the shares of its cells that are marked as sinks, that hold `no_data`, and that are inlets.
 typedef struct {
   const char *name;
   float (*shape)(int64_t, int64_t);
-  double sink_share, gap_share;
+  double sink_share, gap_share, inlet_share;
   float no_data;
+  Layout layout;
 } Survey;
 
 static const Survey surveys[] = {
@@ -65,6 +70,12 @@ static const Survey surveys[] = {
   {.name = "terraces", .shape = terraces, .sink_share = 0.0005, .gap_share = 0.0005, .no_data = 9999},
   {.name = "rubble", .shape = rubble, .sink_share = 0.02, .gap_share = 0.02, .no_data = 2.5},
   {.name = "specks", .shape = specks},
+  // This has a little over 100,000 culverts on 16 million cells.
+  {.name = "county", .shape = hills, .inlet_share = 0.0065, .layout = nearby},
+  {.name = "tunnels", .shape = terraces, .sink_share = 0.0005, .gap_share = 0.0005, .no_data = 9999,
+   .inlet_share = 0.05, .layout = anywhere},
+  {.name = "sewer", .shape = rubble, .inlet_share = 0.05, .layout = to_one_exit},
+  {.name = "ring", .shape = plain, .inlet_share = 0.025, .layout = in_a_ring},
 };
 
 static drainage_Terrain terrain;
@@ -72,6 +83,9 @@ static float *elevations, *filled;
 static uint8_t *flows;
 static uint32_t *counts, *outlets;
 static bool *is_sink;
+
+// Each cell's exit, and the inlets of each exit as a linked list. All three use -1 for none.
+static int64_t *exit_of, *first_inlet, *next_inlet;
 
 static void *allocate_grid(size_t item_size) {
   void *grid = malloc(width * height * item_size);
@@ -112,6 +126,8 @@ static bool is_steeper(int64_t cell, const Neighbors *around, int way, int rival
   return drop * drop * (1 + rival % 2) > rival_drop * rival_drop * (1 + way % 2);
 }
 
+static float exit_level(int64_t cell) { return exit_of[cell] < 0 ? INFINITY : filled[exit_of[cell]]; }
+
 static int way_down(int64_t cell, const Neighbors *around) {
   int best = -1;
   for (int way = 0; way < 8; way++) {
@@ -122,17 +138,20 @@ static int way_down(int64_t cell, const Neighbors *around) {
   return best;
 }
 
-// Each check looks only at a cell and its neighbors. They rule out a loop too, since counts grow
-// along every step.
+// Each check looks only at a cell, its neighbors and its culverts. They rule out a loop too, since
+// counts grow along every step.
 static void check_cell(int64_t cell) {
   Neighbors around = neighbors_of(cell);
-  bool is_drained = is_sink[cell] || around.is_edge || around.lowest < elevations[cell];
-  assert(filled[cell] == (is_drained ? elevations[cell] : around.lowest));
+  float lowest = fminf(around.lowest, exit_level(cell));
+  bool is_drained = is_sink[cell] || around.is_edge || lowest < elevations[cell];
+  assert(filled[cell] == (is_drained ? elevations[cell] : lowest));
 
+  int64_t next = flows[cell] < 8 ? around.toward[flows[cell]] : flows[cell] == drainage_into_culvert ? exit_of[cell] : -1;
   if (is_sink[cell]) assert(flows[cell] == drainage_into_sink);
+  else if (exit_level(cell) < filled[cell]) assert(flows[cell] == drainage_into_culvert);
   else if (around.lowest < filled[cell]) assert(flows[cell] == way_down(cell, &around));
   else if (around.is_edge) assert(flows[cell] == drainage_off_edge);
-  else assert(flows[cell] < 8 && filled[around.toward[flows[cell]]] == filled[cell]);
+  else assert(next >= 0 && filled[next] == filled[cell]);
 
   int64_t upstream = 1;
   for (int direction = 0; direction < 8; direction++) {
@@ -140,8 +159,12 @@ static void check_cell(int64_t cell) {
     if (other >= 0 && flows[other] == (direction + 4) % 8) upstream += counts[other];
   }
 
+  for (int64_t inlet = first_inlet[cell]; inlet >= 0; inlet = next_inlet[inlet]) {
+    if (flows[inlet] == drainage_into_culvert) upstream += counts[inlet];
+  }
+
   assert(counts[cell] == upstream);
-  assert(outlets[cell] == (flows[cell] < 8 ? outlets[around.toward[flows[cell]]] : cell));
+  assert(outlets[cell] == (next >= 0 ? outlets[next] : cell));
 }
 
 static void check_grids(void) {
@@ -162,13 +185,13 @@ static void check_grids(void) {
 
 static bool is_outfall(int64_t cell) {
   Neighbors around = neighbors_of(cell);
-  return is_sink[cell] || around.is_edge || around.lowest < filled[cell];
+  return is_sink[cell] || around.is_edge || around.lowest < filled[cell] || exit_level(cell) < filled[cell];
 }
 
 static bool is_foot_of_bank(int64_t cell) { return neighbors_of(cell).highest > filled[cell]; }
 
 // Returns the fewest steps from each cell, over its own level, to a goal, or else UINT32_MAX.
-static uint32_t *steps_to(bool (*is_goal)(int64_t)) {
+static uint32_t *steps_to(bool (*is_goal)(int64_t), bool counts_culverts) {
   uint32_t *steps = allocate_grid(sizeof *steps), *queue = allocate_grid(sizeof *queue);
   size_t queued = 0;
   for (int64_t cell = 0; cell < width * height; cell++) {
@@ -185,6 +208,12 @@ static uint32_t *steps_to(bool (*is_goal)(int64_t)) {
       steps[next] = steps[cell] + 1;
       queue[queued++] = next;
     }
+
+    for (int64_t inlet = first_inlet[cell]; counts_culverts && inlet >= 0; inlet = next_inlet[inlet]) {
+      if (filled[inlet] != filled[cell] || steps[inlet] != UINT32_MAX) continue;
+      steps[inlet] = steps[cell] + 1;
+      queue[queued++] = inlet;
+    }
   }
 
   free(queue);
@@ -193,6 +222,8 @@ static uint32_t *steps_to(bool (*is_goal)(int64_t)) {
 
 static int way_across(int64_t cell, const uint32_t *to_outfall, const uint32_t *to_bank) {
   static const int sides_first[] = {0, 2, 4, 6, 1, 3, 5, 7};
+  if (exit_level(cell) == filled[cell] && to_outfall[exit_of[cell]] == to_outfall[cell] - 1) return drainage_into_culvert;
+
   Neighbors around = neighbors_of(cell);
   int best = -1;
   for (int i = 0; i < 8; i++) {
@@ -204,11 +235,36 @@ static int way_across(int64_t cell, const uint32_t *to_outfall, const uint32_t *
 }
 
 static void check_flats(void) {
-  uint32_t *to_outfall = steps_to(is_outfall), *to_bank = steps_to(is_foot_of_bank);
+  uint32_t *to_outfall = steps_to(is_outfall, true), *to_bank = steps_to(is_foot_of_bank, false);
   for (int64_t cell = 0; cell < width * height; cell++) {
     if (is_valid(cell) && to_outfall[cell] > 0) assert(flows[cell] == way_across(cell, to_outfall, to_bank));
   }
   free(to_outfall), free(to_bank);
+}
+
+// Lists a survey's culverts, apart from those that would be refused, and returns how many there are.
+static size_t lay_culverts(const Survey *survey, drainage_Culvert *culverts) {
+  int64_t size = width * height;
+  size_t inlet_count = 0, count = 0;
+  uint32_t *inlets = allocate_grid(sizeof *inlets);
+  for (int64_t cell = 0; cell < size; cell++) {
+    exit_of[cell] = first_inlet[cell] = -1;
+    if (is_valid(cell) && noise(cell, 0, -3) < survey->inlet_share) inlets[inlet_count++] = cell;
+  }
+
+  for (size_t i = 0; i < inlet_count; i++) {
+    int64_t inlet = inlets[i], east = noise(inlet, 0, -4) * 17, south = noise(inlet, 0, -5) * 17;
+    int64_t exit = survey->layout == nearby        ? inlet + (south - 8) * width + east - 8
+                   : survey->layout == anywhere    ? (int64_t)(noise(inlet, 0, -4) * size)
+                   : survey->layout == to_one_exit ? inlets[inlet_count / 2]
+                                                   : inlets[(i + 1) % inlet_count];
+    if (exit < 0 || exit >= size || exit == inlet || !is_valid(exit)) continue;
+    culverts[count++] = (drainage_Culvert){.inlet = inlet, .exit = exit};
+    exit_of[inlet] = exit, next_inlet[inlet] = first_inlet[exit], first_inlet[exit] = inlet;
+  }
+
+  free(inlets);
+  return count;
 }
 
 // Drains and checks a survey at the current width and height. Returns the seconds that the call took.
@@ -218,6 +274,9 @@ static double try_survey(const Survey *survey) {
   counts = allocate_grid(sizeof *counts), outlets = allocate_grid(sizeof *outlets);
   flows = allocate_grid(sizeof *flows), is_sink = allocate_grid(sizeof *is_sink);
   uint32_t *sinks = allocate_grid(sizeof *sinks);
+  drainage_Culvert *culverts = allocate_grid(sizeof *culverts);
+  exit_of = allocate_grid(sizeof *exit_of);
+  first_inlet = allocate_grid(sizeof *first_inlet), next_inlet = allocate_grid(sizeof *next_inlet);
 
   terrain = (drainage_Terrain){.width = width, .height = height, .elevations = {elevations, size},
                                .no_data = {survey->gap_share > 0, survey->no_data}};
@@ -229,6 +288,7 @@ static double try_survey(const Survey *survey) {
   }
 
   terrain.sinks = (drainage_U32Slice){sinks, sink_count};
+  terrain.culverts = (drainage_CulvertSlice){culverts, lay_culverts(survey, culverts)};
   clock_t start = clock();
   drainage_NothingOrProblem result = drainage_drain(
       &terrain, (drainage_MutableF32Slice){filled, size}, (drainage_MutableBytes){flows, size},
@@ -239,12 +299,15 @@ static double try_survey(const Survey *survey) {
   check_grids();
   check_flats();
   free(elevations), free(filled), free(counts), free(outlets), free(flows), free(is_sink), free(sinks);
+  free(culverts), free(exit_of), free(first_inlet), free(next_inlet);
   return seconds;
 }
 
 int main(int argc, char **argv) {
-  assert(argc == 2);
+  assert(argc == 2 || argc == 3);
   for (size_t i = 0; i < sizeof surveys / sizeof *surveys; i++) {
+    if (argc == 3 && strcmp(argv[2], surveys[i].name) != 0) continue;
+
     // The name comes first, so that a failure shows which survey it's in.
     printf("%-8s ", surveys[i].name);
     fflush(stdout);
@@ -254,6 +317,6 @@ int main(int argc, char **argv) {
 
     width = height = atoi(argv[1]);
     double seconds = try_survey(&surveys[i]);
-    printf("%6.2f s, %3.0f ns a cell\n", seconds, seconds * 1e9 / (width * height));
+    printf("%6.2f s, %3.0f ns a cell, %zu culverts\n", seconds, seconds * 1e9 / (width * height), terrain.culverts.size);
   }
 }
