@@ -1,6 +1,7 @@
 // The pipes that carry water under the ground, and how to find those at a cell.
 
 import bitset { BitSet }
+import hint
 import ./grid { Cell, max_cells }
 
 // A pipe that runs one way between two cells, at any distance. Each is row * width + column.
@@ -39,7 +40,7 @@ pub fn Culverts.new(take exits: Map<u32, u32>) -> Culverts {
 
 // Returns the exit of the culvert whose inlet is this cell, if there is one.
 pub inline fn Culverts.exit_of(self, cell: Cell) -> u32? {
-  if @ends.has(cell) { @exits.get(u32(cell)) } else { none }
+  if @ends.has(cell) { @find_exit(cell) } else { none }
 }
 
 // Returns the culverts whose exit is this cell.
@@ -54,7 +55,17 @@ pub inline fn Culverts.ending_at(self, cell: Cell) -> [Culvert] {
     }
   }
 
-  if not @ends.has(cell) { return [] }
+  if @ends.has(cell) { @find_ending_at(cell) } else { [] }
+}
+
+// The two searches stay out of line, since the loops that visit every cell seldom need them.
+fn Culverts.find_exit(self, cell: Cell) -> u32? {
+  hint.no_inline()
+  @exits.get(u32(cell))
+}
+
+fn Culverts.find_ending_at(self, cell: Cell) -> [Culvert] {
+  hint.no_inline()
   rest = @by_exit[@by_exit.partition_point(culvert => culvert.exit < cell)..]
   rest[..rest.partition_point(culvert => culvert.exit == cell)]
 }

@@ -136,7 +136,7 @@ fn Flood.empty_front(edit self, land: Land, edit filled: [F32]) {
 
 // Settles the neighbors and inlets that are no lower than the cell, and the others too if it's
 // under water.
-fn Flood.spread_from(edit self, land: Land, cell: Cell, edit filled: [F32]) {
+inline fn Flood.spread_from(edit self, land: Land, cell: Cell, edit filled: [F32]) {
   proved require @is_sound(land, filled)
     and @is_fenced(land, cell)
     and @is_shore(land, filled, cell)

@@ -6,6 +6,7 @@
 
 part proofs/flats
 
+import arrays
 import ./fill { Depths, has_no_hollows, is_least_raised }
 import ./grid { Cell, Direction, Grid, directions, max_cells, opposite }
 import ./slopes { Ranks, downstream, into_culvert, is_loop_free, is_sloped, on_flat }
@@ -296,6 +297,8 @@ fn search_outward(
   claim is_measured(land, filled, ways, distances)
   claim every cell, distance in distances { (distance == 0) == ((old distances)[cell] == 0) }
 
+  // The loop over directions is too long to be unrolled, so its steps are worked out just once.
+  offsets = arrays.map(directions, direction => land.grid.step(0, direction))
   while queue.pop_front() is some(cell) {
     // The queue is in order of distance, so the first way that's found to a cell is a shortest one.
     invariant is_searching(land, filled, ways, distances, queue.items(), -1)
@@ -313,7 +316,7 @@ fn search_outward(
 
       invariant distances.count_of(unreached) + queue.size == work
 
-      neighbor = land.grid.step(cell, direction)
+      neighbor = cell + offsets[done]
       if distances.get(neighbor) == unreached and is_level_toward(land, filled, cell, direction) {
         proof level_step_leads_back(land, filled, cell, direction)
         proof reaching_keeps_the_search(
@@ -330,28 +333,55 @@ fn search_outward(
       }
     }
 
-    if ways is :overland { continue }
+    if ways is :with_culverts { reach_inlets(land, filled, cell, edit queue, edit distances) }
+  }
+}
 
-    // The search runs against the water, so it goes through a culvert from the exit to the inlet.
-    culverts = land.culverts.ending_at(cell)
-    for done, culvert in culverts {
-      invariant is_searching(land, filled, ways, distances, queue.items(), cell)
-      invariant is_next(land, distances, queue.items(), cell)
-      invariant is_spread_overland(land, filled, distances, cell)
-      invariant every earlier in 0..done {
-        if filled[culverts[earlier].inlet] == filled[cell] {
-          distances[culverts[earlier].inlet] != unreached
-        }
+// The search runs against the water, so it goes through a level culvert from the exit to the inlet.
+fn reach_inlets(
+  land: Land,
+  filled: [F32],
+  cell: Cell,
+  edit queue: Deque<u32>,
+  edit distances: [u32],
+) {
+  require filled.size == land.grid.size, distances.size == land.grid.size
+  proved require is_searching(land, filled, :with_culverts, distances, queue.items(), cell)
+  proved require is_next(land, distances, queue.items(), cell)
+    and is_spread_overland(land, filled, distances, cell)
+
+  claim is_searching(land, filled, :with_culverts, distances, queue.items(), -1)
+  claim every other, distance in distances { (distance == 0) == ((old distances)[other] == 0) }
+  claim distances.count_of(unreached) + queue.size
+    == (old distances).count_of(unreached) + (old queue).size
+
+  spec work = distances.count_of(unreached) + queue.size
+  culverts = land.culverts.ending_at(cell)
+  for done, culvert in culverts {
+    invariant is_searching(land, filled, :with_culverts, distances, queue.items(), cell)
+    invariant is_next(land, distances, queue.items(), cell)
+    invariant is_spread_overland(land, filled, distances, cell)
+    invariant every earlier in 0..done {
+      if filled[culverts[earlier].inlet] == filled[cell] {
+        distances[culverts[earlier].inlet] != unreached
       }
+    }
 
-      invariant distances.count_of(unreached) + queue.size == work
+    invariant distances.count_of(unreached) + queue.size == work
 
-      inlet = culvert.inlet
-      if distances[inlet] == unreached and filled[inlet] == filled[cell] {
-        proof reaching_keeps_the_search(land, filled, ways, distances, queue.items(), cell, inlet)
-        distances[inlet] = distances[cell] + 1
-        queue.push_back(inlet)
-      }
+    inlet = culvert.inlet
+    if distances[inlet] == unreached and filled[inlet] == filled[cell] {
+      proof reaching_keeps_the_search(
+        land,
+        filled,
+        :with_culverts,
+        distances,
+        queue.items(),
+        cell,
+        inlet,
+      )
+      distances[inlet] = distances[cell] + 1
+      queue.push_back(inlet)
     }
   }
 }
