@@ -9,7 +9,7 @@ pub data Culvert { inlet: u32, exit: u32 }
 
 // A terrain's culverts, each of them once.
 pub type Culverts {
-  exits: Map<u32, u32>,
+  exits: Map<Cell, Cell>,
   // These are sorted by exit and then by inlet, so the order of the job's list can't change an
   // answer.
   by_exit: List<Culvert>,
@@ -17,15 +17,19 @@ pub type Culverts {
   ends: BitSet,
 }
   claim every inlet, exit in @exits { @ends.has(inlet) and @ends.has(exit) }
-  claim every culvert in @by_exit { @exits.get(culvert.inlet) == culvert.exit }
-  claim every inlet, exit in @exits { @by_exit.has(Culvert { inlet, exit }) }
+  claim every culvert in @by_exit {
+    culvert.inlet < max_cells and @exits.get(culvert.inlet) == culvert.exit
+  }
+  claim every inlet, exit in @exits {
+    any culvert in @by_exit { culvert.inlet == inlet and culvert.exit == exit }
+  }
   claim every later in 0..@by_exit.size {
     every earlier in 0..later { @by_exit[earlier].exit <= @by_exit[later].exit }
   }
 
 // `exits` has the exit of each inlet.
-pub fn Culverts.new(take exits: Map<u32, u32>) -> Culverts {
-  claim every cell: Cell { result.exit_of(cell) == (old exits).get(u32(cell)) }
+pub fn Culverts.new(take exits: Map<Cell, Cell>) -> Culverts {
+  claim every cell: Cell { result.exit_of(cell) == (old exits).get(cell) }
 
   var ends = BitSet.new()
   for inlet, exit in exits {
@@ -33,13 +37,13 @@ pub fn Culverts.new(take exits: Map<u32, u32>) -> Culverts {
     ends.add(exit)
   }
 
-  var by_exit = exits.map((inlet, exit) => Culvert { inlet, exit })
+  var by_exit = exits.map((inlet, exit) => Culvert { inlet: u32(inlet), exit: u32(exit) })
   by_exit.sort_by(culvert => (culvert.exit, culvert.inlet))
   Culverts { exits, by_exit, ends }
 }
 
 // Returns the exit of the culvert whose inlet is this cell, if there is one.
-pub inline fn Culverts.exit_of(self, cell: Cell) -> u32? {
+pub inline fn Culverts.exit_of(self, cell: Cell) -> Cell? {
   if @ends.has(cell) { @find_exit(cell) } else { none }
 }
 
@@ -59,9 +63,9 @@ pub inline fn Culverts.ending_at(self, cell: Cell) -> [Culvert] {
 }
 
 // The two searches stay out of line, since the loops that visit every cell seldom need them.
-fn Culverts.find_exit(self, cell: Cell) -> u32? {
+fn Culverts.find_exit(self, cell: Cell) -> Cell? {
   hint.no_inline()
-  @exits.get(u32(cell))
+  @exits.get(cell)
 }
 
 fn Culverts.find_ending_at(self, cell: Cell) -> [Culvert] {

@@ -387,7 +387,7 @@ fn reach_inlets(
 }
 
 // Returns the exit of a cell's culvert, if that's at the cell's own level and `ways` counts it.
-inline fn level_exit(land: Land, filled: [F32], ways: Ways, cell: Cell) -> u32? {
+inline fn level_exit(land: Land, filled: [F32], ways: Ways, cell: Cell) -> Cell? {
   require filled.size == land.grid.size, cell < land.grid.size
 
   if ways is :overland { return none }

@@ -24,7 +24,7 @@ pub spec fn tributary_total(
   counts: [u32],
   cell: Int,
 ) -> Int {
-  inflow(grid, culverts, flows, cell, source => counts[source])
+  inflow(grid, culverts, flows, cell, source => counts.get(source) else 0)
 }
 
 // Adds up an amount over the cells that send their water straight to this one.
@@ -35,9 +35,20 @@ pub spec fn inflow(
   cell: Int,
   amount: fn(Int) -> Int,
 ) -> Int {
-  range_list(0, grid.size).sum(source => {
-    if downstream(grid, culverts, source, flows[source]) == cell { amount(source) } else { 0 }
-  })
+  range_list(0, grid.size).sum(source => share(grid, culverts, flows, cell, source, amount))
+}
+
+pub spec fn share(
+  grid: Grid,
+  culverts: Culverts,
+  flows: [u8],
+  cell: Int,
+  source: Int,
+  amount: fn(Int) -> Int,
+) -> Int {
+  if not 0 <= source < min(grid.size, flows.size) { return 0 }
+  next = downstream(grid, culverts, source, flows[source]) else return 0
+  if next == cell { amount(source) } else { 0 }
 }
 
 // The part of `is_loop_free` that a run can test, for callers that aren't proved, such as tests.
@@ -75,17 +86,33 @@ pub fn count_upstream(
     == range_list(0, grid.size).count(cell => flows[cell] != no_flow)
 
   awaited.fill(0)
+  prove every cell in 0..grid.size {
+    inflow(grid, culverts, flows, cell, source => Int(source < 0)) == 0
+  } by {
+    inflow_is_made_of_shares(grid, culverts, flows, cell, source => Int(source < 0))
+  }
+
   for cell, flow in flows {
     invariant every other in 0..cell { counts[other] == Int(flows[other] != no_flow) }
     invariant every other in 0..grid.size {
       awaited[other] == inflow(grid, culverts, flows, other, source => Int(source < cell))
     }
 
+    // No cell is its own tributary, so no number gets as high as `passed_on`.
+    invariant every other in 0..grid.size { awaited[other] <= cell - Int(other < cell) }
+
+    proof each_source_adds_one(grid, culverts, flows, cell)
     counts[cell] = if flow == no_flow { 0 } else { 1 }
     if downstream(grid, culverts, cell, flow) is some(next) { awaited[next] += 1 }
   }
 
   // Each walk goes down from a source, and stops at a cell that still waits for another tributary.
+  prove every cell in 0..grid.size {
+    is_cell_tallied(grid, culverts, flows, awaited, counts, cell)
+  } by {
+    nothing_is_passed_yet(grid, culverts, flows, awaited, counts, cell)
+  }
+
   proof each_valid_cell_holds_one(grid, flows, awaited, counts, grid.size)
   for source in 0..grid.size {
     invariant is_tallied(grid, culverts, flows, awaited, counts)
@@ -110,6 +137,19 @@ pub fn count_upstream(
   }
 
   proof outlets_hold_the_rest(grid, flows, awaited, counts, grid.size)
+  prove every cell in 0..grid.size {
+    tributary_total(grid, culverts, flows, counts, cell)
+      == received(grid, culverts, flows, awaited, counts, cell)
+  } by {
+    inflows_agree(
+      grid,
+      culverts,
+      flows,
+      cell,
+      source => counts.get(source) else 0,
+      source => passed(awaited, counts, source),
+    )
+  }
 }
 
 // Gives each cell the number of the outlet that it reaches.

@@ -34,10 +34,11 @@ pub spec fn is_sink(terrain: Terrain, cell: Int) -> Bool {
   any sink in terrain.sinks { sink == cell }
 }
 
-// Returns the exit of the culvert that's listed for an inlet, if there is one.
+// Returns the valid cell that's listed as an inlet's exit, if there is one.
 pub spec fn exit_of(terrain: Terrain, cell: Int) -> Int? {
   index = terrain.culverts.find_where(culvert => culvert.inlet == cell) else return none
-  terrain.culverts[index].exit
+  exit = terrain.culverts[index].exit
+  if is_valid(terrain, exit) { exit } else { none }
 }
 
 // Returns the valid cell that a direction leads to, or the exit that `into_culvert` does.
@@ -232,7 +233,7 @@ pub spec fn level_neighbor(terrain: Terrain, filled: [F32], cell: Int, direction
 // Returns the exit of a cell's culvert, if there is one and it's at the same level.
 pub spec fn level_exit(terrain: Terrain, filled: [F32], cell: Int) -> Int? {
   exit = exit_of(terrain, cell) else return none
-  if is_valid(terrain, exit) and filled[exit] == filled[cell] { exit } else { none }
+  if filled[exit] == filled[cell] { exit } else { none }
 }
 
 // The two kinds of cell from which distances are measured. An outfall has a way down or is an

@@ -27,7 +27,7 @@ pub const on_flat: u8 = 12
 // Returns the cell to which a flow sends its water, or none at an outlet or a gap.
 pub inline fn downstream(grid: Grid, culverts: Culverts, cell: Cell, flow: u8) -> Int? {
   if flow < 8 { return grid.step(cell, flow) }
-  if flow == into_culvert { Int(try culverts.exit_of(cell)) } else { none }
+  if flow == into_culvert { culverts.exit_of(cell) } else { none }
 }
 
 // A number for each cell, which shows that the flows have no loop by falling at every step.

@@ -187,8 +187,31 @@ fn Terrain.is_missing(self, cell: Cell) -> Bool {
 }
 
 fn check_culverts(terrain: Terrain, kinds: [Kind]) -> Culverts fails Problem {
-  var exits = Map<u32, u32>()
+  proved require kinds.size == terrain.elevations.size and kinds.size <= max_cells
+  proved require kinds.size == terrain.width * terrain.height
+  proved require every cell, kind in kinds {
+    (kind is :missing) == not rules.is_valid(terrain, cell)
+  }
+
+  claim succeeds == are_good_up_to(terrain, terrain.culverts.size)
+  claim if succeeds {
+    joins_valid_cells(result, kinds)
+      and every cell in 0..kinds.size { result.exit_of(cell) == rules.exit_of(terrain, cell) }
+  }
+
+  claim if fails problem { is_first_culvert_fault(terrain, problem) }
+
+  var exits = Map<Cell, Cell>()
   for index, culvert in terrain.culverts {
+    invariant are_good_up_to(terrain, index)
+    invariant every earlier in 0..index {
+      exits.get(terrain.culverts[earlier].inlet) == terrain.culverts[earlier].exit
+    }
+
+    invariant every inlet, _ in exits {
+      any earlier in 0..index { terrain.culverts[earlier].inlet == inlet }
+    }
+
     Culvert { inlet, exit } = culvert
     if max(inlet, exit) >= kinds.size { fail :culvert_outside_grid(index) }
     if kinds[inlet] is :missing or kinds[exit] is :missing { fail :culvert_without_data(index) }

@@ -117,6 +117,13 @@ proof fn distance_is_fewest_steps(
 
   neighbors_are_as_defined(terrain, land, cell)
   if steps > 0 {
+    if landmark is :outfall and rules.level_exit(terrain, filled, cell) is some(exit) {
+      distance_is_fewest_steps(terrain, land, filled, landmark, distances, exit, steps - 1)
+      prove if distances[exit] != unreached {
+        distances[cell] != unreached and distances[cell] <= distances[exit] + 1
+      }
+    }
+
     prove every direction in 0..8 {
       if rules.level_neighbor(terrain, filled, cell, direction) is some(next) {
         is_within(terrain, filled, landmark, next, steps - 1)
@@ -182,6 +189,11 @@ proof fn best_way_is_best_crossing(
   claim is_best_crossing(terrain, filled, cell, flow)
 
   neighbors_are_as_defined(terrain, land, cell)
+  if rules.level_exit(terrain, filled, cell) is some(exit) {
+    nearer_is_less(terrain, land, filled, :outfall, to_outfall, exit, cell)
+    if to_outfall[exit] < to_outfall[cell] { return }
+  }
+
   next = cell + land.grid.offset(flow)
   prove every direction in 0..8 {
     if rules.level_neighbor(terrain, filled, cell, direction) is some(rival) {

@@ -204,6 +204,16 @@ proof fn flat_is_reached(
   claim has_closer_exit(land, filled, to_outfall, cell)
     or has_way_across(land.grid, filled, to_outfall, cell)
 
+  if land.culverts.exit_of(cell) is some(exit) and fill.is_way_down(filled, depths, cell, exit) {
+    if flows[exit] == on_flat {
+      flat_is_reached(land, filled, depths, flows, to_outfall, exit)
+    }
+
+    prove level_exit(land, filled, :with_culverts, cell) == exit
+    prove is_spread(land, filled, :with_culverts, to_outfall, exit)
+    prove to_outfall[cell] != unreached
+  }
+
   prove every direction in 0..8 {
     next = cell + land.grid.offset(direction)
     if filled[next] <= filled[cell] and depths.of[next] < depths.of[cell] {

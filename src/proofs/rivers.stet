@@ -10,8 +10,14 @@ spec fn is_ready(flows: [u8], awaited: [u32], cell: Int) -> Bool {
   awaited[cell] == 0 and leads_on(flows[cell])
 }
 
+spec fn pending(awaited: [u32], cell: Int) -> Int { Int(awaited.get(cell) != passed_on) }
+
+spec fn passed(awaited: [u32], counts: [u32], cell: Int) -> Int {
+  if awaited.get(cell) == passed_on { counts.get(cell) else 0 } else { 0 }
+}
+
 spec fn to_come(grid: Grid, culverts: Culverts, flows: [u8], awaited: [u32], cell: Int) -> Int {
-  inflow(grid, culverts, flows, cell, source => Int(awaited.get(source) != passed_on))
+  inflow(grid, culverts, flows, cell, source => pending(awaited, source))
 }
 
 spec fn received(
@@ -22,11 +28,7 @@ spec fn received(
   counts: [u32],
   cell: Int,
 ) -> Int {
-  inflow(grid, culverts, flows, cell, source => if awaited.get(source) == passed_on {
-    counts.get(source) else 0
-  } else {
-    0
-  })
+  inflow(grid, culverts, flows, cell, source => passed(awaited, counts, source))
 }
 
 // Says that each cell has the counts that were passed to it, and knows how many are still to come.
@@ -76,11 +78,114 @@ proof fn inflow_differs_at(
   require flows.size == grid.size, 0 <= source < flows.size
   require every other in 0..flows.size { other == source or before(other) == after(other) }
 
-  spec is_tributary = downstream(grid, culverts, source, flows[source]) == cell
+  spec is_tributary =
+    (downstream(grid, culverts, source, flows[source]) is some(next) and next == cell)
   spec change = if is_tributary { after(source) - before(source) } else { 0 }
 
   claim inflow(grid, culverts, flows, cell, after)
     == inflow(grid, culverts, flows, cell, before) + change
+
+  sum_differs_at(
+    range_list(0, grid.size),
+    source,
+    other => share(grid, culverts, flows, cell, other, before),
+    other => share(grid, culverts, flows, cell, other, after),
+  )
+}
+
+proof fn inflows_agree(
+  grid: Grid,
+  culverts: Culverts,
+  flows: [u8],
+  cell: Int,
+  first: fn(Int) -> Int,
+  second: fn(Int) -> Int,
+) {
+  require flows.size == grid.size
+  require every source in 0..grid.size {
+    share(grid, culverts, flows, cell, source, first)
+      == share(grid, culverts, flows, cell, source, second)
+  }
+
+  claim inflow(grid, culverts, flows, cell, first) == inflow(grid, culverts, flows, cell, second)
+
+  sum_same(
+    range_list(0, grid.size),
+    source => share(grid, culverts, flows, cell, source, first),
+    source => share(grid, culverts, flows, cell, source, second),
+  )
+}
+
+proof fn inflow_is_made_of_shares(
+  grid: Grid,
+  culverts: Culverts,
+  flows: [u8],
+  cell: Int,
+  amount: fn(Int) -> Int,
+) {
+  require flows.size == grid.size, every source in 0..grid.size { amount(source) >= 0 }
+
+  claim inflow(grid, culverts, flows, cell, amount) >= 0
+  claim (inflow(grid, culverts, flows, cell, amount) == 0)
+    == every source in 0..grid.size { share(grid, culverts, flows, cell, source, amount) == 0 }
+
+  sum_of_first(grid.size, source => share(grid, culverts, flows, cell, source, amount))
+}
+
+proof fn sum_of_first(count: Int, term: fn(Int) -> Int) {
+  require count >= 0, every index in 0..count { term(index) >= 0 }
+  decreases count
+
+  claim range_list(0, count).sum(term) >= 0
+  claim (range_list(0, count).sum(term) == 0) == every index in 0..count { term(index) == 0 }
+
+  if count > 0 { sum_of_first(count - 1, term) }
+}
+
+proof fn each_source_adds_one(grid: Grid, culverts: Culverts, flows: [u8], source: Int) {
+  require flows.size == grid.size, 0 <= source < grid.size
+
+  claim every cell in 0..grid.size {
+    inflow(grid, culverts, flows, cell, other => Int(other < source + 1))
+      == inflow(grid, culverts, flows, cell, other => Int(other < source))
+        + Int((downstream(grid, culverts, source, flows[source]) is some(next) and next == cell))
+  } by {
+    inflow_differs_at(
+      grid,
+      culverts,
+      flows,
+      cell,
+      source,
+      other => Int(other < source),
+      other => Int(other < source + 1),
+    )
+  }
+}
+
+proof fn nothing_is_passed_yet(
+  grid: Grid,
+  culverts: Culverts,
+  flows: [u8],
+  awaited: [u32],
+  counts: [u32],
+  cell: Int,
+) {
+  require flows.size == grid.size, awaited.size == grid.size, counts.size == grid.size
+  require every number in awaited { number != passed_on }
+  require 0 <= cell < grid.size, counts[cell] == Int(flows[cell] != no_flow)
+  require awaited[cell] == inflow(grid, culverts, flows, cell, source => Int(source < grid.size))
+
+  claim is_cell_tallied(grid, culverts, flows, awaited, counts, cell)
+
+  inflow_is_made_of_shares(grid, culverts, flows, cell, source => passed(awaited, counts, source))
+  inflows_agree(
+    grid,
+    culverts,
+    flows,
+    cell,
+    source => Int(source < grid.size),
+    source => pending(awaited, source),
+  )
 }
 
 proof fn passing_keeps_the_tally(
@@ -106,7 +211,11 @@ proof fn passing_keeps_the_tally(
     counts.with_item_at(next, counts[next] + counts[cell]),
   )
 
-  prove 0 < to_come(grid, culverts, flows, awaited, next)
+  prove 0 < to_come(grid, culverts, flows, awaited, next) by {
+    inflow_is_made_of_shares(grid, culverts, flows, next, source => pending(awaited, source))
+    prove share(grid, culverts, flows, next, cell, source => pending(awaited, source)) == 1
+  }
+
   prove is_cell_tallied(grid, culverts, flows, awaited, counts, cell)
     and is_cell_tallied(grid, culverts, flows, awaited, counts, next)
 
@@ -114,8 +223,8 @@ proof fn passing_keeps_the_tally(
   others = held(awaited, counts).with_item_at(cell, 0)
   sum_bounds(others.without(next), count => count, 0, max_cells)
 
-  new_awaited = awaited.with_item_at(cell, passed_on).with_item_at(next, awaited[next] - 1)
-  new_counts = counts.with_item_at(next, counts[next] + counts[cell])
+  new_awaited: [u32] = awaited.with_item_at(cell, passed_on).with_item_at(next, awaited[next] - 1)
+  new_counts: [u32] = counts.with_item_at(next, counts[next] + counts[cell])
   prove held(new_awaited, new_counts) == others.with_item_at(next, new_counts[next])
   prove every other in 0..grid.size {
     is_cell_tallied(grid, culverts, flows, new_awaited, new_counts, other)
@@ -128,8 +237,8 @@ proof fn passing_keeps_the_tally(
         flows,
         other,
         cell,
-        source => Int(awaited.get(source) != passed_on),
-        source => Int(new_awaited.get(source) != passed_on),
+        source => pending(awaited, source),
+        source => pending(new_awaited, source),
       )
     }
 
@@ -142,12 +251,8 @@ proof fn passing_keeps_the_tally(
         flows,
         other,
         cell,
-        source => if awaited.get(source) == passed_on { counts.get(source) else 0 } else { 0 },
-        source => if new_awaited.get(source) == passed_on {
-          new_counts.get(source) else 0
-        } else {
-          0
-        },
+        source => passed(awaited, counts, source),
+        source => passed(new_awaited, new_counts, source),
       )
     }
   }
@@ -211,10 +316,14 @@ proof fn every_count_is_passed_on(
   claim leads_on(flows[cell]) == (awaited[cell] == passed_on)
 
   prove every source in 0..grid.size {
-    if downstream(grid, culverts, source, flows[source]) == cell { awaited[source] == passed_on }
+    if downstream(grid, culverts, source, flows[source]) is some(next) and next == cell {
+      awaited[source] == passed_on
+    }
   } by {
     every_count_is_passed_on(grid, culverts, flows, ranks, awaited, counts, source)
   }
+
+  inflow_is_made_of_shares(grid, culverts, flows, cell, source => pending(awaited, source))
 }
 
 // Returns the cell at which the directions end.

@@ -22,3 +22,27 @@ proof fn edges_are_as_defined(terrain: Terrain, grid: Grid, kinds: [Kind], cell:
         and kinds[cell + grid.offset(direction)] is not :missing)
   }
 }
+
+spec fn are_good_up_to(terrain: Terrain, count: Int) -> Bool {
+  every index in 0..count { rules.is_good_culvert(terrain, index) }
+}
+
+// Returns the place of the culvert that a problem names, if it names one.
+spec fn culvert_named(problem: Problem) -> Int? {
+  match problem {
+    :culvert_outside_grid(index) | :culvert_without_data(index) => index
+    :culvert_to_itself(index) | :culvert_with_second_exit(index) => index
+    else => none
+  }
+}
+
+// Says that a problem is true of a culvert, and that no culvert has one that comes before it.
+spec fn is_first_culvert_fault(terrain: Terrain, problem: Problem) -> Bool {
+  culvert_named(problem) is not none
+    and rules.has_fault(terrain, problem)
+    and every other: Problem {
+      if culvert_named(other) is not none and rules.has_fault(terrain, other) {
+        rules.precedence(terrain, problem) <= rules.precedence(terrain, other)
+      }
+    }
+}
