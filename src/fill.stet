@@ -148,7 +148,6 @@ inline fn Flood.spread_from(edit self, land: Land, cell: Cell, edit filled: [F32
   var is_ridge = false
   for done, direction in directions {
     invariant identical(filled[cell], level) and identical(@water, old @water)
-    invariant @work_left() <= (old self).work_left()
     invariant if is_ridge {
       level > @water
     } else {

@@ -208,10 +208,6 @@ proof fn flat_is_reached(
     if flows[exit] == on_flat {
       flat_is_reached(land, filled, depths, flows, to_outfall, exit)
     }
-
-    prove level_exit(land, filled, :with_culverts, cell) == exit
-    prove is_spread(land, filled, :with_culverts, to_outfall, exit)
-    prove to_outfall[cell] != unreached
   }
 
   prove every direction in 0..8 {

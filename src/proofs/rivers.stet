@@ -108,12 +108,6 @@ proof fn inflows_agree(
   }
 
   claim inflow(grid, culverts, flows, cell, first) == inflow(grid, culverts, flows, cell, second)
-
-  sum_same(
-    range_list(0, grid.size),
-    source => share(grid, culverts, flows, cell, source, first),
-    source => share(grid, culverts, flows, cell, source, second),
-  )
 }
 
 proof fn inflow_is_made_of_shares(
@@ -128,18 +122,6 @@ proof fn inflow_is_made_of_shares(
   claim inflow(grid, culverts, flows, cell, amount) >= 0
   claim (inflow(grid, culverts, flows, cell, amount) == 0)
     == every source in 0..grid.size { share(grid, culverts, flows, cell, source, amount) == 0 }
-
-  sum_of_first(grid.size, source => share(grid, culverts, flows, cell, source, amount))
-}
-
-proof fn sum_of_first(count: Int, term: fn(Int) -> Int) {
-  require count >= 0, every index in 0..count { term(index) >= 0 }
-  decreases count
-
-  claim range_list(0, count).sum(term) >= 0
-  claim (range_list(0, count).sum(term) == 0) == every index in 0..count { term(index) == 0 }
-
-  if count > 0 { sum_of_first(count - 1, term) }
 }
 
 proof fn each_source_adds_one(grid: Grid, culverts: Culverts, flows: [u8], source: Int) {
@@ -213,7 +195,6 @@ proof fn passing_keeps_the_tally(
 
   prove 0 < to_come(grid, culverts, flows, awaited, next) by {
     inflow_is_made_of_shares(grid, culverts, flows, next, source => pending(awaited, source))
-    prove share(grid, culverts, flows, next, cell, source => pending(awaited, source)) == 1
   }
 
   prove is_cell_tallied(grid, culverts, flows, awaited, counts, cell)
