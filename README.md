@@ -1,7 +1,8 @@
 # drainage
 A library for programs in C, which fills the false pits in an elevation grid and works out where its
 water goes. One call raises each hollow to its spill level, gives every cell a downhill neighbor,
-steers flats toward their outlets, counts the land upstream of each cell and names its outlet.
+steers flats toward their outlets, counts the land upstream of each cell and names its outlet. It
+can carry water under roads, through the culverts that you list.
 
 ## Try it
 hosts/c/drain_asc.c is a small caller, which reads and writes Esri ASCII grids.
@@ -14,6 +15,22 @@ That marks a real sink at row 2 and column 1, counting from 0. It writes dist/va
 valley_flows.asc, valley_counts.asc and valley_outlets.asc, and prints:
 
     cells raised: 3, outlets: 2, cells drained: 39
+
+## Add a culvert
+A survey can't see the pipe under a road, so the bank acts as a dam. In hosts/c/road.asc, a valley
+runs `9 5 4 8 3 2 1` along row 1, and the road at 8 has two cells raised behind it. Give the pipe as
+`ROW,COLUMN:ROW,COLUMN`, with its inlet first, mixed freely with any sinks:
+
+    dist/drain_asc hosts/c/road.asc dist/road 1,2:1,4
+
+Now nothing is raised, and the flows layer has 256 at the inlet. It prints:
+
+    cells raised: 0, outlets: 1, cells drained: 21
+    culvert 1,2:1,4 drains 9
+
+That's the inlet's count. It's 0 if the culvert isn't taken, as when it's entered backwards. The
+system limits the length of a command, which at Linux's usual 2 MB is about 70,000 culverts on a
+county's grid. `ulimit -s 32768` raises that. The library has no such limit.
 
 ## Call it
 ```c
@@ -43,13 +60,15 @@ int main(void) {
 }
 ```
 Cells are numbered `row * width + column`, from the northwest corner. List any real sinks in
-`terrain.sinks`. A cell has no data if it's NaN or equals `terrain.no_data`. An *edge* cell is one on
+`terrain.sinks`, and any culverts in `terrain.culverts`, each as a `drainage_Culvert` such as
+`{.inlet = 9, .exit = 11}`. Start the terrain with an initializer, as above, so that a list you leave
+out is empty. A cell has no data if it's NaN or equals `terrain.no_data`. An *edge* cell is one on
 the border or beside a cell with no data.
 
 | Grid | A valid cell gets | A cell with no data gets |
 |-|-|-|
 | filled | Its elevation, or its hollow's spill level | Its elevation |
-| flows | 0 to 7, clockwise from `drainage_east`. An outlet gets `drainage_off_edge` or `drainage_into_sink` | `drainage_no_flow` |
+| flows | 0 to 7, clockwise from `drainage_east`, or `drainage_into_culvert` (11) at an inlet that takes its culvert. An outlet gets `drainage_off_edge` or `drainage_into_sink` | `drainage_no_flow` |
 | counts | The cells that drain through it, itself included | 0 |
 | outlets | The number of the outlet that it reaches | `drainage_no_outlet` |
 
@@ -60,28 +79,35 @@ A call that runs out of memory there may leave the grids half written.
 Besides the 17 bytes a cell that you provide, a call took under 5 on the terrains in test/large_test.c,
 apart from one that's strewn with gaps and sinks, which took just over 9. That's no upper limit. A
 lattice of small pits took 13, and 21 when every cell between the pits was a sink.
-On one core, 100 million cells took 32 s for hilly ground, and 67 s for pure noise. NOTES.md has the
-rules for ties and refusals.
+On one core, 100 million cells took 32 s for hilly ground, and 67 s for pure noise. On 16 million
+hilly cells, 100,000 culverts added about a tenth to the time, and 9 MB. NOTES.md has the rules for
+culverts, ties and refusals.
 
 ## What's proved
-These hold for every terrain. They're the claims on `drain` in drainage.stet, and src/rules.stet
-defines their words.
+These hold for every terrain, whatever culverts it lists. They're the claims on `drain` in
+drainage.stet, and src/rules.stet defines their words.
 - No cell is lowered, and none ends above the highest ground on any route from it to an edge or a sink.
-- A marked sink keeps its water. Any other valid cell sends it to a lower neighbor on the filled
-  grid, if it has one. If not, an edge cell is an outlet, and an inland one sends it to a level neighbor.
+  A route may pass through culverts, from inlet to exit, where only the two ends count.
+- Water passes through a culvert only from its inlet to its exit, and never uphill on the filled grid.
+- A marked sink keeps its water. Any other inlet whose exit is lower on the filled grid takes its
+  culvert. Any other valid cell sends its water to a lower neighbor, if it has one. If not, an edge
+  cell is an outlet, and an inland one sends it to a level neighbor or a level exit.
 - That lower neighbor is the steepest, but for rounding. Of two sides, or two corners, water takes the
   lower. Of the best side and the best corner, it takes the greater slope in 64-bit floats. Either kind
   of tie goes to the first clockwise from east.
-- Water crosses a flat in the fewest steps. Of the ways that take as few, each step goes to the cell
-  farthest from higher ground, then to a side before a corner, and then to the first clockwise from east.
+- Water crosses a flat in the fewest steps, and a level culvert is one step. Of the ways that take as
+  few, each step goes through a culvert, or else to the cell farthest from higher ground, then to a
+  side before a corner, and then to the first clockwise from east. Distance from higher ground
+  ignores culverts.
 - Following the directions from any valid cell ends at an edge or a sink, which is the one in `outlets`.
-- Each valid cell's count is one more than the counts of the cells that flow into it. The counts at
-  all outlets add up to exactly the number of valid cells.
+  So water never goes round a ring of culverts.
+- Each valid cell's count is one more than the counts of the cells that flow into it, over the ground
+  or through culverts. The counts at all outlets add up to exactly the number of valid cells.
 - Cells with no data get what the table says.
 - A call is refused just when NOTES.md says, and then the grids are unchanged. Every call ends, and
   none panics, if it has the memory.
-- A refusal's reason is true, and any cell that it names is at fault. Of several faults, it gives the
-  first in NOTES.md's order.
+- A refusal's reason is true, and any cell or culvert that it names is at fault. Of several faults, it
+  gives the first in NOTES.md's order.
 
 ## Where the proofs stop
 - A slope is rounded. If a side and a corner agree to about 15 digits, water may take the one that's
@@ -91,16 +117,18 @@ defines their words.
 - They say nothing about time or memory.
 
 ## What's checked on every call
-- That no output grid overlaps another, the elevations or the sinks.
+- That no output grid overlaps another, the elevations, the sinks or the culverts.
 
 ## What's only tested
 `stet test --scripts` runs the tests.
 - The words of each refusal's message, and the numbers behind the names of the flow codes.
-- That the library as built for C keeps the rules. test/large_test.c checks every cell of nine
-  terrains of 4 million cells, and of narrow strips of each. It runs only the vector code that suits
-  the machine it's on.
+- That listing a culvert twice, or the culverts in another order, changes no bit of the four grids.
+- That the library as built for C keeps the rules. test/large_test.c checks every cell of thirteen
+  terrains of 4 million cells, and of narrow strips of each. Four have culverts, including 200,000
+  that share an exit and a ring of 100,000. test/county.sh checks 100,000 on 16 million cells. They
+  run only the vector code that suits the machine they're on.
 - That it drains the largest grid allowed, when that's all gaps but for three small islands. The test
   is slow/largest.sh, which you run by hand. It takes about two minutes, and 9 GB.
 - The C interface, including a call that runs out of memory, and on x86-64, a job that takes tiny
   floats for 0.
-- The small caller, and the two examples above.
+- The small caller, and the three examples above.

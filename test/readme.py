@@ -41,6 +41,13 @@ class Readme(unittest.TestCase):
             re.findall(r"valley_\w+\.asc", section("Try it")),
         )
 
+    def test_the_culvert_runs_as_shown(self):
+        build = re.search(r"(?m)^    cc .*", section("Try it"))[0]
+        blocks = re.findall(r"(?m)(?:^    .*\n)+", section("Add a culvert"))
+        command, printed = map(textwrap.dedent, blocks)
+        self.assertEqual(self.output_of(build, command), printed)
+        self.assertRegex(self.output_of(command.rsplit(maxsplit=1)[0]), "^cells raised: 2,")
+
     def test_the_c_example_prints_what_its_comment_says(self):
         [source] = re.findall(r"(?s)```c\n(.*?)```", README)
         [printed] = re.findall(r'// Prints "(.*)"', source)
