@@ -80,7 +80,7 @@ Besides the 17 bytes a cell that you provide, a call took under 5 on the terrain
 apart from one that's strewn with gaps and sinks, which took just over 9. That's no upper limit. A
 lattice of small pits took 13, and 21 when every cell between the pits was a sink.
 On one core, 100 million cells took 32 s for hilly ground, and 67 s for pure noise. On 16 million
-hilly cells, 100,000 culverts added about a tenth to the time, and 9 MB. NOTES.md has the rules for
+hilly cells, 100,000 culverts added about a tenth to the time, and under 6 MB. NOTES.md has the rules for
 culverts, ties and refusals.
 
 ## What's proved

@@ -1,45 +1,66 @@
 // The pipes that carry water under the ground, and how to find those at a cell.
 
 import bitset { BitSet }
-import hint
 import ./grid { Cell, max_cells }
 
 // A pipe that runs one way between two cells, at any distance. Each is row * width + column.
 pub data Culvert { inlet: u32, exit: u32 }
 
-// A terrain's culverts, each of them once.
+// A terrain's culverts, in two sorted lists. A hash map would ask the system for a random seed,
+// which can fail.
 pub type Culverts {
-  exits: Map<Cell, Cell>,
-  // These are sorted by exit and then by inlet, so the order of the job's list can't change an
-  // answer.
+  by_inlet: List<Culvert>,
+  // Those that share an exit are sorted by inlet, so the job's order can't change an answer.
   by_exit: List<Culvert>,
   // The cells at which a culvert starts or ends. Few do, so this saves nearly every search.
   ends: BitSet,
 }
-  claim every inlet, exit in @exits { @ends.has(inlet) and @ends.has(exit) }
-  claim every culvert in @by_exit {
-    culvert.inlet < max_cells and @exits.get(culvert.inlet) == culvert.exit
-  }
-  claim every inlet, exit in @exits {
-    any culvert in @by_exit { culvert.inlet == inlet and culvert.exit == exit }
+  claim are_consistent(@by_inlet)
+  claim every culvert in @by_inlet { @ends.has(culvert.inlet) and @ends.has(culvert.exit) }
+  claim every culvert in @by_inlet { @by_exit.has(culvert) }
+  claim every culvert in @by_exit { @by_inlet.has(culvert) }
+  claim every later in 0..@by_inlet.size {
+    every earlier in 0..later { @by_inlet[earlier].inlet <= @by_inlet[later].inlet }
   }
   claim every later in 0..@by_exit.size {
     every earlier in 0..later { @by_exit[earlier].exit <= @by_exit[later].exit }
   }
 
-// `exits` has the exit of each inlet.
-pub fn Culverts.new(take exits: Map<Cell, Cell>) -> Culverts {
-  claim every cell: Cell { result.exit_of(cell) == (old exits).get(cell) }
+// Says that each end could be a cell, and that no inlet has two exits.
+pub spec fn are_consistent(culverts: [Culvert]) -> Bool {
+  every culvert in culverts {
+    max(culvert.inlet, culvert.exit) < max_cells
+      and every other in culverts { other.inlet != culvert.inlet or other.exit == culvert.exit }
+  }
+}
 
-  var ends = BitSet.new()
-  for inlet, exit in exits {
-    ends.add(inlet)
-    ends.add(exit)
+pub spec fn Culverts.has(self, inlet: Int, exit: Int) -> Bool {
+  any culvert in @by_inlet { culvert.inlet == inlet and culvert.exit == exit }
+}
+
+pub fn Culverts.new(listed: [Culvert]) -> Culverts {
+  proved require are_consistent(listed)
+
+  claim every culvert in listed { result.exit_of(culvert.inlet) == culvert.exit }
+  claim every cell: Cell {
+    result.exit_of(cell) is none or any culvert in listed { culvert.inlet == cell }
   }
 
-  var by_exit = exits.map((inlet, exit) => Culvert { inlet: u32(inlet), exit: u32(exit) })
-  by_exit.sort_by(culvert => (culvert.exit, culvert.inlet))
-  Culverts { exits, by_exit, ends }
+  var ends = BitSet.new()
+  for done, culvert in listed {
+    invariant every earlier in 0..done {
+      ends.has(listed[earlier].inlet) and ends.has(listed[earlier].exit)
+    }
+
+    ends.add(culvert.inlet)
+    ends.add(culvert.exit)
+  }
+
+  Culverts {
+    by_inlet: listed.sorted_by(culvert => culvert.inlet),
+    by_exit: listed.sorted_by(culvert => (culvert.exit, culvert.inlet)),
+    ends,
+  }
 }
 
 // Returns the exit of the culvert whose inlet is this cell, if there is one.
@@ -62,14 +83,32 @@ pub inline fn Culverts.ending_at(self, cell: Cell) -> [Culvert] {
   if @ends.has(cell) { @find_ending_at(cell) } else { [] }
 }
 
-// The two searches stay out of line, since the loops that visit every cell seldom need them.
+// The loops that visit every cell seldom get as far as these two searches.
 fn Culverts.find_exit(self, cell: Cell) -> Cell? {
-  hint.no_inline()
-  @exits.get(cell)
+  claim never panics
+  claim if result is some(exit) { @has(cell, exit) }
+  claim every culvert in @by_inlet { culvert.inlet != cell or result == culvert.exit }
+
+  culvert = try @by_inlet.get(@by_inlet.partition_point(other => other.inlet < cell))
+  if culvert.inlet == cell { culvert.exit } else { none }
 }
 
 fn Culverts.find_ending_at(self, cell: Cell) -> [Culvert] {
-  hint.no_inline()
   rest = @by_exit[@by_exit.partition_point(culvert => culvert.exit < cell)..]
   rest[..rest.partition_point(culvert => culvert.exit == cell)]
+}
+
+// For each culvert, returns the place of the first in the list that has the same inlet.
+pub fn firsts_at_inlets(listed: [Culvert]) -> List<Size> {
+  claim never panics
+  claim result.size == listed.size
+  claim every index, first in result {
+    first <= index
+      and listed[first].inlet == listed[index].inlet
+      and every earlier in 0..first { listed[earlier].inlet != listed[index].inlet }
+  }
+
+  var places = List.filled_by(listed.size, index => (listed[index].inlet, Size(index)))
+  places.sort()
+  listed.map(culvert => places[places.partition_point(place => place.0 < culvert.inlet)].1)
 }

@@ -6,7 +6,6 @@
 
 part proofs/flats
 
-import arrays
 import ./fill { Depths, has_no_hollows, is_least_raised }
 import ./grid { Cell, Direction, Grid, directions, max_cells, opposite }
 import ./slopes { Ranks, downstream, into_culvert, is_loop_free, is_sloped, on_flat }
@@ -298,7 +297,7 @@ fn search_outward(
   claim every cell, distance in distances { (distance == 0) == ((old distances)[cell] == 0) }
 
   // The loop over directions is too long to be unrolled, so its steps are worked out just once.
-  offsets = arrays.map(directions, direction => land.grid.step(0, direction))
+  offsets = directions.map(direction => land.grid.step(0, direction))
   while queue.pop_front() is some(cell) {
     // The queue is in order of distance, so the first way that's found to a cell is a shortest one.
     invariant is_searching(land, filled, ways, distances, queue.items(), -1)

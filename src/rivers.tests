@@ -19,7 +19,7 @@ const two_basins = [
 // Only proofs read the ranks.
 fn no_ranks() -> ProofOnly<Ranks> { proof_only(Ranks { of: [] }) }
 
-fn no_culverts() -> Culverts { Culverts(Map()) }
+fn no_culverts() -> Culverts { Culverts([]) }
 
 fn counts_of(grid: Grid, culverts: Culverts, flows: [u8]) -> List<u32> {
   var counts = List.filled(grid.size, u32(99)), awaited = List.filled(grid.size, u32(99))

@@ -2,7 +2,7 @@
 
 part proofs/terrain
 
-import ./culverts { Culvert, Culverts }
+import ./culverts { Culvert, Culverts, firsts_at_inlets }
 import ./grid { Cell, Direction, Grid, directions, max_cells, opposite }
 import ./rules
 
@@ -201,25 +201,18 @@ fn check_culverts(terrain: Terrain, kinds: [Kind]) -> Culverts fails Problem {
 
   claim if fails problem { is_first_culvert_fault(terrain, problem) }
 
-  var exits = Map<Cell, Cell>()
+  firsts = firsts_at_inlets(terrain.culverts)
   for index, culvert in terrain.culverts {
     invariant are_good_up_to(terrain, index)
-    invariant every earlier in 0..index {
-      exits.get(terrain.culverts[earlier].inlet) == terrain.culverts[earlier].exit
-    }
-
-    invariant every inlet, _ in exits {
-      any earlier in 0..index { terrain.culverts[earlier].inlet == inlet }
-    }
 
     Culvert { inlet, exit } = culvert
     if max(inlet, exit) >= kinds.size { fail :culvert_outside_grid(index) }
     if kinds[inlet] is :missing or kinds[exit] is :missing { fail :culvert_without_data(index) }
     if inlet == exit { fail :culvert_to_itself(index) }
-    if exits.get_or_insert(inlet, exit) != exit { fail :culvert_with_second_exit(index) }
+    if terrain.culverts[firsts[index]].exit != exit { fail :culvert_with_second_exit(index) }
   }
 
-  Culverts(exits)
+  Culverts(terrain.culverts)
 }
 
 fn mark_border(grid: Grid, edit kinds: [Kind]) {
