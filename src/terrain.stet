@@ -203,6 +203,7 @@ fn check_culverts(terrain: Terrain, kinds: [Kind]) -> Culverts fails Problem {
 
   firsts = firsts_at_inlets(terrain.culverts)
   for index, culvert in terrain.culverts {
+    // The earlier culverts agree on each inlet's exit, so the first of them speaks for them all.
     invariant are_good_up_to(terrain, index)
 
     Culvert { inlet, exit } = culvert
