@@ -1,7 +1,12 @@
 # Notes
 
 ## Open questions about the spec
-None.
+1. What should become of an island inside an inland gap, when water is sent round gaps? If no route
+   by ground and culverts leads from it to an edge or a sink, the ticket leaves its water nowhere to
+   go, which breaks rules 3, 4 and 5. So such land is *cut off*, and keeps the edges that it has with
+   the switch off, even round a dropout of its own, or where its culvert leads to another such island.
+   A sink on it, or a culvert to land that isn't cut off, brings it under the ticket's rule. The other
+   choices are to refuse the terrain, or to give each such island just one outlet.
 
 ## Rules that must always hold
 1. No cell is lowered. That's judged in 32-bit floats, also in the small caller's files.
@@ -20,12 +25,22 @@ None.
    exit first, and otherwise the steepest. A side and a corner are compared in 64-bit floats.
 9. A refusal's reason is true of what I passed, and any cell or culvert that it names is at fault.
 10. Water passes through a culvert only from its inlet to its exit, and never uphill.
+11. No water enters a gap. With `around_gaps` or without, its cells keep their elevations, and get no
+    flow, a count of 0 and no outlet.
+12. A job that doesn't set `around_gaps` builds unchanged, and gets the answers that it got before
+    there was a switch, in about the same time and memory.
 
 ## Other rules
 - Elevations are 32-bit floats, and cells are square, with eight neighbors each.
 - A cell is valid unless its elevation is NaN or the job's own no-data value.
-- The rim of a gap in the data is an edge. So a stray gap inland swallows the river that runs into
-  it, unless the job patches it first.
+- A gap is a group of cells with no data, joined by sides or corners. It's inland if none of its
+  cells is on the border.
+- The border is an edge, and so is the rim of a gap. So a stray gap inland swallows the river that runs
+  into it, unless the job sets `around_gaps`.
+- With `around_gaps`, lying beside an inland gap doesn't make a cell an edge, unless it's cut off
+  (question 1). It's filled, given its direction and steered across flats as any inland cell is, by
+  the valid neighbors that it has. So a gap across a valley is a dam, and water passes between two
+  missing cells that meet at a corner.
 - An edge cell is an outlet only if no neighbor is lower, and it has no culvert to a lower exit,
   unless it's a marked sink.
 - Water takes the steepest drop on the filled grid, where a step across a corner is √2 cells long.
@@ -65,6 +80,8 @@ None.
 - The small caller takes any argument with a colon for a culvert. For a malformed or refused one, it
   quotes that argument, writes no layers and exits with 1. It reports a malformed argument, or a sink
   outside the grid, before any refusal from the library.
+- The small caller takes `--around-gaps` anywhere among its sinks and culverts, any number of times.
+  Its first two arguments are always the file and the prefix.
 - The small caller rounds each elevation to a 32-bit float, so 100.1 comes back as 100.099998.
 - The small caller overwrites its layers one by one, even if one is its input. So a failed write exits
   with 1, and may leave a mixture of old and new.
