@@ -80,6 +80,30 @@ pub fn Sample.survey_of_size(self, width: Size, height: Size) -> Survey {
   survey
 }
 
+// Cuts the outlines of three boxes out of a survey, since scattered gaps seldom enclose an island.
+pub fn Sample.survey_with_moats(self) -> Survey { @survey().with_moats(3, @seed) }
+
+pub fn Survey.with_moats(self, count: Size, seed: u32) -> Survey {
+  var rng = random.new(seed), survey = copy self
+  if min(@width, @height) < 5 { return survey }
+  for _ in 0..count {
+    (west, north) = (1 + rng.below(@width - 4), 1 + rng.below(@height - 4))
+    east = west + 2 + rng.below(@width - 3 - west)
+    south = north + 2 + rng.below(@height - 3 - north)
+    for row in north..=south {
+      for column in west..=east {
+        if row == north or row == south or column == west or column == east {
+          survey.elevations[row * @width + column] = if row % 3 == 0 { F32.nan() } else { @no_data }
+        }
+      }
+    }
+  }
+
+  sinks = @sinks.filter(sink => survey.is_valid(sink))
+  culverts = @culverts.filter(pipe => survey.is_valid(pipe.inlet) and survey.is_valid(pipe.exit))
+  Survey { ..survey, sinks, culverts }
+}
+
 // Reads a picture in which a digit is an elevation, `.` is a gap and `o` is a sink at 0.
 pub fn drawn(rows: [Str], no_data: F32 = -9999.0) -> Survey {
   var survey = Survey { width: rows[0].size, height: rows.size, elevations: [], no_data }
@@ -123,12 +147,17 @@ pub fn Survey.valid_cells(self) -> List<Int> {
 // How far each direction goes to the east and to the south.
 const compass = [(1, 0), (1, 1), (0, 1), (-1, 1), (-1, 0), (-1, -1), (0, -1), (1, -1)]
 
-// Returns the valid cell that a direction leads to, if there is one.
-pub fn Survey.neighbor(self, cell: Int, direction: Int) -> Int? {
+// Returns the cell that a direction leads to, unless that's off the grid.
+fn Survey.adjacent(self, cell: Int, direction: Int) -> Int? {
   (eastward, southward) = try compass.get(direction)
   (column, row) = (cell % @width + eastward, cell / @width + southward)
-  if not (0 <= column < @width and 0 <= row < @height) { return none }
-  if @is_valid(row * @width + column) { row * @width + column } else { none }
+  if 0 <= column < @width and 0 <= row < @height { row * @width + column } else { none }
+}
+
+// Returns the valid cell that a direction leads to, if there is one.
+pub fn Survey.neighbor(self, cell: Int, direction: Int) -> Int? {
+  next = try @adjacent(cell, direction)
+  if @is_valid(next) { next } else { none }
 }
 
 pub fn Survey.culvert_exit(self, cell: Int) -> Int? {
@@ -150,6 +179,42 @@ pub fn Survey.neighbors(self, cell: Int) -> List<Int> {
 // Returns a cell's neighbors, and its culvert's exit.
 fn Survey.destinations(self, cell: Int) -> List<Int> {
   List.filled_by(culvert_way + 1, way => @destination(cell, way)).filter_map(next => next)
+}
+
+// Gathers the candidates that `belongs` picks, given those gathered so far, until there are no
+// more.
+fn gathered(candidates: [Int], belongs: fn(Int, Set<Int>) -> Bool) -> Set<Int> {
+  var found = Set<Int>(), is_growing = true
+  while is_growing {
+    is_growing = false
+    for cell in candidates {
+      if not found.has(cell) and belongs(cell, found) { is_growing = found.add(cell) }
+    }
+  }
+
+  found
+}
+
+fn Survey.is_on_border_or_beside(self, cell: Int, others: Set<Int>) -> Bool {
+  List
+    .filled_by(8, direction => @adjacent(cell, direction))
+    .any(place => others.has(place else return true))
+}
+
+// Returns the cells of the gaps that reach the border.
+pub fn Survey.outer_gaps(self) -> Set<Int> {
+  missing = List.filled_by(@elevations.size, cell => cell).filter(cell => not @is_valid(cell))
+  gathered(missing, (cell, found) => @is_on_border_or_beside(cell, found))
+}
+
+// Returns the cells from which ground and culverts lead to the border, an outer gap or a sink.
+pub fn Survey.land_with_way_out(self) -> Set<Int> {
+  outer_gaps = @outer_gaps()
+  gathered(@valid_cells(), (cell, found) => {
+    @sinks.has(u32(cell))
+      or @is_on_border_or_beside(cell, outer_gaps)
+      or @destinations(cell).any(next => found.has(next))
+  })
 }
 
 pub fn Survey.is_exit(self, cell: Int) -> Bool {

@@ -1,0 +1,46 @@
+// Finds the gaps that water can be sent round.
+
+import ./culverts { Culverts }
+import ./grid { Cell, Grid, directions }
+import ./terrain { Kind }
+
+// A gap is open if it reaches the border. Land is open if ground and culverts lead from it to the
+// border, an open gap or a sink.
+type Search {
+  is_open: List<Bool>,
+  // The open cells whose neighbors haven't been looked at yet.
+  front: Deque<u32> = Deque(),
+}
+
+// Spreads from the border and the sinks, against the way that water drains. It passes from a gap to
+// the land beside it, but never from land to a gap.
+fn find_open_cells(grid: Grid, culverts: Culverts, kinds: [Kind]) -> Search {
+  require kinds.size == grid.size
+
+  var search = Search { is_open: List.filled(grid.size, false) }
+  for cell, kind in kinds {
+    if kind is :sink or grid.is_on_border(cell) { search.open(cell) }
+  }
+
+  while search.front.pop_front() is some(cell) {
+    // A step across the border lands out of range or on the opposite border, which is already open.
+    for direction in directions {
+      neighbor = grid.step(cell, direction)
+      if search.is_open.get(neighbor) == false
+          and (kinds[cell] is :missing or kinds[neighbor] is not :missing) {
+        search.open(neighbor)
+      }
+    }
+
+    for culvert in culverts.ending_at(cell) {
+      if not search.is_open[culvert.inlet] { search.open(culvert.inlet) }
+    }
+  }
+
+  search
+}
+
+inline fn Search.open(edit self, cell: Cell) {
+  @is_open[cell] = true
+  @front.push_back(u32(cell))
+}
