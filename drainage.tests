@@ -1,4 +1,5 @@
 import random
+import ./src/grid { southeast }
 import ./src/model { Relief, Sample, Survey, drawn }
 import ./src/rivers { no_outlet }
 import ./src/slopes { into_sink, no_flow, off_edge }
@@ -28,7 +29,7 @@ fn drained(survey: Survey) -> Grids {
 // Lets a drop of rain fall on each valid cell, and follows it to its outlet.
 fn expect_every_rule(survey: Survey) {
   Grids { filled, flows, counts, outlets } = drained(survey)
-  (valid, spill_levels) = (survey.valid_cells(), survey.spill_levels())
+  (valid, exits, spill_levels) = (survey.valid_cells(), survey.exits(), survey.spill_levels())
 
   var drops = List.filled(flows.size, u32(0))
   for source in valid {
@@ -46,7 +47,7 @@ fn expect_every_rule(survey: Survey) {
     }
 
     drops[cell] += 1
-    expect survey.is_exit(cell) and outlets[source] == cell
+    expect exits.has(cell) and outlets[source] == cell
     expect flows[cell] == if survey.sinks.has(u32(cell)) { into_sink } else { off_edge }
   }
 
@@ -402,4 +403,93 @@ test "culverts never leave a cell higher than it is without them" (sample: Sampl
   survey = sample.survey()
   (piped, dammed) = (drained(survey), drained(survey.with_culverts([])))
   expect survey.valid_cells().all(cell => piped.filled[cell] <= dammed.filled[cell])
+}
+
+// Reads rows that have slashes between them, and sends water round their gaps.
+fn gappy(picture: Str) -> Survey {
+  drawn(picture.split('/').list(), no_data: each(F32(-9999), F32(9999), F32.nan()))
+    .going_round_gaps()
+}
+
+fn switched_off(survey: Survey) -> Survey { Survey { ..survey, around_gaps: false } }
+
+// Checks every rule, and returns each cell that's raised, as "row,column to level".
+fn raised_cells(survey: Survey) -> List<Text> {
+  expect_every_rule(survey)
+  filled = drained(survey).filled
+  survey.valid_cells()
+    .filter(cell => filled[cell] != survey.elevations[cell])
+    .map(cell => "{cell / survey.width},{cell % survey.width} to {filled[cell]}")
+}
+
+// Returns a row's flows, in the ticket's letters.
+fn row_flows(survey: Survey, row: Size) -> Text {
+  names = ["E", "SE", "S", "SW", "W", "NW", "N", "NE", "O", "K", ".", "C"]
+  drained(survey).flows[row * survey.width..][..survey.width].map(flow => names[flow]).join(" ")
+}
+
+fn row_counts(survey: Survey, row: Size) -> List<u32> {
+  copy drained(survey).counts[row * survey.width..][..survey.width]
+}
+
+const dropout = "99999/99699/85.21/99999"
+
+test "a dropout swallows a river, unless water is sent round it" {
+  survey = switched_off(gappy(dropout))
+  expect raised_cells(survey) == [] and row_flows(survey, 2) == "E O . E O"
+  expect row_counts(survey, 2)[1] == 6 and row_counts(survey, 2)[4] == 11
+}
+
+test "a river rises to get round a dropout" {
+  survey = gappy(dropout)
+  expect raised_cells(survey) == ["2,1 to 6"]
+  expect row_flows(survey, 2) == "E NE . E O" and row_counts(survey, 2) == [1, 5, 0, 14, 17]
+  expect drained(survey).flows[1 * 5 + 2] == southeast and row_counts(survey, 1)[2] == 10
+}
+
+test "a gap that a side or a corner joins to the border isn't gone round" {
+  survey = gappy(each("99999/99699/85.21/99.99", "99999/99699/85.21/999.9"))
+  expect_same_bits(drained(survey), drained(switched_off(survey)))
+  expect raised_cells(survey) == [] and row_flows(survey, 2) == "E O . E O"
+  expect row_counts(survey, 2)[1] == 6 and row_counts(survey, 2)[4] == 10
+}
+
+test "a cell beside both kinds of gap is an edge" {
+  survey = gappy("9999999/9969999/85.2.../9999999")
+  expect raised_cells(survey) == ["2,1 to 6"]
+  expect row_flows(survey, 2) == "E NE . O . . ." and row_counts(survey, 2)[3] == 16
+}
+
+test "a gap across a valley is a dam, which a culvert or a sink relieves" {
+  dam = gappy(bridge.join("/"))
+  expect middle_row(dam).starts_with("999.321 ") and row_counts(dam, 1)[6] == 11
+  expect middle_row(dam.with_culverts([(9, 11)])) == "965.321 EEC.EEO 1 6 9 0 14 17 20"
+  expect middle_row(Survey { ..dam, sinks: [9] }) == "965.321 EEK.EEO 1 6 9 0 5 8 11"
+}
+
+test "a sink or a culvert's end on an inland gap is still refused" {
+  dam = gappy(bridge.join("/"))
+  expect refusal(Survey { ..dam, sinks: [10] }.terrain(), 21) == :sink_without_data(10)
+  expect refusal(dam.with_culverts([each((9, 10), (10, 9))]).terrain(), 21)
+    == :culvert_without_data(0)
+}
+
+test "water parts round a building on level ground, which isn't higher ground" {
+  survey = gappy("999999/955559/95.554/955559/999999")
+  expect raised_cells(survey) == []
+  expect [1, 2, 3].map(row => row_flows(survey, row))
+    == ["E E SE E SE S", "E SE . E E O", "E E NE E NE N"]
+  expect row_counts(survey, 2)[5] == 29
+}
+
+test "water passes between two missing cells that meet at a corner" {
+  survey = gappy("99999/93.99/9.599/99949")
+  Grids { flows, counts, .. } = drained(survey)
+  expect raised_cells(survey) == ["1,1 to 5"]
+  expect [flows[6], flows[12], flows[18]] == [southeast, southeast, off_edge] and counts[18] == 14
+}
+
+test "a generated terrain keeps every rule when water goes round its gaps" (sample: Sample) {
+  expect_every_rule(sample.survey().going_round_gaps())
+  expect_every_rule(sample.survey_with_moats().going_round_gaps())
 }

@@ -32,20 +32,22 @@ type Flood {
 // For each cell, the number of steps in which the flood got to it.
 pub spec data Depths { of: List<Int> }
 
-// Says that each inland cell has a neighbor or an exit that's no higher, and that the flood got to
-// first.
+// Says that each inland cell or rim has a valid neighbor or an exit that's no higher, and that the
+// flood got to first.
 pub spec fn has_no_hollows(land: Land, filled: [F32], depths: Depths) -> Bool {
   filled.size == land.grid.size
     and depths.of.size == land.grid.size
     and every cell, kind in land.kinds {
-      depths.of[cell] >= 0 and if kind is :inland { has_way_down(land, filled, depths, cell) }
+      depths.of[cell] >= 0
+        and if kind is :inland | :rim { has_way_down(land, filled, depths, cell) }
     }
 }
 
 pub spec fn has_way_down(land: Land, filled: [F32], depths: Depths, cell: Cell) -> Bool {
   (land.culverts.exit_of(cell) is some(exit) and is_way_down(filled, depths, cell, exit))
     or any direction in 0..8 {
-      is_way_down(filled, depths, cell, cell + land.grid.offset(direction))
+      next = cell + land.grid.offset(direction)
+      is_way_down(filled, depths, cell, next) and land.kinds[next] is not :missing
     }
 }
 
@@ -57,14 +59,17 @@ pub spec fn is_way_down(filled: [F32], depths: Depths, cell: Int, next: Int) -> 
     and depths.of[next] < depths.of[cell]
 }
 
-// Says that only inland cells are raised, and that none is raised above a neighbor or its exit.
+// Says that only inland cells and rims are raised, and none above a valid neighbor or its exit.
 pub spec fn is_least_raised(land: Land, filled: [F32]) -> Bool {
   filled.size == land.grid.size and every cell, kind in land.kinds {
     identical(filled[cell], land.elevations[cell])
-      or (kind is :inland
+      or (kind is :inland | :rim
         and filled[cell].is_finite()
         and filled[cell] > land.elevations[cell]
-        and every direction in 0..8 { filled[cell] <= filled[cell + land.grid.offset(direction)] }
+        and every direction in 0..8 {
+          next = cell + land.grid.offset(direction)
+          land.kinds[next] is :missing or filled[cell] <= filled[next]
+        }
         and if land.culverts.exit_of(cell) is some(exit) { filled[cell] <= filled[exit] })
   }
 }
@@ -114,7 +119,7 @@ fn Flood.new(land: Land) -> Flood {
   }
 
   Flood {
-    is_settled: land.kinds.map(kind => kind is not :inland),
+    is_settled: land.kinds.map(kind => kind is not :inland | :rim),
     front,
     depths: proof_only(Depths { of: land.kinds.map(_ => 0) }),
   }
@@ -205,7 +210,7 @@ inline fn Flood.settle(edit self, land: Land, cell: Cell, shore: Cell, edit fill
 
   prove every way in 0..8 {
     other = cell + land.grid.offset(way)
-    if @is_settled[other] { filled[other] >= @water }
+    if @is_settled[other] and land.kinds[other] is not :missing { filled[other] >= @water }
   } by {
     prove cell + land.grid.offset(way) + land.grid.offset(opposite(way)) == cell
   }

@@ -49,12 +49,12 @@ pub spec fn is_best_way(
   flow: Int,
 ) -> Bool {
   if has_closer_exit(land, filled, to_outfall, cell) { return flow == into_culvert }
-  is_best_direction(land.grid, filled, to_outfall, to_bank, cell, flow)
+  is_best_direction(land, filled, to_outfall, to_bank, cell, flow)
 }
 
 // Says that a direction leads nearer an outfall, and wins the tie with every other that does.
 pub spec fn is_best_direction(
-  grid: Grid,
+  land: Land,
   filled: [F32],
   to_outfall: [u32],
   to_bank: [u32],
@@ -62,10 +62,10 @@ pub spec fn is_best_direction(
   flow: Int,
 ) -> Bool {
   0 <= flow < 8
-    and is_closer(filled, to_outfall, cell + grid.offset(flow), cell)
+    and is_closer(land, filled, to_outfall, cell + land.grid.offset(flow), cell)
     and every rival in 0..8 {
-      if is_closer(filled, to_outfall, cell + grid.offset(rival), cell) {
-        wins_tie(grid, to_bank, cell, flow, rival)
+      if is_closer(land, filled, to_outfall, cell + land.grid.offset(rival), cell) {
+        wins_tie(land.grid, to_bank, cell, flow, rival)
       }
     }
 }
@@ -121,7 +121,7 @@ pub fn cross_flats(
   prove every cell, flow in flows {
     if flow == on_flat {
       has_closer_exit(land, filled, to_outfall, cell)
-        or has_way_across(grid, filled, to_outfall, cell)
+        or has_way_across(land, filled, to_outfall, cell)
     }
   } by {
     flat_is_reached(land, filled, depths, flows, to_outfall, cell)
@@ -143,7 +143,7 @@ pub fn cross_flats(
       flows[cell] = if has_closer_exit(land, filled, to_outfall, cell) {
         into_culvert
       } else {
-        way_across(grid, filled, to_outfall, to_bank, cell)
+        way_across(land, filled, to_outfall, to_bank, cell)
       }
     }
   }
@@ -410,39 +410,42 @@ inline fn is_level_toward(land: Land, filled: [F32], cell: Cell, direction: Dire
 inline fn has_closer_exit(land: Land, filled: [F32], to_outfall: [u32], cell: Cell) -> Bool {
   require filled.size == land.grid.size, to_outfall.size == land.grid.size, cell < land.grid.size
 
-  land.culverts.exit_of(cell) is some(exit) and is_closer(filled, to_outfall, exit, cell)
+  land.culverts.exit_of(cell) is some(exit) and is_closer(land, filled, to_outfall, exit, cell)
 }
 
 fn way_across(
-  grid: Grid,
+  land: Land,
   filled: [F32],
   to_outfall: [u32],
   to_bank: [u32],
   cell: Cell,
 ) -> Direction {
-  require filled.size == grid.size, to_outfall.size == grid.size, to_bank.size == grid.size
-  proved require has_way_across(grid, filled, to_outfall, cell)
+  require filled.size == land.grid.size, to_outfall.size == land.grid.size
+  require to_bank.size == land.grid.size
+  proved require has_way_across(land, filled, to_outfall, cell)
 
-  claim is_best_direction(grid, filled, to_outfall, to_bank, cell, result)
+  claim is_best_direction(land, filled, to_outfall, to_bank, cell, result)
 
+  grid = land.grid
   var best: Direction? = none, best_clearance = -1
   for done, direction in sides_first {
     invariant if best is some(way) {
       turn(way) < done
-        and is_closer(filled, to_outfall, cell + grid.offset(way), cell)
+        and is_closer(land, filled, to_outfall, cell + grid.offset(way), cell)
         and best_clearance == to_bank[cell + grid.offset(way)]
     } else {
       best_clearance == -1
     }
 
     invariant every rival in 0..8 {
-      if turn(rival) < done and is_closer(filled, to_outfall, cell + grid.offset(rival), cell) {
+      if turn(rival) < done
+          and is_closer(land, filled, to_outfall, cell + grid.offset(rival), cell) {
         best is some(way) and wins_tie(grid, to_bank, cell, way, rival)
       }
     }
 
     neighbor = grid.step(cell, direction)
-    if is_closer(filled, to_outfall, neighbor, cell) and to_bank[neighbor] > best_clearance {
+    if is_closer(land, filled, to_outfall, neighbor, cell) and to_bank[neighbor] > best_clearance {
       (best, best_clearance) = (direction, to_bank[neighbor])
     }
   }
@@ -450,6 +453,8 @@ fn way_across(
   best else panic("filling leaves every flat an outfall")
 }
 
-fn is_closer(filled: [F32], to_outfall: [u32], neighbor: Int, cell: Cell) -> Bool {
-  to_outfall[neighbor] < to_outfall[cell] and filled[neighbor] == filled[cell]
+fn is_closer(land: Land, filled: [F32], to_outfall: [u32], neighbor: Int, cell: Cell) -> Bool {
+  to_outfall[neighbor] < to_outfall[cell]
+    and filled[neighbor] == filled[cell]
+    and land.kinds[neighbor] is not :missing
 }

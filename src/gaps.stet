@@ -12,6 +12,24 @@ type Search {
   front: Deque<u32> = Deque(),
 }
 
+// Turns each edge cell that's only beside inland gaps into a rim. An island that's cut off keeps
+// its edges, since its water would otherwise have no outlet.
+pub fn mark_rims(grid: Grid, culverts: Culverts, edit kinds: [Kind]) {
+  require kinds.size == grid.size
+
+  search = find_open_cells(grid, culverts, kinds)
+  for cell in 0..grid.size {
+    if kinds[cell] is not :edge or grid.is_on_border(cell) { continue }
+
+    is_on_coast = directions.any(direction => {
+      neighbor = grid.step(cell, direction)
+      kinds[neighbor] is :missing and search.is_open[neighbor]
+    })
+
+    if search.is_open[cell] and not is_on_coast { kinds[cell] = :rim }
+  }
+}
+
 // Spreads from the border and the sinks, against the way that water drains. It passes from a gap to
 // the land beside it, but never from land to a gap.
 fn find_open_cells(grid: Grid, culverts: Culverts, kinds: [Kind]) -> Search {

@@ -31,6 +31,7 @@ pub data Survey {
   no_data: F32 = -9999.0,
   sinks: List<u32> = [],
   culverts: List<Culvert> = [],
+  around_gaps: Bool = false,
 }
 
 const extremes = [
@@ -125,6 +126,8 @@ pub fn Survey.with_culverts(self, ends: [(Int, Int)]) -> Survey {
   Survey { ..self, culverts }
 }
 
+pub fn Survey.going_round_gaps(self) -> Survey { Survey { ..self, around_gaps: true } }
+
 pub fn Survey.terrain(self) -> Terrain {
   Terrain {
     width: @width,
@@ -133,6 +136,7 @@ pub fn Survey.terrain(self) -> Terrain {
     no_data: @no_data,
     sinks: @sinks,
     culverts: @culverts,
+    around_gaps: @around_gaps,
   }
 }
 
@@ -217,14 +221,23 @@ pub fn Survey.land_with_way_out(self) -> Set<Int> {
   })
 }
 
-pub fn Survey.is_exit(self, cell: Int) -> Bool {
-  @sinks.has(u32(cell)) or @neighbors(cell).size < 8
+// Returns the sinks and the edges. An inland gap that water goes round makes no edge, except on
+// land that has no way out.
+pub fn Survey.exits(self) -> Set<Int> {
+  exits = @valid_cells().filter(cell => @sinks.has(u32(cell)) or @neighbors(cell).size < 8)
+  if not @around_gaps { return Set.of(exits) }
+
+  (outer_gaps, drained) = (@outer_gaps(), @land_with_way_out())
+  Set.of(exits.filter(cell => {
+    @sinks.has(u32(cell)) or @is_on_border_or_beside(cell, outer_gaps) or not drained.has(cell)
+  }))
 }
 
 // Drowns all of the land, and then lets the water run off until no more will.
 pub fn Survey.spill_levels(self) -> List<F32> {
   var levels = copy @elevations, is_draining = true
-  inland = @valid_cells().filter(cell => not @is_exit(cell))
+  exits = @exits()
+  inland = @valid_cells().filter(cell => not exits.has(cell))
   for cell in inland { levels[cell] = F32.infinity() }
 
   while is_draining {
@@ -297,7 +310,8 @@ pub fn Survey.steps_to(self, levels: [F32], is_goal: fn(Int) -> Bool) -> List<In
 
 // Returns each cell that's on a flat, with the way that the rule for flats names.
 pub fn Survey.crossings(self, levels: [F32]) -> List<(Int, Int)> {
-  to_outfall = @steps_to(levels, cell => { @is_exit(cell) or @way_down(levels, cell) is not none })
+  exits = @exits()
+  to_outfall = @steps_to(levels, cell => { exits.has(cell) or @way_down(levels, cell) is not none })
 
   to_bank = @with_culverts([]).steps_to(levels, cell => {
     @neighbors(cell).any(neighbor => levels[neighbor] > levels[cell])

@@ -26,8 +26,64 @@ pub spec fn neighbor(terrain: Terrain, cell: Int, direction: Int) -> Int? {
   if is_valid(terrain, next) { next } else { none }
 }
 
-pub spec fn is_edge(terrain: Terrain, cell: Int) -> Bool {
+// Says that a cell is on the border, or beside any gap.
+pub spec fn lacks_neighbor(terrain: Terrain, cell: Int) -> Bool {
   any direction in 0..8 { neighbor(terrain, cell, direction) is none }
+}
+
+pub spec fn is_on_border(terrain: Terrain, cell: Int) -> Bool {
+  any direction in 0..8 {
+    adjacent(terrain.width, terrain.height, cell, direction) is none
+  }
+}
+
+// Says that a cell has no data, and that at most so many steps over such cells lead to the border.
+pub spec fn joins_border(terrain: Terrain, cell: Int, steps: Int) -> Bool {
+  decreases steps
+
+  if steps < 0 or is_valid(terrain, cell) { return false }
+  is_on_border(terrain, cell)
+    or (steps > 0 and any direction in 0..8 {
+      adjacent(terrain.width, terrain.height, cell, direction) is some(next)
+        and joins_border(terrain, next, steps - 1)
+    })
+}
+
+// Says that a cell is in a gap that isn't inland.
+pub spec fn is_outer_gap(terrain: Terrain, cell: Int) -> Bool {
+  any steps: Steps { joins_border(terrain, cell, steps.count) }
+}
+
+// Says that a cell is on the border, or beside a gap that reaches it.
+pub spec fn is_outer_edge(terrain: Terrain, cell: Int) -> Bool {
+  is_on_border(terrain, cell) or any direction in 0..8 {
+    adjacent(terrain.width, terrain.height, cell, direction) is some(next)
+      and is_outer_gap(terrain, next)
+  }
+}
+
+// Says that at most so many steps, by ground and culverts at any height, lead from a valid cell to
+// an outer edge or a sink.
+pub spec fn leads_out(terrain: Terrain, cell: Int, steps: Int) -> Bool {
+  decreases steps
+
+  if steps < 0 or not is_valid(terrain, cell) { return false }
+  is_outer_edge(terrain, cell)
+    or is_sink(terrain, cell)
+    or (steps > 0 and any direction in 0..8 {
+      neighbor(terrain, cell, direction) is some(next) and leads_out(terrain, next, steps - 1)
+    })
+    or (steps > 0 and exit_of(terrain, cell) is some(exit) and leads_out(terrain, exit, steps - 1))
+}
+
+pub spec fn is_cut_off(terrain: Terrain, cell: Int) -> Bool {
+  not any steps: Steps { leads_out(terrain, cell, steps.count) }
+}
+
+// With `around_gaps`, an inland gap only makes edges of land that would otherwise have no outlet.
+pub spec fn is_edge(terrain: Terrain, cell: Int) -> Bool {
+  lacks_neighbor(terrain, cell)
+    and (not terrain.around_gaps or is_outer_edge(terrain, cell) or is_cut_off(terrain, cell))
 }
 
 pub spec fn is_sink(terrain: Terrain, cell: Int) -> Bool {

@@ -21,7 +21,7 @@ export const no_flow: u8 = 10
 // The cell is an inlet, and its water goes to its culvert's exit.
 export const into_culvert: u8 = 11
 
-// An inland cell with no way down. Crossing the flats replaces this with a way across.
+// An inland cell or a rim with no way down. Crossing the flats replaces this with a way across.
 pub const on_flat: u8 = 12
 
 // Returns the cell to which a flow sends its water, or none at an outlet or a gap.
@@ -95,11 +95,11 @@ pub fn follow_slopes(land: Land, filled: [F32], edit flows: [u8]) {
     invariant every other in 0..cell { is_best_descent(land, filled, other, flows[other]) }
 
     match kind {
-      :inland | :edge if has_lower_exit(land, filled, cell) => flows[cell] = into_culvert
+      :inland | :rim | :edge if has_lower_exit(land, filled, cell) => flows[cell] = into_culvert
       :inland => {}
       :missing => flows[cell] = no_flow
       :sink => flows[cell] = into_sink
-      :edge => flows[cell] = descend_from_edge(land, filled, cell)
+      :rim | :edge => flows[cell] = descend_by_valid_neighbors(land, filled, cell)
     }
   }
 }
@@ -143,16 +143,17 @@ spec fn is_descent(grid: Grid, filled: [F32], cell: Int, flow: u8) -> Bool {
     and every direction in 0..8 { not filled[cell + grid.offset(direction)] < filled[cell] }
 }
 
-fn descend_from_edge(land: Land, filled: [F32], cell: Cell) -> u8 {
+fn descend_by_valid_neighbors(land: Land, filled: [F32], cell: Cell) -> u8 {
   require filled.size == land.grid.size, cell < filled.size
 
-  claim if land.kinds[cell] is :edge and not has_lower_exit(land, filled, cell) {
+  claim if land.kinds[cell] is :rim | :edge and not has_lower_exit(land, filled, cell) {
     is_sloped(land, filled, cell, result)
   }
 
   claim is_best_descent(land, filled, cell, result)
 
-  steepest(filled[cell], off_edge, direction => filled[land.neighbor(cell, direction) else cell])
+  otherwise = if land.kinds[cell] is :edge { off_edge } else { on_flat }
+  steepest(filled[cell], otherwise, direction => filled[land.neighbor(cell, direction) else cell])
 }
 
 // Returns the direction of the steepest drop from `level`, or `otherwise` if there's no drop. Of

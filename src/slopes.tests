@@ -28,6 +28,7 @@ test "a sink keeps its water, even above lower ground" {
 
 test "no neighbor is steeper than the one that's taken" (sample: Sample) {
   survey = sample.survey()
+  exits = survey.exits()
   for cell, flow in flows_of(survey) {
     if not survey.is_valid(cell) {
       expect flow == no_flow
@@ -38,7 +39,7 @@ test "no neighbor is steeper than the one that's taken" (sample: Sample) {
       into_sink
     } else if survey.way_down(survey.elevations, cell) is some(direction) {
       u8(direction)
-    } else if survey.is_exit(cell) {
+    } else if exits.has(cell) {
       off_edge
     } else {
       on_flat

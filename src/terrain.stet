@@ -3,6 +3,7 @@
 part proofs/terrain
 
 import ./culverts { Culvert, Culverts, firsts_at_inlets }
+import ./gaps { mark_rims }
 import ./grid { Cell, Direction, Grid, directions, max_cells, opposite }
 import ./rules
 
@@ -18,6 +19,9 @@ pub data Terrain {
   sinks: [u32] = [],
   // The pipes that carry water under the ground, in any order. An inlet may have only one exit.
   culverts: [Culvert] = [],
+  // Sends water round the gaps that don't reach the border, so that their rims aren't edges. An
+  // island in such a gap keeps its edges if no ground, culvert or sink can take its water.
+  around_gaps: Bool = false,
 }
 
 // Why a terrain was refused. A case that holds a number names the cell at fault, or for a culvert,
@@ -57,9 +61,10 @@ export fn Problem.message(self) -> Str {
   }
 }
 
-// An edge cell is on the grid's border or beside a missing cell. An inland one has eight valid
-// neighbors. A marked sink counts as neither, wherever it is.
-pub type Kind = missing | sink | edge | inland
+// An inland cell has eight valid neighbors. A rim lies beside gaps that water is sent round, and
+// drains as an inland cell does. Any other that's on the border or beside a gap is an edge. A
+// marked sink counts as none of these, wherever it is.
+pub type Kind = missing | sink | edge | rim | inland
 
 // A terrain that has been checked, with the kind of each cell.
 pub type Land {
@@ -72,6 +77,10 @@ pub type Land {
   claim every cell, kind in @kinds { kind is :missing or @elevations[cell].is_finite() }
   claim every cell, kind in @kinds {
     if kind is :inland { is_surrounded(@grid, @kinds, cell) }
+  }
+
+  claim every cell, kind in @kinds {
+    if kind is :rim { not @grid.is_on_border(cell) }
   }
 
   claim joins_valid_cells(@culverts, @kinds)
@@ -105,6 +114,8 @@ pub spec fn Land.describes(self, terrain: Terrain) -> Bool {
           Kind.sink
         } else if rules.is_edge(terrain, cell) {
           Kind.edge
+        } else if rules.lacks_neighbor(terrain, cell) {
+          Kind.rim
         } else {
           Kind.inland
         }
@@ -140,7 +151,7 @@ pub fn Land.new(terrain: Terrain) -> Land fails Problem {
 
   spec unmarked = kinds
   prove every cell, kind in unmarked {
-    if kind is not :missing { (kind is :edge) == rules.is_edge(terrain, cell) }
+    if kind is not :missing { (kind is :edge) == rules.lacks_neighbor(terrain, cell) }
   } by {
     edges_are_as_defined(terrain, grid, unmarked, cell)
   }
@@ -161,6 +172,7 @@ pub fn Land.new(terrain: Terrain) -> Land fails Problem {
   }
 
   culverts = check_culverts(terrain, kinds)
+  if terrain.around_gaps { mark_rims(grid, culverts, edit kinds) }
   Land { grid, elevations: terrain.elevations, kinds, culverts }
 }
 

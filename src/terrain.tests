@@ -38,3 +38,10 @@ test "a sink has to be a valid cell" {
   expect Land.new(Terrain { ..terrain, sinks: [0, 2] }) fails :sink_outside_grid(2)
   expect Land.new(Terrain { ..terrain, sinks: [0, 1] }) fails :sink_without_data(1)
 }
+
+test "with around_gaps, a cell that's only beside an inland gap is a rim" {
+  var elevations = level(24)
+  (elevations[7], elevations[23]) = (F32.nan(), F32.nan())
+  expect kinds_of(Terrain { width: 6, height: 4, elevations, around_gaps: true })
+    == ["eeeeee", "emriie", "erriee", "eeeeem"]
+}

@@ -13,16 +13,18 @@ spec fn Flood.has_true_levels(self, land: Land, filled: [F32]) -> Bool {
   filled.size == land.grid.size
     and @is_settled.size == land.grid.size
     and not @water.is_nan()
-    and every cell, kind in land.kinds { kind is :inland or @is_settled[cell] }
+    and every cell, kind in land.kinds { kind is :inland | :rim or @is_settled[cell] }
     and every cell, kind in land.kinds {
       identical(filled[cell], land.elevations[cell])
-        or (kind is :inland
+        or (kind is :inland | :rim
           and @is_settled[cell]
           and filled[cell].is_finite()
           and land.elevations[cell] < filled[cell] <= @water
           and every direction in 0..8 {
             next = cell + land.grid.offset(direction)
-            if @is_settled[next] { filled[cell] <= filled[next] }
+            if @is_settled[next] and land.kinds[next] is not :missing {
+              filled[cell] <= filled[next]
+            }
           }
           and if land.culverts.exit_of(cell) is some(exit) and @is_settled[exit] {
             filled[cell] <= filled[exit]
@@ -30,20 +32,22 @@ spec fn Flood.has_true_levels(self, land: Land, filled: [F32]) -> Bool {
     }
 }
 
-// Each settled inland cell has a way down to a cell that was settled before it.
+// Each settled inland cell or rim has a way down to a valid cell that was settled before it.
 spec fn Flood.has_true_depths(self, land: Land, filled: [F32]) -> Bool {
   filled.size == land.grid.size
     and @is_settled.size == land.grid.size
     and @depths.of.size == land.grid.size
     and every depth in @depths.of { depth >= 0 }
     and every cell, kind in land.kinds {
-      if kind is :inland and @is_settled[cell] {
+      if kind is :inland | :rim and @is_settled[cell] {
         (land.culverts.exit_of(cell) is some(exit)
             and @is_settled[exit]
             and is_way_down(filled, @depths, cell, exit))
           or any direction in 0..8 {
             next = cell + land.grid.offset(direction)
-            @is_settled[next] and is_way_down(filled, @depths, cell, next)
+            @is_settled[next]
+              and land.kinds[next] is not :missing
+              and is_way_down(filled, @depths, cell, next)
           }
       }
     }
@@ -74,11 +78,16 @@ spec fn Flood.is_queued(self, cell: Int) -> Bool {
     or any dam in @dams.items() { dam.cell == cell }
 }
 
-// Says that each settled cell with a waiting neighbor or inlet is queued, apart from `current`,
-// which is -1 when no cell is being looked at.
+// Says that each settled valid cell with a waiting neighbor or inlet is queued, apart from
+// `current`, which is -1 when no cell is being looked at.
 spec fn Flood.is_fenced(self, land: Land, current: Int) -> Bool {
   @is_settled.size == land.grid.size and every cell, is_settled in @is_settled {
-    if is_settled and cell != current and @leads_to_waiting(land, cell) { @is_queued(cell) }
+    if is_settled
+        and cell != current
+        and land.kinds[cell] is not :missing
+        and @leads_to_waiting(land, cell) {
+      @is_queued(cell)
+    }
   }
 }
 

@@ -5,14 +5,17 @@ spec fn rank(level: F32, to_outfall: u32) -> Int {
   (if level == 0.0 { F32(0) } else { level }).ordered_bits() * (1 << 32) + to_outfall
 }
 
-// Says that each flat cell is inland, and has no lower neighbor or exit.
+// Says that each flat cell is inland or a rim, and has no lower valid neighbor or exit.
 spec fn has_level_flats(land: Land, filled: [F32], flows: [u8]) -> Bool {
   filled.size == land.grid.size and flows.size == land.grid.size and every cell, flow in flows {
     if flow == on_flat {
-      land.kinds[cell] is :inland
+      land.kinds[cell] is :inland | :rim
         and not slopes.has_lower_exit(land, filled, cell)
         and land.grid.width < cell < land.grid.size - land.grid.width - 1
-        and every direction in 0..8 { filled[cell + land.grid.offset(direction)] >= filled[cell] }
+        and every direction in 0..8 {
+          next = cell + land.grid.offset(direction)
+          land.kinds[next] is :missing or filled[next] >= filled[cell]
+        }
     }
   }
 }
@@ -175,12 +178,12 @@ spec fn wins_tie(grid: Grid, to_bank: [u32], cell: Int, direction: Int, rival: I
   lead > 0 or (lead == 0 and turn(direction) <= turn(rival))
 }
 
-spec fn has_way_across(grid: Grid, filled: [F32], to_outfall: [u32], cell: Cell) -> Bool {
-  grid.width < cell < grid.size - grid.width - 1
-    and filled.size == grid.size
-    and to_outfall.size == grid.size
+spec fn has_way_across(land: Land, filled: [F32], to_outfall: [u32], cell: Cell) -> Bool {
+  land.grid.width < cell < land.grid.size - land.grid.width - 1
+    and filled.size == land.grid.size
+    and to_outfall.size == land.grid.size
     and any direction in 0..8 {
-      is_closer(filled, to_outfall, cell + grid.offset(direction), cell)
+      is_closer(land, filled, to_outfall, cell + land.grid.offset(direction), cell)
     }
 }
 
@@ -202,7 +205,7 @@ proof fn flat_is_reached(
 
   claim to_outfall[cell] != unreached
   claim has_closer_exit(land, filled, to_outfall, cell)
-    or has_way_across(land.grid, filled, to_outfall, cell)
+    or has_way_across(land, filled, to_outfall, cell)
 
   if land.culverts.exit_of(cell) is some(exit) and fill.is_way_down(filled, depths, cell, exit) {
     if flows[exit] == on_flat {
@@ -212,12 +215,12 @@ proof fn flat_is_reached(
 
   prove every direction in 0..8 {
     next = cell + land.grid.offset(direction)
-    if filled[next] <= filled[cell] and depths.of[next] < depths.of[cell] {
+    if land.kinds[next] is not :missing and fill.is_way_down(filled, depths, cell, next) {
       to_outfall[cell] != unreached
     }
   } by {
     next = cell + land.grid.offset(direction)
-    if filled[next] <= filled[cell] and depths.of[next] < depths.of[cell] {
+    if land.kinds[next] is not :missing and fill.is_way_down(filled, depths, cell, next) {
       level_step_leads_back(land, filled, cell, direction)
       if flows[next] == on_flat {
         flat_is_reached(land, filled, depths, flows, to_outfall, next)

@@ -13,7 +13,7 @@ proof fn edges_are_as_defined(terrain: Terrain, grid: Grid, kinds: [Kind], cell:
   require kinds.size == grid.size, cell < grid.size
   require every other, kind in kinds { (kind is :missing) == not rules.is_valid(terrain, other) }
 
-  claim is_surrounded(grid, kinds, cell) == not rules.is_edge(terrain, cell)
+  claim is_surrounded(grid, kinds, cell) == not rules.lacks_neighbor(terrain, cell)
 
   // The rules find a neighbor by its row and column, and the grid by an offset. The two agree.
   prove every direction in 0..8 {
