@@ -493,3 +493,79 @@ test "a generated terrain keeps every rule when water goes round its gaps" (samp
   expect_every_rule(sample.survey().going_round_gaps())
   expect_every_rule(sample.survey_with_moats().going_round_gaps())
 }
+
+// Cells 20 and 21 are an island in an inland gap, and cells 23 and 24 are another. On the mainland,
+// cell 37 is a pit beside the gap, and cell 53 is the lowest on the border.
+const lake = "999999999/9.......9/9.53.42.9/9.......9/969999999/999999991"
+
+fn islands(survey: Survey) -> Text {
+  expect_every_rule(survey)
+  row_flows(survey, 2)[4..13]
+}
+
+test "an island with no way out keeps its edges, and the shore facing it doesn't" {
+  survey = gappy(lake)
+  expect islands(survey) == "E O . E O" and raised_cells(survey) == ["4,1 to 9"]
+  expect row_counts(survey, 2)[2..7] == [1, 2, 0, 1, 2]
+}
+
+test "an island that has a sink has no edges" {
+  survey = Survey { ..gappy(lake), sinks: [20] }
+  expect islands(survey) == "K W . E O" and raised_cells(survey) == ["2,3 to 5", "4,1 to 9"]
+}
+
+test "an island drains by culverts that lead to the mainland, even by way of another" {
+  expect islands(gappy(lake).with_culverts([(20, 53)])) == "C W . E O"
+  expect islands(gappy(lake).with_culverts([(21, 23), (24, 53)])) == "E C . E C"
+}
+
+test "an island is raised to the level of its only way out" {
+  survey = gappy(lake).with_culverts([(21, 0)])
+  expect islands(survey) == "E C . E O"
+  expect raised_cells(survey) == ["2,2 to 9", "2,3 to 9", "4,1 to 9"]
+}
+
+test "culverts between islands are no way out, even in a ring" {
+  expect islands(gappy(lake).with_culverts([(21, 23)])) == "E O . E O"
+  expect islands(gappy(lake).with_culverts([(21, 23), (24, 20)])) == "E O . E O"
+}
+
+test "a hollow on the mainland may drain to an island that's cut off" {
+  survey = gappy(lake).with_culverts([(37, 20)])
+  expect islands(survey) == "E O . E O" and raised_cells(survey) == []
+  expect drained(survey).outlets[37] == 21
+}
+
+test "an island that's cut off drains as it does with the switch off" {
+  survey = gappy("999999999/9.......9/9.77777.9/9.71777.9/9.777.6.9/9.77777.9/9.......9/999999999")
+  expect raised_cells(survey) == ["3,3 to 7"]
+  expect [2, 3, 4, 5].all(row => row_flows(survey, row) == row_flows(switched_off(survey), row))
+}
+
+test "every pattern of gaps inside a small survey keeps every rule" {
+  cells = "312042131".bytes.map(digit => each("{Char(digit)}", ".")).join("")
+  rows = ["33333", "3{cells[..3]}3", "3{cells[3..6]}3", "2{cells[6..]}3", "33333"]
+  expect_every_rule(drawn(rows).going_round_gaps())
+}
+
+test "a larger terrain with islands keeps every rule" {
+  (gaps, sinks, culverts) = each((1, 0, 0), (12, 0, 0), (1, 1, 1))
+  sample = Sample { width: 0, height: 0, relief: each(Relief.all), gaps, sinks, culverts, seed: 3 }
+  expect_every_rule(sample.survey_of_size(19, 27).with_moats(4, sample.seed).going_round_gaps())
+}
+
+test "the switch never leaves a cell lower than it is without it" (sample: Sample) {
+  survey = sample.survey_with_moats()
+  (off, on) = (drained(survey), drained(survey.going_round_gaps()))
+  expect survey.valid_cells().all(cell => on.filled[cell] >= off.filled[cell])
+}
+
+test "the switch changes no bit if every gap reaches the border" (sample: Sample) {
+  var survey = sample.survey_with_moats()
+  outer_gaps = survey.outer_gaps()
+  for cell in 0..survey.elevations.size {
+    if not survey.is_valid(cell) and not outer_gaps.has(cell) { survey.elevations[cell] = 1.0 }
+  }
+
+  expect_same_bits(drained(survey.going_round_gaps()), drained(survey))
+}
