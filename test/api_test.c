@@ -69,6 +69,21 @@ static void test_gaps_are_left_out(void) {
   assert(counts[6] + counts[9] == size - 2);
 }
 
+static void test_water_goes_round_a_gap_only_if_the_switch_is_set(void) {
+  float elevations[size];
+  memcpy(elevations, valley, sizeof valley);
+  elevations[7] = NAN;
+
+  drainage_Terrain terrain = terrain_of(elevations);
+  assert(drain(terrain).kind == drainage_NothingOrProblem_ok);
+  assert(filled[6] == 1 && flows[6] == drainage_off_edge);
+
+  terrain.around_gaps = true;
+  assert(drain(terrain).kind == drainage_NothingOrProblem_ok);
+  assert(filled[6] == 9 && flows[6] < drainage_off_edge && filled[8] == 3 && outlets[8] == 9);
+  assert(isnan(filled[7]) && flows[7] == drainage_no_flow && counts[7] == 0 && outlets[7] == drainage_no_outlet);
+}
+
 static drainage_Problem expect_refusal(drainage_Terrain terrain, int kind, const char *words) {
   drainage_NothingOrProblem result = drain(terrain);
   assert(result.kind == drainage_NothingOrProblem_failed && flows[0] == 0xAB);
@@ -196,6 +211,7 @@ int main(void) {
   test_false_pits_are_filled();
   test_a_sink_keeps_its_water();
   test_gaps_are_left_out();
+  test_water_goes_round_a_gap_only_if_the_switch_is_set();
   test_a_refusal_says_which_size_is_wrong();
   test_a_refusal_names_the_cell_at_fault();
   test_a_refusal_names_the_culvert_at_fault();

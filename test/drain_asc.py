@@ -12,10 +12,14 @@ PROGRAM = sys.argv.pop()
 VALLEY = Path("hosts/c/valley.asc").read_text()
 
 
+def drawn(*rows):
+    """Returns a grid whose rows have a digit or a dot for each cell."""
+    return f"ncols {len(rows[0])} nrows {len(rows)} " + " ".join("".join(rows)).replace(".", "-9999")
+
+
 def between_walls(row):
-    """Returns a grid with a digit or a dot for each cell of its middle row, between two rows of 9s."""
     wall = "9" * len(row)
-    return f"ncols {len(row)} nrows 3 " + " ".join(wall + row + wall).replace(".", "-9999")
+    return drawn(wall, row, wall)
 
 
 ROAD, BRIDGE = between_walls("9548321"), between_walls("965.321")
@@ -110,6 +114,44 @@ class DrainAsc(unittest.TestCase):
             self.drain(BRIDGE, "1,2:0,7", "1,3"),
             (1, "drain_asc: in.asc: a sink is on a cell that has no data\n"),
         )
+
+    def test_water_goes_round_a_dropout_only_if_asked(self):
+        dropout = drawn("99999", "99699", "85.21", "99999")
+        self.assertEqual(self.drain(dropout), (0, "cells raised: 0, outlets: 4, cells drained: 19\n"))
+        self.assertEqual(self.lines("counts")[8], "1 6 -1 8 11")
+        self.assertEqual(
+            self.drain(dropout, "--around-gaps"), (0, "cells raised: 1, outlets: 3, cells drained: 19\n")
+        )
+        self.assertEqual(self.lines("filled")[8], "8 6 -9999 2 1")
+        self.assertEqual(self.lines("flows")[8], "1 128 -1 1 0")
+        self.assertEqual(self.lines("counts")[8], "1 5 -1 14 17")
+        self.assertEqual(self.lines("outlets")[8], "14 14 -1 14 14")
+
+    def test_the_switch_may_be_anywhere_among_the_places_and_repeated(self):
+        for places in ["--around-gaps 1,2:1,4", "1,2:1,4 --around-gaps --around-gaps"]:
+            with self.subTest(places):
+                self.assertEqual(
+                    self.drain(BRIDGE, *places.split()),
+                    (0, "cells raised: 0, outlets: 1, cells drained: 20\nculvert 1,2:1,4 drains 9\n"),
+                )
+                self.assertEqual(self.lines("flows")[7], "1 1 256 -1 1 1 0")
+                self.assertEqual(self.lines("counts")[7], "1 6 9 -1 14 17 20")
+
+        # Neither the sink nor the culvert relieves the dam, so these show that the switch is on.
+        for places in itertools.permutations(["--around-gaps", "--around-gaps", "0,6", "1,4:1,5"]):
+            with self.subTest(places):
+                self.assertEqual(self.drain(BRIDGE, *places)[0], 0)
+                self.assertEqual(self.lines("filled")[7], "9 9 9 -9999 3 2 1")
+
+    def test_the_switch_changes_no_refusal(self):
+        for place, complaint in [
+            ("1,3", "in.asc: a sink is on a cell that has no data"),
+            ("1,2:1,3", "1,2:1,3: a culvert has an end on a cell that has no data"),
+            ("--around-gap", "--around-gap: a sink is written as ROW,COLUMN"),
+        ]:
+            with self.subTest(place):
+                self.assertEqual(self.drain(BRIDGE, "--around-gaps", place), (1, f"drain_asc: {complaint}\n"))
+                self.assertEqual(list(self.folder.glob("out*")), [])
 
     def test_every_layer_keeps_its_place_on_the_map_and_its_gaps(self):
         header = ["ncols 3", "nrows 1", "xllcenter -500000.125", "yllcenter 4100000.75", "cellsize 0.5"]

@@ -170,8 +170,9 @@ static void write_layer(const char *prefix, Layer layer, const drainage_Terrain 
 
 int main(int argc, char **argv) {
   if (argc < 3) {
-    fputs("usage: drain_asc TERRAIN.asc OUTPUT_PREFIX [SINK | CULVERT ...]\n"
-          "A sink is ROW,COLUMN. A culvert is ROW,COLUMN:ROW,COLUMN, with its inlet first.\n", stderr);
+    fputs("usage: drain_asc TERRAIN.asc OUTPUT_PREFIX [SINK | CULVERT | --around-gaps ...]\n"
+          "A sink is ROW,COLUMN. A culvert is ROW,COLUMN:ROW,COLUMN, with its inlet first.\n"
+          "--around-gaps sends water round the gaps that don't reach the border.\n", stderr);
     return 2;
   }
 
@@ -183,7 +184,9 @@ int main(int argc, char **argv) {
   drainage_Culvert *culverts = allocate((size_t)argc, sizeof *culverts);
   const char **culvert_texts = allocate((size_t)argc, sizeof *culvert_texts);
   for (int i = 3; i < argc; i++) {
-    if (strchr(argv[i], ':')) {
+    if (!strcmp(argv[i], "--around-gaps")) {
+      terrain.around_gaps = true;
+    } else if (strchr(argv[i], ':')) {
       culvert_texts[culvert_count] = argv[i];
       culverts[culvert_count++] = parse_culvert(argv[i], &terrain);
     } else {
