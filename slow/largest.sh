@@ -9,3 +9,4 @@ trap 'rm -rf "$work"' EXIT
 stet build --lib c drainage.stet -o "$work"
 cc -O2 -Wall -Wextra -Werror -iquote "$work" slow/largest_test.c "$work/libdrainage.a" -lm -o "$work/largest_test"
 "$work/largest_test"
+"$work/largest_test" around-gaps

@@ -1,5 +1,6 @@
 // Drains the largest grid that's allowed. It's all gaps, apart from three copies of one island: at
 // the first cell, around cell 2^31, and at the last. Each has to drain as the island does alone.
+// With an argument, it sets around_gaps, so that the whole sea has to be searched.
 #define _GNU_SOURCE
 #include "drainage.h"
 #include <assert.h>
@@ -9,6 +10,9 @@
 #include <unistd.h>
 
 enum { island_side = 64, island_size = island_side * island_side, block_cells = 1 << 22 };
+
+// The one cell of each island that has no data.
+enum { dropout = 30 * island_side + 31 };
 
 static const size_t width = 65535, height = 65537, size = width * height;
 
@@ -48,18 +52,22 @@ static void *map_grid(size_t item_size) {
 
 typedef struct { float *elevations, *filled; uint8_t *flows; uint32_t *counts, *outlets; } Grids;
 
+static bool around_gaps;
+
 // An elevation of 0 is a gap.
 static void drain(Grids grids, size_t columns, size_t rows, drainage_U32Slice sinks, drainage_CulvertSlice culverts) {
   size_t cells = columns * rows;
   drainage_Terrain terrain = {.width = columns, .height = rows, .elevations = {grids.elevations, cells},
-                              .no_data = {true, 0}, .sinks = sinks, .culverts = culverts};
+                              .no_data = {true, 0}, .sinks = sinks, .culverts = culverts, .around_gaps = around_gaps};
   drainage_NothingOrProblem result = drainage_drain(
       &terrain, (drainage_MutableF32Slice){grids.filled, cells}, (drainage_MutableBytes){grids.flows, cells},
       (drainage_MutableU32Slice){grids.counts, cells}, (drainage_MutableU32Slice){grids.outlets, cells});
   assert(result.kind == drainage_NothingOrProblem_ok);
 }
 
-int main(void) {
+int main(int argc, char **argv) {
+  (void)argv;
+  around_gaps = argc > 1;
   assert(size == (size_t)drainage_max_cells);
   Grids alone = {(float[island_size]){0}, (float[island_size]){0}, (uint8_t[island_size]){0},
                  (uint32_t[island_size]){0}, (uint32_t[island_size]){0}};
@@ -69,7 +77,7 @@ int main(void) {
   uint32_t sink = 50 * island_side + 50, sinks[island_count];
   for (int island = 0; island < island_count; island++) sinks[island] = placed(island, sink);
   for (size_t cell = 0; cell < island_size; cell++) {
-    alone.elevations[cell] = 1 + rand() % 5;
+    alone.elevations[cell] = cell == dropout ? 0 : 1 + rand() % 5;
     for (int island = 0; island < island_count; island++) whole.elevations[placed(island, cell)] = alone.elevations[cell];
   }
 
@@ -92,7 +100,8 @@ int main(void) {
     for (size_t cell = 0; cell < island_size; cell++) {
       size_t twin = placed(island, cell);
       assert(whole.filled[twin] == alone.filled[cell] && whole.flows[twin] == alone.flows[cell]);
-      assert(whole.counts[twin] == alone.counts[cell] && whole.outlets[twin] == placed(island, alone.outlets[cell]));
+      assert(whole.counts[twin] == alone.counts[cell]);
+      assert(whole.outlets[twin] == (cell == dropout ? drainage_no_outlet : placed(island, alone.outlets[cell])));
     }
   }
 

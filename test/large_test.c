@@ -1,5 +1,6 @@
 // Drains large terrains of several shapes, checks every cell of the answers, and prints the times.
 // The arguments are the number of cells on a side, and the name of a survey if only one is wanted.
+// The surveys that send water round their gaps only run when they're named.
 // It also drains strips of every small width, since the built library works in vectors, and a row
 // can end anywhere in one.
 #include "drainage.h"
@@ -48,6 +49,12 @@ static float maze(int64_t x, int64_t y) {
   return y % 2 == 1 || x == (y % 4 == 2 ? width - 2 : 1) ? 1 : 9;
 }
 
+// Square moats lie one inside another, so the land between two has no way out but by culverts.
+static float rings(int64_t x, int64_t y) {
+  int64_t to_border = fmin(fmin(x, width - 1 - x), fmin(y, height - 1 - y));
+  return to_border % 8 == 7 ? NAN : rubble(x, y);
+}
+
 // Where culverts lead: a few cells on, to any cell, all to one cell, or each to the next one's inlet.
 typedef enum { nearby, anywhere, to_one_exit, in_a_ring } Layout;
 
@@ -58,6 +65,7 @@ typedef struct {
   double sink_share, gap_share, inlet_share;
   float no_data;
   Layout layout;
+  bool around_gaps;
 } Survey;
 
 static const Survey surveys[] = {
@@ -76,13 +84,21 @@ static const Survey surveys[] = {
    .inlet_share = 0.05, .layout = anywhere},
   {.name = "sewer", .shape = rubble, .inlet_share = 0.05, .layout = to_one_exit},
   {.name = "ring", .shape = plain, .inlet_share = 0.025, .layout = in_a_ring},
+  {.name = "dropouts", .shape = hills, .gap_share = 0.001, .no_data = -9999, .around_gaps = true},
+  {.name = "lakes", .shape = islands, .sink_share = 0.0001, .gap_share = 0.001, .no_data = 9999,
+   .inlet_share = 0.001, .layout = nearby, .around_gaps = true},
+  // These gaps are just too few to join up across the grid, and they enclose many small islands.
+  {.name = "sieve", .shape = rubble, .sink_share = 0.01, .gap_share = 0.4, .no_data = 2.5,
+   .inlet_share = 0.2, .layout = nearby, .around_gaps = true},
+  {.name = "rings", .shape = rings, .inlet_share = 0.0002, .layout = nearby, .around_gaps = true},
 };
 
 static drainage_Terrain terrain;
 static float *elevations, *filled;
 static uint8_t *flows;
 static uint32_t *counts, *outlets;
-static bool *is_sink;
+static bool *is_sink, *is_edge;
+static size_t cut_off_edges;
 
 // Each cell's exit, and the inlets of each exit as a linked list. All three use -1 for none.
 static int64_t *exit_of, *first_inlet, *next_inlet;
@@ -97,11 +113,80 @@ static bool is_valid(int64_t cell) {
   return !isnan(elevations[cell]) && !(terrain.no_data.is_some && elevations[cell] == terrain.no_data.value);
 }
 
+static const int eastward[] = {1, 1, 0, -1, -1, -1, 0, 1}, southward[] = {0, 1, 1, 1, 0, -1, -1, -1};
+
+// Returns the cell in a direction, valid or not, or -1 if that's off the grid.
+static int64_t adjacent(int64_t cell, int direction) {
+  int64_t x = cell % width + eastward[direction], y = cell / width + southward[direction];
+  return x >= 0 && x < width && y >= 0 && y < height ? y * width + x : -1;
+}
+
+static bool is_on_border_or_beside(int64_t cell, const bool *is_marked) {
+  for (int direction = 0; direction < 8; direction++) {
+    int64_t other = adjacent(cell, direction);
+    if (other < 0 || is_marked[other]) return true;
+  }
+  return false;
+}
+
+// Marks each cell from which culverts and neighbors lead to a marked one. Gaps and land aren't joined.
+static void spread(bool *is_marked) {
+  uint32_t *stack = allocate_grid(sizeof *stack);
+  size_t count = 0;
+  for (int64_t cell = 0; cell < width * height; cell++) {
+    if (is_marked[cell]) stack[count++] = cell;
+  }
+
+  while (count > 0) {
+    int64_t cell = stack[--count];
+    for (int direction = 0; direction < 8; direction++) {
+      int64_t other = adjacent(cell, direction);
+      if (other < 0 || is_marked[other] || is_valid(other) != is_valid(cell)) continue;
+      is_marked[other] = true, stack[count++] = other;
+    }
+
+    for (int64_t inlet = first_inlet[cell]; inlet >= 0; inlet = next_inlet[inlet]) {
+      if (!is_marked[inlet]) is_marked[inlet] = true, stack[count++] = inlet;
+    }
+  }
+
+  free(stack);
+}
+
+// Returns the number of cells that are only edges because their island is cut off.
+static size_t find_edges(void) {
+  int64_t size = width * height;
+  size_t cut_off = 0;
+  bool *is_gap = allocate_grid(sizeof *is_gap);
+  for (int64_t cell = 0; cell < size; cell++) is_gap[cell] = !is_valid(cell);
+  for (int64_t cell = 0; cell < size; cell++) is_edge[cell] = is_on_border_or_beside(cell, is_gap);
+
+  if (terrain.around_gaps) {
+    bool *is_sea = allocate_grid(sizeof *is_sea), *has_way_out = allocate_grid(sizeof *has_way_out);
+    memset(is_sea, 0, size);
+    for (int64_t cell = 0; cell < size; cell++) is_sea[cell] = is_gap[cell] && is_on_border_or_beside(cell, is_sea);
+    spread(is_sea);
+
+    for (int64_t cell = 0; cell < size; cell++) {
+      has_way_out[cell] = !is_gap[cell] && (is_sink[cell] || is_on_border_or_beside(cell, is_sea));
+    }
+    spread(has_way_out);
+
+    for (int64_t cell = 0; cell < size; cell++) {
+      if (has_way_out[cell]) is_edge[cell] = is_on_border_or_beside(cell, is_sea);
+      else cut_off += !is_gap[cell] && is_edge[cell];
+    }
+    free(is_sea), free(has_way_out);
+  }
+
+  free(is_gap);
+  return cut_off;
+}
+
 // The valid cell in each direction, or -1, and the range of those cells' filled levels.
-typedef struct { int64_t toward[8]; bool is_edge; float lowest, highest; } Neighbors;
+typedef struct { int64_t toward[8]; float lowest, highest; } Neighbors;
 
 static Neighbors neighbors_of(int64_t cell) {
-  static const int eastward[] = {1, 1, 0, -1, -1, -1, 0, 1}, southward[] = {0, 1, 1, 1, 0, -1, -1, -1};
   Neighbors around = {.lowest = INFINITY, .highest = -INFINITY};
   int64_t column = cell % width, row = cell / width;
   for (int direction = 0; direction < 8; direction++) {
@@ -112,7 +197,6 @@ static Neighbors neighbors_of(int64_t cell) {
       if (filled[other] > around.highest) around.highest = filled[other];
     } else {
       around.toward[direction] = -1;
-      around.is_edge = true;
     }
   }
   return around;
@@ -143,14 +227,14 @@ static int way_down(int64_t cell, const Neighbors *around) {
 static void check_cell(int64_t cell) {
   Neighbors around = neighbors_of(cell);
   float lowest = fminf(around.lowest, exit_level(cell));
-  bool is_drained = is_sink[cell] || around.is_edge || lowest < elevations[cell];
+  bool is_drained = is_sink[cell] || is_edge[cell] || lowest < elevations[cell];
   assert(filled[cell] == (is_drained ? elevations[cell] : lowest));
 
   int64_t next = flows[cell] < 8 ? around.toward[flows[cell]] : flows[cell] == drainage_into_culvert ? exit_of[cell] : -1;
   if (is_sink[cell]) assert(flows[cell] == drainage_into_sink);
   else if (exit_level(cell) < filled[cell]) assert(flows[cell] == drainage_into_culvert);
   else if (around.lowest < filled[cell]) assert(flows[cell] == way_down(cell, &around));
-  else if (around.is_edge) assert(flows[cell] == drainage_off_edge);
+  else if (is_edge[cell]) assert(flows[cell] == drainage_off_edge);
   else assert(next >= 0 && filled[next] == filled[cell]);
 
   int64_t upstream = 1;
@@ -185,7 +269,7 @@ static void check_grids(void) {
 
 static bool is_outfall(int64_t cell) {
   Neighbors around = neighbors_of(cell);
-  return is_sink[cell] || around.is_edge || around.lowest < filled[cell] || exit_level(cell) < filled[cell];
+  return is_sink[cell] || is_edge[cell] || around.lowest < filled[cell] || exit_level(cell) < filled[cell];
 }
 
 static bool is_foot_of_bank(int64_t cell) { return neighbors_of(cell).highest > filled[cell]; }
@@ -228,7 +312,7 @@ static int way_across(int64_t cell, const uint32_t *to_outfall, const uint32_t *
   int best = -1;
   for (int i = 0; i < 8; i++) {
     int64_t next = around.toward[sides_first[i]];
-    if (filled[next] != filled[cell] || to_outfall[next] != to_outfall[cell] - 1) continue;
+    if (next < 0 || filled[next] != filled[cell] || to_outfall[next] != to_outfall[cell] - 1) continue;
     if (best < 0 || to_bank[next] > to_bank[around.toward[best]]) best = sides_first[i];
   }
   return best;
@@ -273,13 +357,14 @@ static double try_survey(const Survey *survey) {
   elevations = allocate_grid(sizeof *elevations), filled = allocate_grid(sizeof *filled);
   counts = allocate_grid(sizeof *counts), outlets = allocate_grid(sizeof *outlets);
   flows = allocate_grid(sizeof *flows), is_sink = allocate_grid(sizeof *is_sink);
+  is_edge = allocate_grid(sizeof *is_edge);
   uint32_t *sinks = allocate_grid(sizeof *sinks);
   drainage_Culvert *culverts = allocate_grid(sizeof *culverts);
   exit_of = allocate_grid(sizeof *exit_of);
   first_inlet = allocate_grid(sizeof *first_inlet), next_inlet = allocate_grid(sizeof *next_inlet);
 
   terrain = (drainage_Terrain){.width = width, .height = height, .elevations = {elevations, size},
-                               .no_data = {survey->gap_share > 0, survey->no_data}};
+                               .no_data = {survey->gap_share > 0, survey->no_data}, .around_gaps = survey->around_gaps};
   for (size_t cell = 0; cell < size; cell++) {
     int64_t x = cell % width, y = cell / width;
     elevations[cell] = noise(x, y, -1) < survey->gap_share ? survey->no_data : survey->shape(x, y);
@@ -296,17 +381,18 @@ static double try_survey(const Survey *survey) {
   double seconds = (double)(clock() - start) / CLOCKS_PER_SEC;
   assert(result.kind == drainage_NothingOrProblem_ok);
 
+  cut_off_edges = find_edges();
   check_grids();
   check_flats();
   free(elevations), free(filled), free(counts), free(outlets), free(flows), free(is_sink), free(sinks);
-  free(culverts), free(exit_of), free(first_inlet), free(next_inlet);
+  free(culverts), free(exit_of), free(first_inlet), free(next_inlet), free(is_edge);
   return seconds;
 }
 
 int main(int argc, char **argv) {
   assert(argc == 2 || argc == 3);
   for (size_t i = 0; i < sizeof surveys / sizeof *surveys; i++) {
-    if (argc == 3 && strcmp(argv[2], surveys[i].name) != 0) continue;
+    if (argc == 3 ? strcmp(argv[2], surveys[i].name) != 0 : surveys[i].around_gaps) continue;
 
     // The name comes first, so that a failure shows which survey it's in.
     printf("%-8s ", surveys[i].name);
@@ -317,6 +403,7 @@ int main(int argc, char **argv) {
 
     width = height = atoi(argv[1]);
     double seconds = try_survey(&surveys[i]);
-    printf("%6.2f s, %3.0f ns a cell, %zu culverts\n", seconds, seconds * 1e9 / (width * height), terrain.culverts.size);
+    printf("%6.2f s, %3.0f ns a cell, %zu culverts, %zu edges cut off\n", seconds, seconds * 1e9 / (width * height),
+           terrain.culverts.size, cut_off_edges);
   }
 }
