@@ -134,6 +134,15 @@ export fn drain(
       == cells.count(cell => is_valid(terrain, cell))
   }
 
+  // No water enters a gap, with `around_gaps` or without.
+  claim if succeeds {
+    every cell, flow in flows {
+      if rules.adjacent(terrain.width, terrain.height, cell, flow) is some(next) {
+        is_valid(terrain, next)
+      }
+    }
+  }
+
   // A cell with no data is left out.
   claim if succeeds {
     every cell in 0..size {

@@ -11,7 +11,7 @@
 part proofs/fill
 
 import ./grid { Cell, directions, opposite }
-import ./terrain { Land }
+import ./terrain { Land, has_ways_out }
 
 // A settled cell that holds the water back from lower ground until it has risen to the cell's
 // level. `key` is that level's ordered bits, which the heap compares faster than a float.
@@ -29,7 +29,7 @@ type Flood {
   depths: ProofOnly<Depths>,
 }
 
-// For each cell, the number of steps in which the flood got to it.
+// A number for each cell, which grows at each step of a flood or a search.
 pub spec data Depths { of: List<Int> }
 
 // Says that each inland cell or rim has a valid neighbor or an exit that's no higher, and that the
@@ -78,6 +78,7 @@ pub spec fn is_least_raised(land: Land, filled: [F32]) -> Bool {
 // drains.
 pub fn fill_hollows(land: Land, edit filled: [F32]) -> ignorable ProofOnly<Depths> {
   require filled.size == land.grid.size
+  proved require has_ways_out(land.grid, land.culverts, land.kinds, land.depths)
 
   claim is_least_raised(land, filled) and has_no_hollows(land, filled, result)
 

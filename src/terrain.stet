@@ -3,6 +3,7 @@
 part proofs/terrain
 
 import ./culverts { Culvert, Culverts, firsts_at_inlets }
+import ./fill { Depths }
 import ./gaps { mark_rims }
 import ./grid { Cell, Direction, Grid, directions, max_cells, opposite }
 import ./rules
@@ -72,6 +73,8 @@ pub type Land {
   pub readonly elevations: [F32],
   pub readonly kinds: List<Kind>,
   pub readonly culverts: Culverts,
+  // These are for `has_ways_out`, which shows that filling gets to every cell.
+  pub readonly depths: ProofOnly<Depths>,
 }
   claim @elevations.size == @grid.size, @kinds.size == @grid.size
   claim every cell, kind in @kinds { kind is :missing or @elevations[cell].is_finite() }
@@ -91,6 +94,29 @@ pub spec fn joins_valid_cells(culverts: Culverts, kinds: [Kind]) -> Bool {
       max(cell, exit) < kinds.size and kinds[cell] is not :missing and kinds[exit] is not :missing
     }
   }
+}
+
+// Says that each inland cell or rim has a valid neighbor or an exit of lower depth. So some route
+// leads from it to an edge or a sink.
+pub spec fn has_ways_out(grid: Grid, culverts: Culverts, kinds: [Kind], depths: Depths) -> Bool {
+  kinds.size == grid.size and depths.of.size == grid.size and every cell, kind in kinds {
+    depths.of[cell] >= 0
+      and if kind is :inland | :rim { has_way_out(grid, culverts, kinds, depths, cell) }
+  }
+}
+
+pub spec fn has_way_out(
+  grid: Grid,
+  culverts: Culverts,
+  kinds: [Kind],
+  depths: Depths,
+  cell: Cell,
+) -> Bool {
+  (culverts.exit_of(cell) is some(exit) and depths.of[exit] < depths.of[cell])
+    or any direction in 0..8 {
+      next = cell + grid.offset(direction)
+      0 <= next < kinds.size and kinds[next] is not :missing and depths.of[next] < depths.of[cell]
+    }
 }
 
 // Says that a cell is off the border, and that none of its neighbors is missing.
@@ -125,6 +151,10 @@ pub spec fn Land.describes(self, terrain: Terrain) -> Bool {
 pub fn Land.new(terrain: Terrain) -> Land fails Problem {
   claim succeeds == rules.is_acceptable(terrain)
   claim if succeeds { result.describes(terrain) }
+  claim if succeeds {
+    has_ways_out(result.grid, result.culverts, result.kinds, result.depths)
+  }
+
   claim if fails problem { rules.has_fault(terrain, problem) }
   claim if fails problem { rules.has_no_fault_before(terrain, problem) }
 
@@ -172,8 +202,14 @@ pub fn Land.new(terrain: Terrain) -> Land fails Problem {
   }
 
   culverts = check_culverts(terrain, kinds)
-  if terrain.around_gaps { mark_rims(grid, culverts, edit kinds) }
-  Land { grid, elevations: terrain.elevations, kinds, culverts }
+  depths = if terrain.around_gaps {
+    mark_rims(terrain, grid, culverts, edit kinds)
+  } else {
+    proof the_west_is_a_way_out(grid, culverts, kinds)
+    proof_only(Depths { of: range_list(0, grid.size) })
+  }
+
+  Land { grid, elevations: terrain.elevations, kinds, culverts, depths }
 }
 
 // Returns the valid cell that a direction leads to, if there is one.

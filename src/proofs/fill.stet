@@ -106,15 +106,33 @@ spec fn Flood.work_left(self) -> Int {
     + @dams.size
 }
 
-// The first cell that was still waiting would have a settled one to its west, which would be
-// queued.
+// The waiting cell of least depth would have a settled neighbor or exit, which would be queued.
 proof fn nothing_is_left(flood: Flood, land: Land, filled: [F32], cell: Int) {
   require flood.is_sound(land, filled) and flood.is_fenced(land, -1)
   require flood.front.size == 0, flood.ridges.size == 0, flood.dams.size == 0
+  require has_ways_out(land.grid, land.culverts, land.kinds, land.depths)
   require 0 <= cell < land.grid.size
-  decreases cell
+  decreases land.depths.of[cell]
 
   claim flood.is_settled[cell]
 
-  if land.kinds[cell] is :inland { nothing_is_left(flood, land, filled, cell - 1) }
+  if land.kinds[cell] is not :inland | :rim { return }
+
+  if land.culverts.exit_of(cell) is some(exit) and land.depths.of[exit] < land.depths.of[cell] {
+    nothing_is_left(flood, land, filled, exit)
+    return
+  }
+
+  prove every direction in 0..8 {
+    next = cell + land.grid.offset(direction)
+    if land.kinds[next] is not :missing and land.depths.of[next] < land.depths.of[cell] {
+      flood.is_settled[cell]
+    }
+  } by {
+    next = cell + land.grid.offset(direction)
+    if land.kinds[next] is not :missing and land.depths.of[next] < land.depths.of[cell] {
+      nothing_is_left(flood, land, filled, next)
+      prove next + land.grid.offset(opposite(direction)) == cell
+    }
+  }
 }

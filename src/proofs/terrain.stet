@@ -23,6 +23,19 @@ proof fn edges_are_as_defined(terrain: Terrain, grid: Grid, kinds: [Kind], cell:
   }
 }
 
+proof fn the_west_is_a_way_out(grid: Grid, culverts: Culverts, kinds: [Kind]) {
+  require kinds.size == grid.size, joins_valid_cells(culverts, kinds)
+  require every cell, kind in kinds {
+    kind is not :rim and if kind is :inland { is_surrounded(grid, kinds, cell) }
+  }
+
+  claim has_ways_out(grid, culverts, kinds, Depths { of: range_list(0, grid.size) })
+
+  prove every cell, kind in kinds {
+    if kind is :inland { kinds[cell + grid.offset(4)] is not :missing }
+  }
+}
+
 spec fn are_good_up_to(terrain: Terrain, count: Int) -> Bool {
   every index in 0..count { rules.is_good_culvert(terrain, index) }
 }
