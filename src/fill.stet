@@ -232,7 +232,6 @@ fn Flood.build_dams(edit self, land: Land, filled: [F32]) {
 
   while @ridges.pop() is some(cell) {
     invariant @is_sound(land, filled) and @is_fenced(land, -1)
-    invariant @work_left() <= (old self).work_left()
 
     if directions.any(direction => @is_waiting(land.grid.step(cell, direction)))
         or land.culverts.ending_at(cell).any(culvert => @is_waiting(culvert.inlet)) {

@@ -131,6 +131,7 @@ pub fn cross_flats(
   measure_distances(land, filled, :overland, edit to_bank)
 
   for cell in 0..grid.size {
+    // The flat cells before this one have their ways, and no other flow has changed.
     invariant every other, flow in flows {
       if other < cell and (old flows)[other] == on_flat {
         is_best_way(land, filled, to_outfall, to_bank, other, flow)

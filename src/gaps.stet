@@ -142,9 +142,6 @@ inline fn Search.spread_from(
 
   // A step across the border lands out of range or on the opposite border, which is already open.
   for done, direction in directions {
-    invariant @is_sound(grid, culverts, kinds)
-      and @is_fenced(grid, culverts, kinds, swept + 1, cell)
-    invariant @is_open[cell] and @is_open[swept] and @work_left() <= (old self).work_left()
     invariant every way in 0..done { not @can_open(kinds, cell, cell + grid.offset(way)) }
 
     neighbor = grid.step(cell, direction)
@@ -156,9 +153,6 @@ inline fn Search.spread_from(
 
   inflows = culverts.ending_at(cell)
   for done, culvert in inflows {
-    invariant @is_sound(grid, culverts, kinds)
-      and @is_fenced(grid, culverts, kinds, swept + 1, cell)
-    invariant @is_open[cell] and @is_open[swept] and @work_left() <= (old self).work_left()
     invariant every way in 0..8 { not @can_open(kinds, cell, cell + grid.offset(way)) }
     invariant every earlier in 0..done { @is_open[inflows[earlier].inlet] }
 

@@ -91,6 +91,7 @@ pub fn follow_slopes(land: Land, filled: [F32], edit flows: [u8]) {
 
   descend_as_if_inland(land.grid, filled, edit flows)
   for cell, kind in land.kinds {
+    // The cells before this one have been corrected.
     invariant every other in 0..cell { is_sloped(land, filled, other, flows[other]) }
     invariant every other in 0..cell { is_best_descent(land, filled, other, flows[other]) }
 

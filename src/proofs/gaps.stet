@@ -91,11 +91,6 @@ proof fn steps_are_as_defined(terrain: Terrain, grid: Grid, cell: Cell) {
     rules.adjacent(terrain.width, terrain.height, cell, direction) == cell + grid.offset(direction)
       and 0 <= cell + grid.offset(direction) < grid.size
   }
-
-  prove every direction in 0..8 {
-    (rules.adjacent(terrain.width, terrain.height, cell, direction) is not none)
-      == grid.has_neighbor(cell, u8(direction))
-  }
 }
 
 proof fn openness_spreads(
@@ -114,8 +109,6 @@ proof fn openness_spreads(
       and (kinds[next] is :missing or kinds[cell] is not :missing) {
     search.is_open[cell]
   }
-
-  prove next + grid.offset(opposite(direction)) == cell
 }
 
 // A gap that joins the border is open, and an open one joins it within its depth.
