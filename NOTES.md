@@ -5,8 +5,9 @@
    by ground and culverts leads from it to an edge or a sink, the ticket leaves its water nowhere to
    go, which breaks rules 3, 4 and 5. So such land is *cut off*, and keeps the edges that it has with
    the switch off, even round a dropout of its own, or where its culvert leads to another such island.
-   A sink on it, or a culvert to land that isn't cut off, brings it under the ticket's rule. The other
-   choices are to refuse the terrain, or to give each such island just one outlet.
+   A sink on it, or a culvert to land that isn't cut off, brings it under the ticket's rule. Water
+   that a culvert carries onto a cut-off island leaves by those edges too. The other choices are to
+   refuse the terrain, or to give each such island just one outlet.
 
 ## Rules that must always hold
 1. No cell is lowered. That's judged in 32-bit floats, also in the small caller's files.

@@ -2,7 +2,7 @@
 A library for programs in C, which fills the false pits in an elevation grid and works out where its
 water goes. One call raises each hollow to its spill level, gives every cell a downhill neighbor,
 steers flats toward their outlets, counts the land upstream of each cell and names its outlet. It
-can carry water under roads, through the culverts that you list.
+can carry water under roads, through the culverts that you list, and round the gaps in a survey.
 
 ## Try it
 hosts/c/drain_asc.c is a small caller, which reads and writes Esri ASCII grids.
@@ -31,6 +31,24 @@ Now nothing is raised, and the flows layer has 256 at the inlet. It prints:
 That's the inlet's count. It's 0 if the culvert isn't taken, as when it's entered backwards. The
 system limits the length of a command, which at Linux's usual 2 MB is about 70,000 culverts on a
 county's grid. `ulimit -s 32768` raises that. The library has no such limit.
+
+## Go round gaps
+A gap in the data acts as a drain. In hosts/c/dropout.asc, a river runs `8 5 . 2 1` along row 2, and
+ends at the missing cell. Give `--around-gaps`, anywhere among any sinks and culverts, or in a C job
+set `terrain.around_gaps = true`:
+
+    dist/drain_asc hosts/c/dropout.asc dist/dropout --around-gaps
+
+Now the 5 is raised to 6, the river goes round, and its mouth counts 17 cells and not 11. It prints:
+
+    cells raised: 1, outlets: 3, cells drained: 19
+
+The switch is for *inland* gaps, which no side or corner of a missing cell joins to the border. The
+others are the sea or the survey's margin, and still take water off the grid. No elevation is
+invented, so a gap across a whole valley is a dam, unless you give it a culvert.
+
+An island in an inland gap is *cut off* if no ground or culvert leads from it to the border, the sea
+or a sink. It keeps the edges that it has with the switch off, so that its water has an outlet.
 
 ## Call it
 ```c
@@ -62,8 +80,9 @@ int main(void) {
 Cells are numbered `row * width + column`, from the northwest corner. List any real sinks in
 `terrain.sinks`, and any culverts in `terrain.culverts`, each as a `drainage_Culvert` such as
 `{.inlet = 9, .exit = 11}`. Start the terrain with an initializer, as above, so that a list you leave
-out is empty. A cell has no data if it's NaN or equals `terrain.no_data`. An *edge* cell is one on
-the border or beside a cell with no data.
+out is empty, and `around_gaps` is off. A cell has no data if it's NaN or equals `terrain.no_data`.
+An *edge* cell is one on the border or beside a cell with no data. With `around_gaps`, an inland gap
+makes no cell an edge, except on land that's cut off.
 
 | Grid | A valid cell gets | A cell with no data gets |
 |-|-|-|
@@ -77,21 +96,23 @@ other or the terrain, or if memory runs out, unless you make it inside the heade
 A call that runs out of memory there may leave the grids half written.
 
 Besides the 17 bytes a cell that you provide, a call took under 5 on the terrains in test/large_test.c,
-apart from one that's strewn with gaps and sinks, which took just over 9. That's no upper limit. A
+apart from three that are full of gaps, of which the worst took just over 9. That's no upper limit. A
 lattice of small pits took 13, and 21 when every cell between the pits was a sink.
 On one core, 100 million cells took 32 s for hilly ground, and 67 s for pure noise. On 16 million
-hilly cells, 100,000 culverts added about a tenth to the time, and under 6 MB. NOTES.md has the rules for
-culverts, ties and refusals.
+hilly cells, 100,000 culverts added about a tenth to the time, and under 6 MB. `around_gaps` added
+up to a quarter to the time on land, doubled it on a grid that's nearly all sea, and hardly changed the
+memory. NOTES.md has the rules for culverts, gaps, ties and refusals.
 
 ## What's proved
-These hold for every terrain, whatever culverts it lists. They're the claims on `drain` in
-drainage.stet, and src/rules.stet defines their words.
+These hold for every terrain, whatever culverts it lists, with `around_gaps` or without. They're the
+claims on `drain` in drainage.stet, and src/rules.stet defines their words, with an edge as above.
 - No cell is lowered, and none ends above the highest ground on any route from it to an edge or a sink.
   A route may pass through culverts, from inlet to exit, where only the two ends count.
 - Water passes through a culvert only from its inlet to its exit, and never uphill on the filled grid.
 - A marked sink keeps its water. Any other inlet whose exit is lower on the filled grid takes its
   culvert. Any other valid cell sends its water to a lower neighbor, if it has one. If not, an edge
-  cell is an outlet, and an inland one sends it to a level neighbor or a level exit.
+  cell is an outlet, and any other sends it to a level neighbor or a level exit. So with `around_gaps`,
+  an inland gap only makes outlets on land that's cut off.
 - That lower neighbor is the steepest, but for rounding. Of two sides, or two corners, water takes the
   lower. Of the best side and the best corner, it takes the greater slope in 64-bit floats. Either kind
   of tie goes to the first clockwise from east.
@@ -103,7 +124,7 @@ drainage.stet, and src/rules.stet defines their words.
   So water never goes round a ring of culverts.
 - Each valid cell's count is one more than the counts of the cells that flow into it, over the ground
   or through culverts. The counts at all outlets add up to exactly the number of valid cells.
-- Cells with no data get what the table says.
+- No water enters a gap, and cells with no data get what the table says.
 - A call is refused just when NOTES.md says, and then the grids are unchanged. Every call ends, and
   none panics, if it has the memory.
 - A refusal's reason is true, and any cell or culvert that it names is at fault. Of several faults, it
@@ -123,12 +144,15 @@ drainage.stet, and src/rules.stet defines their words.
 `stet test --scripts` runs the tests.
 - The words of each refusal's message, and the numbers behind the names of the flow codes.
 - That listing a culvert twice, or the culverts in another order, changes no bit of the four grids.
+- That `around_gaps` changes no bit if every gap reaches the border, and leaves no cell lower.
 - That the library as built for C keeps the rules. test/large_test.c checks every cell of thirteen
   terrains of 4 million cells, and of narrow strips of each. Four have culverts, including 200,000
-  that share an exit and a ring of 100,000. test/county.sh checks 100,000 on 16 million cells. They
+  that share an exit and a ring of 100,000. test/county.sh checks 100,000 on 16 million cells.
+  test/gaps.sh checks four more terrains with `around_gaps`, from stray dropouts to nested moats. They
   run only the vector code that suits the machine they're on.
-- That it drains the largest grid allowed, when that's all gaps but for three small islands. The test
-  is slow/largest.sh, which you run by hand. It takes about two minutes, and 9 GB.
+- That it drains the largest grid allowed, when that's all gaps but for three small islands, with
+  `around_gaps` and without. The test is slow/largest.sh, which you run by hand. It takes about
+  six minutes, and 9 GB.
 - The C interface, including a call that runs out of memory, and on x86-64, a job that takes tiny
   floats for 0.
-- The small caller, and the three examples above.
+- The small caller, and the four examples above.

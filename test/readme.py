@@ -48,6 +48,14 @@ class Readme(unittest.TestCase):
         self.assertEqual(self.output_of(build, command), printed)
         self.assertRegex(self.output_of(command.rsplit(maxsplit=1)[0]), "^cells raised: 2,")
 
+    def test_the_switch_runs_as_shown(self):
+        build = re.search(r"(?m)^    cc .*", section("Try it"))[0]
+        blocks = re.findall(r"(?m)(?:^    .*\n)+", section("Go round gaps"))
+        command, printed = map(textwrap.dedent, blocks)
+        mouth = "awk 'NR == 9 { print $5 }' dist/dropout_counts.asc"
+        self.assertEqual(self.output_of(build, command, mouth), printed + "17\n")
+        self.assertRegex(self.output_of(command.rsplit(maxsplit=1)[0], mouth), "\n11\n$")
+
     def test_the_c_example_prints_what_its_comment_says(self):
         [source] = re.findall(r"(?s)```c\n(.*?)```", README)
         [printed] = re.findall(r'// Prints "(.*)"', source)
