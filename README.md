@@ -105,36 +105,40 @@ memory. NOTES.md has the rules for culverts, gaps, ties and refusals.
 
 ## What's proved
 These hold for every terrain, whatever culverts it lists, with `around_gaps` or without. They're the
-claims on `drain` in drainage.stet, and src/rules.stet defines their words, with an edge as above.
-- No cell is lowered, and none ends above the highest ground on any route from it to an edge or a sink.
-  A route may pass through culverts, from inlet to exit, where only the two ends count.
-- Water passes through a culvert only from its inlet to its exit, and never uphill on the filled grid.
-- A marked sink keeps its water. Any other inlet whose exit is lower on the filled grid takes its
-  culvert. Any other valid cell sends its water to a lower neighbor, if it has one. If not, an edge
-  cell is an outlet, and any other sends it to a level neighbor or a level exit. So with `around_gaps`,
-  an inland gap only makes outlets on land that's cut off.
-- That lower neighbor is the steepest, but for rounding. Of two sides, or two corners, water takes the
-  lower. Of the best side and the best corner, it takes the greater slope in 64-bit floats. Either kind
-  of tie goes to the first clockwise from east.
-- Water crosses a flat in the fewest steps, and a level culvert is one step. Of the ways that take as
-  few, each step goes through a culvert, or else to the cell farthest from higher ground, then to a
+claims on `drain` in drainage.stet, and src/rules.stet defines their words. *Edge* and *cut off* mean
+what they do above. From the second rule on, heights are those of the filled grid.
+- No cell is lowered, and none is raised higher than it needs to drain to an edge or a sink. Its way
+  out may pass through culverts, where only the two ends count, and not the ground between them.
+- Water passes through a culvert only from its inlet to its exit, and never uphill.
+- Each valid cell's water does the first of these that it can:
+  1. It stays, in a marked sink.
+  2. It takes a culvert to a lower exit.
+  3. It goes to the steepest lower neighbor. A tie goes to the first clockwise from east.
+  4. It leaves the grid, at an edge.
+  5. It crosses a flat, to a level neighbor or through a level culvert.
+- Water crosses a flat in the fewest steps to a cell that has a way down or is an outlet. A level
+  culvert is one step. A tie goes to a culvert, then to the cell farthest from higher ground, then to a
   side before a corner, and then to the first clockwise from east. Distance from higher ground
   ignores culverts.
 - Following the directions from any valid cell ends at an edge or a sink, which is the one in `outlets`.
   So water never goes round a ring of culverts.
-- Each valid cell's count is one more than the counts of the cells that flow into it, over the ground
-  or through culverts. The counts at all outlets add up to exactly the number of valid cells.
-- No water enters a gap, and cells with no data get what the table says.
-- A call is refused just when NOTES.md says, and then the grids are unchanged. Every call ends, and
-  none panics, if it has the memory.
+- Each valid cell's count is one more than the sum of the counts of the cells that flow into it, over
+  the ground or through culverts. The counts at all outlets add up to exactly the number of valid cells.
+- No direction points into a gap, and cells with no data get what the table says. But a river can
+  still end beside a gap, at an edge. With `around_gaps`, an inland gap ends a river only on land that's
+  cut off, which includes a river that a culvert carries there from the mainland.
+- A call is refused exactly when NOTES.md says, and then the grids are unchanged.
 - A refusal's reason is true, and any cell or culvert that it names is at fault. Of several faults, it
   gives the first in NOTES.md's order.
+- Every call ends without aborting, if it has the memory and no output grid overlaps another or the
+  terrain.
 
 ## Where the proofs stop
-- A slope is rounded. If a side and a corner agree to about 15 digits, water may take the one that's
-  very slightly less steep. Nothing is rounded between two sides, or two corners.
-- They're about the Stet source, and end at `drain`. They take on trust the compiler, and that your
-  job passes true sizes and leaves the grids alone during the call.
+- "Steepest" compares a side with a corner in 64-bit floats. If their slopes agree to about 15 digits,
+  water may take the one that's very slightly less steep. Nothing is rounded between two sides, or two
+  corners.
+- The proofs are about the Stet source of `drain`, so they don't cover the small caller. They take on
+  trust the compiler, and that your job passes true sizes and leaves the grids alone during the call.
 - They say nothing about time or memory.
 
 ## What's checked on every call
@@ -144,7 +148,8 @@ claims on `drain` in drainage.stet, and src/rules.stet defines their words, with
 `stet test --scripts` runs the tests.
 - The words of each refusal's message, and the numbers behind the names of the flow codes.
 - That listing a culvert twice, or the culverts in another order, changes no bit of the four grids.
-- That `around_gaps` changes no bit if every gap reaches the border, and leaves no cell lower.
+- That `around_gaps` changes no bit if every gap reaches the border, and never leaves a cell lower
+  than it is without the switch.
 - That the library as built for C keeps the rules. test/large_test.c checks every cell of thirteen
   terrains of 4 million cells, and of narrow strips of each. Four have culverts, including 200,000
   that share an exit and a ring of 100,000. test/county.sh checks 100,000 on 16 million cells.
