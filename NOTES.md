@@ -1,13 +1,7 @@
 # Notes
 
 ## Open questions about the spec
-1. What should become of an island inside an inland gap, when water is sent round gaps? If no route
-   by ground and culverts leads from it to an edge or a sink, the ticket leaves its water nowhere to
-   go, which breaks rules 3, 4 and 5. So such land is *cut off*, and keeps the edges that it has with
-   the switch off, even round a dropout of its own, or where its culvert leads to another such island.
-   A sink on it, or a culvert to land that isn't cut off, brings it under the ticket's rule. Water
-   that a culvert carries onto a cut-off island leaves by those edges too. The other choices are to
-   refuse the terrain, or to give each such island just one outlet.
+None.
 
 ## Rules that must always hold
 1. No cell is lowered. That's judged in 32-bit floats, also in the small caller's files.
@@ -38,10 +32,14 @@
   cells is on the border.
 - The border is an edge, and so is the rim of a gap. So a stray gap inland swallows the river that runs
   into it, unless the job sets `around_gaps`.
-- With `around_gaps`, lying beside an inland gap doesn't make a cell an edge, unless it's cut off
-  (question 1). It's filled, given its direction and steered across flats as any inland cell is, by
-  the valid neighbors that it has. So a gap across a valley is a dam, and water passes between two
-  missing cells that meet at a corner.
+- With `around_gaps`, lying beside an inland gap doesn't make a cell an edge, unless it's cut off.
+  It's filled, given its direction and steered across flats as any inland cell is, by the valid
+  neighbors that it has. So a gap across a valley is a dam, and water passes between two missing cells
+  that meet at a corner.
+- With `around_gaps`, land is *cut off* if no route by ground and culverts leads from it to an edge or
+  a sink. It keeps the edges that it has with the switch off, even round a dropout of its own, or where
+  its culvert leads to another such island. Water that a culvert carries onto it leaves by those edges
+  too. A sink on an island, or a culvert from it to land that isn't cut off, takes those edges away.
 - An edge cell is an outlet only if no neighbor is lower, and it has no culvert to a lower exit,
   unless it's a marked sink.
 - Water takes the steepest drop on the filled grid, where a step across a corner is √2 cells long.

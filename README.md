@@ -50,6 +50,13 @@ invented, so a gap across a whole valley is a dam, unless you give it a culvert.
 An island in an inland gap is *cut off* if no ground or culvert leads from it to the border, the sea
 or a sink. It keeps the edges that it has with the switch off, so that its water has an outlet.
 
+**A sink on such an island, or a culvert from it to the mainland, takes those edges away, and may flood
+it.** All of its water then has to leave that way. An island of `1 2 8` is filled to `8 8 8` by a sink
+on the 8, and to `9 9 9` by a culvert to mainland at 9.
+
+## What the small caller can't tell
+- A file that's cut inside its last number is accepted, since a whole file may lack its last newline too.
+
 ## Call it
 ```c
 #include "drainage.h"

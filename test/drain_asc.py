@@ -23,6 +23,7 @@ def between_walls(row):
 
 
 ROAD, BRIDGE = between_walls("9548321"), between_walls("965.321")
+ISLAND = drawn("9999999", "9.....9", "9.128.9", "9.....9", "9999999")
 
 
 class DrainAsc(unittest.TestCase):
@@ -143,6 +144,12 @@ class DrainAsc(unittest.TestCase):
                 self.assertEqual(self.drain(BRIDGE, *places)[0], 0)
                 self.assertEqual(self.lines("filled")[7], "9 9 9 -9999 3 2 1")
 
+    def test_a_sink_or_a_culvert_may_flood_an_island(self):
+        for places, island in [([], "1 2 8"), (["2,4"], "8 8 8"), (["2,2:0,0"], "9 9 9")]:
+            with self.subTest(places):
+                self.assertEqual(self.drain(ISLAND, "--around-gaps", *places)[0], 0)
+                self.assertEqual(self.lines("filled")[8], f"9 -9999 {island} -9999 9")
+
     def test_the_switch_changes_no_refusal(self):
         for place, complaint in [
             ("1,3", "in.asc: a sink is on a cell that has no data"),
@@ -222,6 +229,10 @@ class DrainAsc(unittest.TestCase):
                     self.assertEqual(self.drain(form.format(word))[0], 0 if is_number else 1)
                     if is_number:
                         self.assertAlmostEqual(float(read_back(self.lines("filled"))), float(word), 6)
+
+    def test_a_file_that_is_cut_inside_its_last_number_is_accepted(self):
+        self.assertEqual(self.drain("ncols 2\nnrows 1\n109 105\n"[:-2])[0], 0)
+        self.assertEqual(self.lines("filled")[6], "109 10")
 
     def test_bad_input_is_refused(self):
         for text, sinks, complaint in [
