@@ -22,8 +22,14 @@ def between_walls(row):
     return drawn(wall, row, wall)
 
 
+def around(middle, no_data):
+    """Returns 999/9X9/995, where X is the given word."""
+    return f"ncols 3\nnrows 3\nNODATA_value {no_data}\n9 9 9\n9 {middle} 9\n9 9 5\n"
+
+
 ROAD, BRIDGE = between_walls("9548321"), between_walls("965.321")
 ISLAND = drawn("9999999", "9.....9", "9.128.9", "9.....9", "9999999")
+LOWEST_FLOAT = "-3.4028234663852886e+38"
 
 
 class DrainAsc(unittest.TestCase):
@@ -197,6 +203,38 @@ class DrainAsc(unittest.TestCase):
                     self.drain(f"ncols 2 nrows 1 NODATA_value {no_data} {no_data} 3"),
                     (0, "cells raised: 0, outlets: 1, cells drained: 1\n"),
                 )
+
+    def test_a_huge_no_data_value_may_be_printed_to_fewer_digits(self):
+        for middle in ["-3.402823e+38", "-3.403e+38", "-1e30", "-inf"]:
+            with self.subTest(middle):
+                self.assertEqual(
+                    self.drain(around(middle, LOWEST_FLOAT)),
+                    (0, "cells raised: 0, outlets: 6, cells drained: 8\n"),
+                )
+                self.assertEqual(self.lines("filled")[7], "9 -3.40282347e+38 9")
+                for layer in ["flows", "counts", "outlets"]:
+                    self.assertEqual(self.lines(layer)[7].split()[1], "-1")
+
+        self.assertEqual(
+            self.drain(around(LOWEST_FLOAT, "-3.402823e+38")),
+            (0, "cells raised: 0, outlets: 6, cells drained: 8\n"),
+        )
+
+    def test_a_cell_is_ground_unless_it_and_the_no_data_value_are_huge_and_of_one_sign(self):
+        for middle, no_data in [("-9e29", LOWEST_FLOAT), ("-3.402823e+38", "-9999")]:
+            with self.subTest(middle):
+                self.assertEqual(
+                    self.drain(around(middle, no_data)), (0, "cells raised: 1, outlets: 1, cells drained: 9\n")
+                )
+                self.assertEqual(self.lines("filled")[7], "9 5 9")
+
+        self.assertEqual(
+            self.drain(around("3.402823e+38", LOWEST_FLOAT)),
+            (0, "cells raised: 0, outlets: 6, cells drained: 9\n"),
+        )
+        self.assertEqual(
+            self.drain(around("-inf", "-9999")), (1, "drain_asc: in.asc: an elevation is infinite\n")
+        )
 
     def test_the_no_data_value_has_esris_default(self):
         self.assertEqual(
