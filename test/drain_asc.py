@@ -1,6 +1,8 @@
 """Tests the small caller, whose path is the only argument. hosts.sh runs this."""
 
+import ctypes
 import itertools
+import math
 import re
 import subprocess
 import sys
@@ -10,6 +12,7 @@ from pathlib import Path
 
 PROGRAM = sys.argv.pop()
 VALLEY = Path("hosts/c/valley.asc").read_text()
+LAYERS = ["filled", "flows", "counts", "outlets"]
 
 
 def drawn(*rows):
@@ -27,9 +30,25 @@ def around(middle, no_data):
     return f"ncols 3\nnrows 3\nNODATA_value {no_data}\n9 9 9\n9 {middle} 9\n9 9 5\n"
 
 
+def as_float(word):
+    """Rounds a number to 32 bits."""
+    return ctypes.c_float(float(word)).value
+
+
+def is_gap(cell, no_data):
+    cell, no_data = as_float(cell), as_float(no_data)
+    return math.isnan(cell) or cell == no_data or min(cell, no_data) >= 1e30 or max(cell, no_data) <= -1e30
+
+
 ROAD, BRIDGE = between_walls("9548321"), between_walls("965.321")
 ISLAND = drawn("9999999", "9.....9", "9.128.9", "9.....9", "9999999")
 LOWEST_FLOAT = "-3.4028234663852886e+38"
+
+# These lie on both sides of each limit. As floats, 9.9999999e29 is huge and 9.999999e29 isn't, and
+# 3.4028235e38 is finite and 3.4028236e38 isn't.
+SIZES = """0 1 9999 9999.001 9e29 9.999999e29 9.9999999e29 1e30 1.70141e38 3.402823e38 3.4028235e38
+    3.4028236e38 1e39 1.7976931348623157e308 1e999 inf nan""".split()
+NUMBERS = [sign + size for sign in "+-" for size in SIZES]
 
 
 class DrainAsc(unittest.TestCase):
@@ -47,6 +66,11 @@ class DrainAsc(unittest.TestCase):
 
     def lines(self, layer):
         return (self.folder / f"out_{layer}.asc").read_text().splitlines()
+
+    def gaps(self, layer):
+        """Says of each cell whether the layer writes it as it does its no-data value."""
+        _, no_data, *cells = " ".join(self.lines(layer)[5:]).split()
+        return [cell == no_data for cell in cells]
 
     def test_both_hollows_are_filled(self):
         self.assertEqual(self.drain(VALLEY), (0, "cells raised: 6, outlets: 1, cells drained: 39\n"))
@@ -248,12 +272,25 @@ class DrainAsc(unittest.TestCase):
             with self.subTest(declared):
                 line = f"NODATA_value {declared}" if declared else ""
                 self.assertEqual(self.drain(" ".join(["ncols 6 nrows 1", line, *cells]))[0], 0)
-                for layer in ["filled", "flows", "counts", "outlets"]:
+                for layer in LAYERS:
                     (_, no_data), row = map(str.split, self.lines(layer)[5:])
                     self.assertEqual(
                         [word == no_data for word in row],
                         [cell in ["nan", declared or "-9999"] for cell in cells],
                     )
+
+    def test_any_number_under_any_no_data_value_is_a_gap_or_ground_or_refused_by_the_rule(self):
+        for no_data, cell in itertools.product(NUMBERS, repeat=2):
+            with self.subTest(no_data=no_data, cell=cell):
+                answer = self.drain(f"ncols 3 nrows 1 NODATA_value {no_data} {cell} 7 {cell}")
+                missing = is_gap(cell, no_data)
+                if math.isinf(as_float(cell)) and not missing:
+                    self.assertEqual(answer, (1, "drain_asc: in.asc: an elevation is infinite\n"))
+                    continue
+
+                self.assertRegex(answer[1], f"cells drained: {1 if missing else 3}\n$")
+                for layer in LAYERS:
+                    self.assertEqual(self.gaps(layer), [missing, False, missing])
 
     def test_a_damaged_number_is_read_whole_or_refused(self):
         for form, read_back in [
