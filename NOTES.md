@@ -84,5 +84,8 @@ None.
 - The small caller rounds each elevation to a 32-bit float, so 100.1 comes back as 100.099998.
 - The small caller overwrites its layers one by one, even if one is its input. So a failed write exits
   with 1, and may leave a mixture of old and new.
+- A number is *huge* if it's 1e30 or more in size as a 32-bit float, or infinite. If a file's no-data
+  value is huge, the small caller takes every huge cell of the same sign for a gap, and writes it as it
+  does any other. Any other no-data value has to match exactly, as a 32-bit float.
 - If a file has no NODATA_value, the small caller uses Esri's default of -9999. If it has no origin
   or cellsize, the layers get 0, 0 and 1.

@@ -55,6 +55,9 @@ it.** All of its water then has to leave that way. An island of `1 2 8` is fille
 on the 8, and to `9 9 9` by a culvert to mainland at 9.
 
 ## What the small caller can't tell
+- A rounded no-data value is still ground, unless it's *huge*: 1e30 or more in size as a 32-bit float, or
+  infinite. Under a huge `NODATA_value`, every huge cell of the same sign is a gap. But under
+  `NODATA_value -9999.001`, a cell of `-9999` is a deep pit.
 - A file that's cut inside its last number is accepted, since a whole file may lack its last newline too.
 
 ## Call it

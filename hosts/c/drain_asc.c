@@ -50,6 +50,13 @@ static bool read_word(FILE *file, const char *path, Word word) {
   return size > 0;
 }
 
+// A huge no-data value is often printed to fewer digits in one place than in another. So it stands for
+// every huge number of its sign.
+static bool are_huge_alike(float a, float b) {
+  const float huge = 1e30f;
+  return (a >= huge && b >= huge) || (a <= -huge && b <= -huge);
+}
+
 static drainage_Terrain read_terrain(const char *path, Placement *place) {
   FILE *file = fopen(path, "r");
   if (!file) quit(path, strerror(errno));
@@ -86,6 +93,7 @@ static drainage_Terrain read_terrain(const char *path, Placement *place) {
     if (!has_word) quit(path, "too few elevations");
     elevations[cell] = strtof(word, &end);
     if (*end) quit(word, "not an elevation");
+    if (are_huge_alike(elevations[cell], terrain.no_data.value)) elevations[cell] = terrain.no_data.value;
     has_word = read_word(file, path, word);
   }
 
