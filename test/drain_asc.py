@@ -30,6 +30,13 @@ def around(middle, no_data):
     return f"ncols 3\nnrows 3\nNODATA_value {no_data}\n9 9 9\n9 {middle} 9\n9 9 5\n"
 
 
+def wrapped(ncols, nrows, words, lengths, line_end="\n"):
+    """Returns a grid that has as many of the words on each line as `lengths` says."""
+    words = iter(words)
+    lines = [" ".join(itertools.islice(words, length)) for length in lengths]
+    return line_end.join([f"ncols {ncols}", f"nrows {nrows}", *lines, ""])
+
+
 def as_float(word):
     """Rounds a number to 32 bits."""
     return ctypes.c_float(float(word)).value
@@ -42,6 +49,8 @@ def is_gap(cell, no_data):
 
 ROAD, BRIDGE = between_walls("9548321"), between_walls("965.321")
 ISLAND = drawn("9999999", "9.....9", "9.128.9", "9.....9", "9999999")
+HOLLOW = "9999" "9143" "9999"
+SWAPPED = (1, "drain_asc: in.asc: ncols and nrows look swapped\n")
 LOWEST_FLOAT = "-3.4028234663852886e+38"
 
 # These lie on both sides of each limit. As floats, 9.9999999e29 is huge and 9.999999e29 isn't, and
@@ -308,6 +317,28 @@ class DrainAsc(unittest.TestCase):
     def test_a_file_that_is_cut_inside_its_last_number_is_accepted(self):
         self.assertEqual(self.drain("ncols 2\nnrows 1\n109 105\n"[:-2])[0], 0)
         self.assertEqual(self.lines("filled")[6], "109 10")
+
+    def test_swapped_sides_are_refused(self):
+        for text in [
+            wrapped(3, 4, HOLLOW, [4, 4, 4]),
+            wrapped(3, 4, HOLLOW, [4, 4, 4], "\r\n"),
+            wrapped(3, 4, HOLLOW, [4, 0, 4, 4]),
+            wrapped(3, 4, HOLLOW, [4, 4, 4]).rstrip(),
+            wrapped(4, 3, HOLLOW, [3, 3, 3, 3]),
+        ]:
+            with self.subTest(text):
+                self.assertEqual(self.drain(text), SWAPPED)
+                self.assertEqual(list(self.folder.glob("out*")), [])
+
+    def test_rows_may_be_wrapped(self):
+        for lengths in [[4, 4, 4], [6, 6], [12], [1] * 12]:
+            with self.subTest(lengths):
+                self.assertEqual(
+                    self.drain(wrapped(4, 3, HOLLOW, lengths)),
+                    (0, "cells raised: 1, outlets: 1, cells drained: 12\n"),
+                )
+
+        self.assertEqual(self.drain(wrapped(1, 3, "123", [3]))[0], 0)
 
     def test_bad_input_is_refused(self):
         for text, sinks, complaint in [
