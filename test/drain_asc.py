@@ -44,7 +44,8 @@ def as_float(word):
 
 def is_gap(cell, no_data):
     cell, no_data = as_float(cell), as_float(no_data)
-    return math.isnan(cell) or cell == no_data or min(cell, no_data) >= 1e30 or max(cell, no_data) <= -1e30
+    are_huge = abs(cell) >= 1e30 and abs(no_data) >= 1e30
+    return math.isnan(cell) or cell == no_data or are_huge and (cell < 0) == (no_data < 0)
 
 
 ROAD, BRIDGE = between_walls("9548321"), between_walls("965.321")
