@@ -3,6 +3,7 @@
 import ctypes
 import itertools
 import math
+import random
 import re
 import subprocess
 import sys
@@ -35,6 +36,13 @@ def wrapped(ncols, nrows, words, lengths, line_end="\n"):
     words = iter(words)
     lines = [" ".join(itertools.islice(words, length)) for length in lengths]
     return line_end.join([f"ncols {ncols}", f"nrows {nrows}", *lines, ""])
+
+
+def layouts(size):
+    """Yields every way to put that many words on lines, as the length of each line."""
+    yield [size]
+    for first in range(1, size):
+        yield from ([first, *rest] for rest in layouts(size - first))
 
 
 def as_float(word):
@@ -76,6 +84,12 @@ class DrainAsc(unittest.TestCase):
 
     def lines(self, layer):
         return (self.folder / f"out_{layer}.asc").read_text().splitlines()
+
+    def outcome(self, text, *places):
+        """Returns what `drain` does, and the layers that this run wrote."""
+        for path in self.folder.glob("out*"):
+            path.unlink()
+        return self.drain(text, *places), {path.name: path.read_text() for path in self.folder.glob("out*")}
 
     def gaps(self, layer):
         """Says of each cell whether the layer writes it as it does its no-data value."""
@@ -341,6 +355,29 @@ class DrainAsc(unittest.TestCase):
 
         self.assertEqual(self.drain(wrapped(1, 3, "123", [3]))[0], 0)
 
+    def test_no_layout_matters_but_the_swapped_one(self):
+        draw = random.Random(1)
+        for ncols, nrows in [(1, 1), (1, 4), (4, 1), (2, 2), (2, 3), (3, 2), (2, 4), (4, 2), (3, 3)]:
+            words = draw.choices(["1", "25", "3.5", "-9999", "nan"], k=ncols * nrows)
+            plain = self.outcome(wrapped(ncols, nrows, words, [len(words)]))
+            self.assertEqual(plain[0][0], 0)
+            for lengths in layouts(len(words)):
+                with self.subTest(ncols=ncols, nrows=nrows, lengths=lengths):
+                    is_swapped = lengths == [nrows] * ncols and ncols != nrows and min(ncols, nrows) > 1
+                    self.assertEqual(
+                        self.outcome(wrapped(ncols, nrows, words, lengths)), (SWAPPED, {}) if is_swapped else plain
+                    )
+
+    def test_no_spacing_hides_swapped_sides_or_suggests_them(self):
+        plain = self.outcome(wrapped(4, 3, HOLLOW, [4, 4, 4]))
+        for after_header, space, line_end in itertools.product(
+            ["\n", " "], [" ", " \t "], ["\n", "\r\n", "\r", " \n", "\n ", "\n\n", "\t\r\n \r\n\t"]
+        ):
+            rows = after_header + line_end.join(space.join(row) for row in ["9999", "9143", "9999"]) + line_end
+            with self.subTest(rows):
+                self.assertEqual(self.outcome("ncols 3 nrows 4" + rows), (SWAPPED, {}))
+                self.assertEqual(self.outcome("ncols 4 nrows 3" + rows), plain)
+
     def test_bad_input_is_refused(self):
         for text, sinks, complaint in [
             ("", [], "in.asc: the header needs ncols and nrows"),
@@ -352,6 +389,8 @@ class DrainAsc(unittest.TestCase):
             ("ncols 2 nrows", [], "in.asc: a header line has no number"),
             ("ncols two", [], "in.asc: a header line has no number"),
             ("ncols 2 nrows 1 1 2 3", [], "in.asc: too many elevations"),
+            (wrapped(3, 4, HOLLOW, [4, 4, 3]), [], "in.asc: too few elevations"),
+            (wrapped(3, 4, HOLLOW * 2, [4, 4, 4, 4]), [], "in.asc: too many elevations"),
             ("ncols 2 nrows 1 1 2m", [], "2m: not an elevation"),
             ("ncols 2 nrows 1 1 inf", [], "in.asc: an elevation is infinite"),
             ("ncols 70000 nrows 70000", [], "in.asc: too many cells"),
