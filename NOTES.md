@@ -24,6 +24,7 @@ None.
     flow, a count of 0 and no outlet.
 12. A job that doesn't set `around_gaps` builds unchanged, and gets the answers that it got before
     there was a switch, in about the same time and memory.
+13. A run of the small caller that's refused writes no layers.
 
 ## Other rules
 - Elevations are 32-bit floats, and cells are square, with eight neighbors each.
@@ -84,6 +85,10 @@ None.
 - The small caller rounds each elevation to a 32-bit float, so 100.1 comes back as 100.099998.
 - The small caller overwrites its layers one by one, even if one is its input. So a failed write exits
   with 1, and may leave a mixture of old and new.
+- The small caller refuses a file whose elevations lie on exactly `ncols` lines, with `nrows` on each,
+  if those numbers differ and both are over 1. It names the file, says `ncols and nrows look swapped`,
+  and exits with 1, before it looks at any sink or culvert. A line ends at LF, CRLF or a lone CR, and
+  one with no elevations doesn't count. In every other layout, line ends mean nothing.
 - A number is *huge* if it's 1e30 or more in size as a 32-bit float, or infinite. If a file's no-data
   value is huge, the small caller takes every huge cell of the same sign for a gap, and writes it as it
   does any other. Any other no-data value has to match exactly, as a 32-bit float.

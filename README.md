@@ -58,6 +58,10 @@ on the 8, and to `9 9 9` by a culvert to mainland at 9.
 - A rounded no-data value is still ground, unless it's *huge*: 1e30 or more in size as a 32-bit float, or
   infinite. Under a huge `NODATA_value`, every huge cell of the same sign is a gap. But under
   `NODATA_value -9999.001`, a cell of `-9999` is a deep pit.
+- A misplaced line end goes unnoticed, since real files wrap their rows. Only one layout is refused, as
+  `ncols and nrows look swapped`: exactly `ncols` lines with `nrows` elevations on each, where those
+  numbers differ and both are over 1.
+- A file that's truly wrapped in that swapped shape is refused too. Wrap it any other way.
 - A file that's cut inside its last number is accepted, since a whole file may lack its last newline too.
 
 ## Call it

@@ -33,10 +33,11 @@ static int64_t parse_side(const char *path, double value) {
 // This has room for any double that's printed with %f, as some no-data values are.
 typedef char Word[512];
 
-// Returns false at the end of the file.
-static bool read_word(FILE *file, const char *path, Word word) {
+// Returns false at the end of the file. Sets `starts_line` if a line ended since the word before.
+static bool read_word(FILE *file, const char *path, Word word, bool *starts_line) {
+  *starts_line = false;
   int byte = getc(file);
-  while (isspace(byte)) byte = getc(file);
+  for (; isspace(byte); byte = getc(file)) *starts_line |= byte == '\n' || byte == '\r';
 
   size_t size = 0;
   for (; byte != EOF && !isspace(byte); byte = getc(file)) {
@@ -46,6 +47,7 @@ static bool read_word(FILE *file, const char *path, Word word) {
   }
 
   if (ferror(file)) quit(path, strerror(errno));
+  ungetc(byte, file);  // If it ends the line, the next call has to see it.
   word[size] = 0;
   return size > 0;
 }
@@ -67,10 +69,10 @@ static drainage_Terrain read_terrain(const char *path, Placement *place) {
   // Every key begins with one of these letters. So does "nan", which ends the header.
   Word word, number;
   char *end;
-  bool has_word;
-  while ((has_word = read_word(file, path, word)) && strchr("ncxyNCXY", word[0]) &&
+  bool has_word, starts_line;
+  while ((has_word = read_word(file, path, word, &starts_line)) && strchr("ncxyNCXY", word[0]) &&
          strncasecmp(word, "nan", 3) != 0) {
-    if (!read_word(file, path, number)) quit(path, "a header line has no number");
+    if (!read_word(file, path, number, &starts_line)) quit(path, "a header line has no number");
     double value = strtod(number, &end);
     if (*end) quit(path, "a header line has no number");
 
@@ -87,6 +89,9 @@ static drainage_Terrain read_terrain(const char *path, Placement *place) {
   if (!terrain.width || !terrain.height) quit(path, "the header needs ncols and nrows");
   if (terrain.width > drainage_max_cells / terrain.height) quit(path, "too many cells");
 
+  // Rows may be wrapped in any way but one: as ncols lines, with nrows elevations on each.
+  bool looks_swapped = terrain.width != terrain.height && terrain.width > 1 && terrain.height > 1;
+
   size_t size = (size_t)(terrain.width * terrain.height);
   float *elevations = allocate(size, sizeof *elevations);
   for (size_t cell = 0; cell < size; cell++) {
@@ -94,10 +99,12 @@ static drainage_Terrain read_terrain(const char *path, Placement *place) {
     elevations[cell] = strtof(word, &end);
     if (*end) quit(word, "not an elevation");
     if (are_huge_alike(elevations[cell], terrain.no_data.value)) elevations[cell] = terrain.no_data.value;
-    has_word = read_word(file, path, word);
+    if (looks_swapped && cell > 0) looks_swapped = starts_line == (cell % (size_t)terrain.height == 0);
+    has_word = read_word(file, path, word, &starts_line);
   }
 
   if (has_word) quit(path, "too many elevations");
+  if (looks_swapped) quit(path, "ncols and nrows look swapped");
   fclose(file);
   terrain.elevations = (drainage_F32Slice){elevations, size};
   return terrain;
