@@ -75,21 +75,26 @@ class DrainAsc(unittest.TestCase):
         self.addCleanup(folder.cleanup)
         self.folder = Path(folder.name)
 
-    def drain(self, text, *places):
-        (self.folder / "in.asc").write_bytes(text.encode("latin-1"))
-        done = subprocess.run(
-            [PROGRAM, "in.asc", "out", *places], cwd=self.folder, capture_output=True, encoding="latin-1"
-        )
+    def run_with(self, *arguments):
+        done = subprocess.run([PROGRAM, *arguments], cwd=self.folder, capture_output=True, encoding="latin-1")
         return done.returncode, done.stdout + done.stderr
+
+    def drain(self, text, *places, prefix="out"):
+        (self.folder / "in.asc").write_bytes(text.encode("latin-1"))
+        return self.run_with("in.asc", prefix, *places)
+
+    def take_layers(self):
+        """Removes every layer, whatever its prefix, and returns the text of each by its name."""
+        layers = {path.name: path.read_text() for path in self.folder.iterdir() if path.name != "in.asc"}
+        for name in layers:
+            (self.folder / name).unlink()
+        return layers
 
     def lines(self, layer):
         return (self.folder / f"out_{layer}.asc").read_text().splitlines()
 
-    def outcome(self, text, *places):
-        """Returns what `drain` does, and the layers that this run wrote."""
-        for path in self.folder.glob("out*"):
-            path.unlink()
-        return self.drain(text, *places), {path.name: path.read_text() for path in self.folder.glob("out*")}
+    def outcome(self, text, *places, prefix="out"):
+        return self.drain(text, *places, prefix=prefix), self.take_layers()
 
     def gaps(self, layer):
         """Says of each cell whether the layer writes it as it does its no-data value."""
@@ -213,6 +218,22 @@ class DrainAsc(unittest.TestCase):
             with self.subTest(place):
                 self.assertEqual(self.drain(BRIDGE, "--around-gaps", place), (1, f"drain_asc: {complaint}\n"))
                 self.assertEqual(list(self.folder.glob("out*")), [])
+
+    def test_a_forgotten_prefix_gives_the_usage(self):
+        status, usage = self.run_with()
+        self.assertEqual((status, usage.split()[:2]), (2, ["usage:", "drain_asc"]))
+        for arguments in ["--around-gaps", "1,2", "50,50", "1,2:1,4", "1,2 1,2:1,4"]:
+            with self.subTest(arguments):
+                first, *rest = arguments.split()
+                self.assertEqual(self.outcome(ROAD, *rest, prefix=first), ((2, usage), {}))
+                self.assertEqual(self.run_with("absent.asc", first, *rest), (2, usage))
+
+    def test_a_prefix_may_have_a_comma_or_a_colon(self):
+        for prefix, name in [("./1,2", "1,2"), ("run:1", "run:1")]:
+            with self.subTest(prefix):
+                answer, layers = self.outcome(ROAD, prefix=prefix)
+                self.assertEqual(answer, (0, "cells raised: 2, outlets: 1, cells drained: 21\n"))
+                self.assertCountEqual(layers, [f"{name}_{layer}.asc" for layer in LAYERS])
 
     def test_every_layer_keeps_its_place_on_the_map_and_its_gaps(self):
         header = ["ncols 3", "nrows 1", "xllcenter -500000.125", "yllcenter 4100000.75", "cellsize 0.5"]
