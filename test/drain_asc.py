@@ -235,6 +235,25 @@ class DrainAsc(unittest.TestCase):
                 self.assertEqual(answer, (0, "cells raised: 2, outlets: 1, cells drained: 21\n"))
                 self.assertCountEqual(layers, [f"{name}_{layer}.asc" for layer in LAYERS])
 
+    def test_a_word_is_a_prefix_just_if_it_could_mean_nothing_else(self):
+        usage = self.run_with()
+        summary, layers = self.outcome(ROAD)
+
+        # Each of these is tried as it is, and with any one character added, changed or left out.
+        words = {
+            word[:place] + added + word[place + removed :]
+            for word in ["--around-gaps", "1,2", "1,2:1,4", "-1," + "9" * 20]
+            for place in range(len(word) + 1)
+            for added in ["", *"0,:+-. x"]
+            for removed in [0, 1]
+        }
+        for word in sorted(words | {"", "7", "1:4", "1,2:1,4:1,5"}):
+            with self.subTest(word):
+                (_, complaint), _ = self.outcome(ROAD, word)
+                is_malformed = " is written as " in complaint
+                renamed = {name.replace("out", word, 1): text for name, text in layers.items()}
+                self.assertEqual(self.outcome(ROAD, prefix=word), (summary, renamed) if is_malformed else (usage, {}))
+
     def test_every_layer_keeps_its_place_on_the_map_and_its_gaps(self):
         header = ["ncols 3", "nrows 1", "xllcenter -500000.125", "yllcenter 4100000.75", "cellsize 0.5"]
         self.assertEqual(self.drain("\n".join([*header, "NODATA_value 0", "1234.56787 0 -1"]))[0], 0)
