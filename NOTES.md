@@ -77,11 +77,13 @@ None.
 - The small caller writes Esri's direction codes, which double from 1 for east to 128 for northeast,
   256 where water enters a culvert, and 0 for an outlet. It refuses a file that has a zero byte, or a
   word of over 510 characters.
-- The small caller takes any argument with a colon for a culvert. For a malformed or refused one, it
-  quotes that argument, writes no layers and exits with 1. It reports a malformed argument, or a sink
-  outside the grid, before any refusal from the library.
+- The small caller takes any argument after the prefix for a culvert if it has a colon. For a malformed
+  or refused one, it quotes that argument, writes no layers and exits with 1. It reports a malformed
+  argument, or a sink outside the grid, before any refusal from the library.
 - The small caller takes `--around-gaps` anywhere among its sinks and culverts, any number of times.
-  Its first two arguments are always the file and the prefix.
+  Its first two arguments are the file and the prefix. If the prefix is `--around-gaps`, or has the whole
+  form of a sink or a culvert, inside the grid or not, it prints the usage and exits with 2, before it
+  reads the file. That form is the one it reads after the prefix, so `-1,2` and `+1, 2` have it.
 - The small caller rounds each elevation to a 32-bit float, so 100.1 comes back as 100.099998.
 - The small caller overwrites its layers one by one, even if one is its input. So a failed write exits
   with 1, and may leave a mixture of old and new.

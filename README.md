@@ -16,6 +16,9 @@ valley_flows.asc, valley_counts.asc and valley_outlets.asc, and prints:
 
     cells raised: 3, outlets: 2, cells drained: 39
 
+The prefix, here dist/valley, can't be left out. A sink, a culvert or `--around-gaps` in its place gives
+the usage. If you do want a prefix such as `1,2`, write `./1,2`.
+
 ## Add a culvert
 A survey can't see the pipe under a road, so the bank acts as a dam. In hosts/c/road.asc, a valley
 runs `9 5 4 8 3 2 1` along row 1, and the road at 8 has two cells raised behind it. Give the pipe as

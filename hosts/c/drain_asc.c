@@ -132,13 +132,26 @@ static uint32_t parse_sink(const char *text, const drainage_Terrain *terrain) {
   return sink;
 }
 
+// Reads ROW,COLUMN:ROW,COLUMN. Returns false if the text is anything else.
+static bool parse_ends(const char *text, const drainage_Terrain *terrain, drainage_Culvert *culvert) {
+  return parse_cell(text, ':', terrain, &culvert->inlet) && parse_cell(strchr(text, ':') + 1, 0, terrain, &culvert->exit);
+}
+
 // An end that's outside the grid is left for the library to refuse, so that it names the first bad culvert.
 static drainage_Culvert parse_culvert(const char *text, const drainage_Terrain *terrain) {
   drainage_Culvert culvert;
-  if (!parse_cell(text, ':', terrain, &culvert.inlet) || !parse_cell(strchr(text, ':') + 1, 0, terrain, &culvert.exit)) {
-    quit(text, "a culvert is written as ROW,COLUMN:ROW,COLUMN");
-  }
+  if (!parse_ends(text, terrain, &culvert)) quit(text, "a culvert is written as ROW,COLUMN:ROW,COLUMN");
   return culvert;
+}
+
+static bool is_switch(const char *text) { return !strcmp(text, "--around-gaps"); }
+
+// Says whether the text is the switch, or has the form of a sink or a culvert, whatever the grid.
+static bool belongs_after_prefix(const char *text) {
+  const drainage_Terrain no_grid = {0};
+  uint32_t sink;
+  drainage_Culvert culvert;
+  return is_switch(text) || parse_cell(text, 0, &no_grid, &sink) || parse_ends(text, &no_grid, &culvert);
 }
 
 // Returns the argument that a refusal is about.
@@ -184,7 +197,7 @@ static void write_layer(const char *prefix, Layer layer, const drainage_Terrain 
 }
 
 int main(int argc, char **argv) {
-  if (argc < 3) {
+  if (argc < 3 || belongs_after_prefix(argv[2])) {
     fputs("usage: drain_asc TERRAIN.asc OUTPUT_PREFIX [SINK | CULVERT | --around-gaps ...]\n"
           "A sink is ROW,COLUMN. A culvert is ROW,COLUMN:ROW,COLUMN, with its inlet first.\n"
           "--around-gaps sends water round the gaps that don't reach the border.\n", stderr);
@@ -199,7 +212,7 @@ int main(int argc, char **argv) {
   drainage_Culvert *culverts = allocate((size_t)argc, sizeof *culverts);
   const char **culvert_texts = allocate((size_t)argc, sizeof *culvert_texts);
   for (int i = 3; i < argc; i++) {
-    if (!strcmp(argv[i], "--around-gaps")) {
+    if (is_switch(argv[i])) {
       terrain.around_gaps = true;
     } else if (strchr(argv[i], ':')) {
       culvert_texts[culvert_count] = argv[i];
