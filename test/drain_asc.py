@@ -152,6 +152,24 @@ class DrainAsc(unittest.TestCase):
                 lines = [f"culvert {culvert} drains {total}" for culvert, total in zip(culverts, totals)]
                 self.assertEqual((status, printed.splitlines()[1:]), (0, lines))
 
+    def test_a_culvert_says_if_its_inlet_was_raised(self):
+        for line in [
+            "culvert 1,2:1,3 drains 9, inlet raised from 4 to 8",
+            "culvert 1,2:1,4 drains 9",
+            "culvert 1,2:0,2 drains 0, inlet raised from 4 to 8",
+            "culvert 1,4:1,2 drains 0",
+        ]:
+            with self.subTest(line):
+                status, printed = self.drain(ROAD, line.split()[1])
+                self.assertEqual((status, printed.splitlines()[1:]), (0, [line]))
+
+    def test_a_culvert_that_floods_an_island_says_so(self):
+        status, printed = self.drain(ISLAND, "--around-gaps", "2,2:0,0")
+        self.assertEqual(
+            (status, *printed.splitlines()),
+            (0, "cells raised: 3, outlets: 20, cells drained: 23", "culvert 2,2:0,0 drains 3, inlet raised from 1 to 9"),
+        )
+
     def test_a_bad_culvert_is_quoted(self):
         malformed = "a culvert is written as ROW,COLUMN:ROW,COLUMN"
         outside = "a culvert has an end outside the grid"
