@@ -170,6 +170,28 @@ class DrainAsc(unittest.TestCase):
             (0, "cells raised: 3, outlets: 20, cells drained: 23", "culvert 2,2:0,0 drains 3, inlet raised from 1 to 9"),
         )
 
+    def test_every_culvert_line_agrees_with_the_layers(self):
+        draw = random.Random(1)
+        kinds_seen = set()
+        for _ in range(200):
+            words = draw.choices(["-2.5e20", "-0", "0", "1e-40", "100.1", "100.10001", "1234567.9", "3e38"], k=25)
+            text = wrapped(5, 5, words, [5] * 5)
+            culverts = [(inlet, (inlet + draw.randrange(1, 25)) % 25) for inlet in draw.sample(range(25), 4)]
+            places = ["%d,%d:%d,%d" % (*divmod(inlet, 5), *divmod(exit, 5)) for inlet, exit in culverts]
+            with self.subTest(text, places=places):
+                status, printed = self.drain(text, *places)
+                filled, flows, counts = (" ".join(self.lines(layer)[6:]).split() for layer in LAYERS[:3])
+                lines = []
+                for place, (inlet, _) in zip(places, culverts):
+                    ground = as_float(words[inlet])
+                    is_taken, is_raised = flows[inlet] == "256", as_float(filled[inlet]) > ground
+                    kinds_seen.add((is_taken, is_raised))
+                    warning = f", inlet raised from {ground:.9g} to {filled[inlet]}" if is_raised else ""
+                    lines.append(f"culvert {place} drains {counts[inlet] if is_taken else 0}{warning}")
+                self.assertEqual((status, printed.splitlines()[1:]), (0, lines))
+
+        self.assertEqual(len(kinds_seen), 4)
+
     def test_a_bad_culvert_is_quoted(self):
         malformed = "a culvert is written as ROW,COLUMN:ROW,COLUMN"
         outside = "a culvert has an end outside the grid"
