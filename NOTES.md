@@ -80,6 +80,8 @@ None.
 - The small caller takes any argument after the prefix for a culvert if it has a colon. For a malformed
   or refused one, it quotes that argument, writes no layers and exits with 1. It reports a malformed
   argument, or a sink outside the grid, before any refusal from the library.
+- If a culvert's inlet was raised, the small caller ends its line with `, inlet raised from A to B`,
+  whether or not the culvert is taken. Both are written as the filled layer writes numbers.
 - The small caller takes `--around-gaps` anywhere among its sinks and culverts, any number of times.
   Its first two arguments are the file and the prefix. If the prefix is `--around-gaps`, or has the whole
   form of a sink or a culvert, inside the grid or not, it prints the usage and exits with 2, before it

@@ -31,8 +31,18 @@ Now nothing is raised, and the flows layer has 256 at the inlet. It prints:
     cells raised: 0, outlets: 1, cells drained: 21
     culvert 1,2:1,4 drains 9
 
-That's the inlet's count. It's 0 if the culvert isn't taken, as when it's entered backwards. The
-system limits the length of a command, which at Linux's usual 2 MB is about 70,000 culverts on a
+That's the inlet's count. It's 0 if the culvert isn't taken, as when it's entered backwards. If the
+inlet was raised, the line ends with its elevation and its filled one, whether or not the culvert is
+taken. That's how to find one that falls short, as this one does by ending on the road:
+
+    dist/drain_asc hosts/c/road.asc dist/road 1,2:1,3
+
+It drains as many cells as the right one, but the valley is still filled:
+
+    cells raised: 2, outlets: 1, cells drained: 21
+    culvert 1,2:1,3 drains 9, inlet raised from 4 to 8
+
+The system limits the length of a command, which at Linux's usual 2 MB is about 70,000 culverts on a
 county's grid. `ulimit -s 32768` raises that. The library has no such limit.
 
 ## Go round gaps
@@ -177,4 +187,4 @@ what they do above. From the second rule on, heights are those of the filled gri
   six minutes, and 9 GB.
 - The C interface, including a call that runs out of memory, and on x86-64, a job that takes tiny
   floats for 0.
-- The small caller, and the four examples above.
+- The small caller, and the five examples above.

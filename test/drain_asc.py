@@ -144,7 +144,11 @@ class DrainAsc(unittest.TestCase):
             (ROAD, ["1,4:1,2", "1,2:1,4", "1,2:1,4"], [0, 9, 9]),
             (ROAD, ["1,2:1,4", "1,2"], [0]),
             (ROAD, ["0,1", "1,2:1,4", "2,1", "0,0:1,6"], [6, 1]),
-            (between_walls("9182837"), ["1,1:1,3", "1,3:1,5", "1,5:1,1"], [7, 13, 0]),
+            (
+                between_walls("9182837"),
+                ["1,1:1,3", "1,3:1,5", "1,5:1,1"],
+                ["7, inlet raised from 1 to 7", "13, inlet raised from 2 to 7", "0, inlet raised from 3 to 7"],
+            ),
         ]:
             with self.subTest(places):
                 status, printed = self.drain(text, *places)

@@ -44,8 +44,9 @@ class Readme(unittest.TestCase):
     def test_the_culvert_runs_as_shown(self):
         build = re.search(r"(?m)^    cc .*", section("Try it"))[0]
         blocks = re.findall(r"(?m)(?:^    .*\n)+", section("Add a culvert"))
-        command, printed = map(textwrap.dedent, blocks)
+        command, printed, short_command, short_printed = map(textwrap.dedent, blocks)
         self.assertEqual(self.output_of(build, command), printed)
+        self.assertEqual(self.output_of(short_command), short_printed)
         self.assertRegex(self.output_of(command.rsplit(maxsplit=1)[0]), "^cells raised: 2,")
 
     def test_the_switch_runs_as_shown(self):

@@ -249,7 +249,10 @@ int main(int argc, char **argv) {
   for (size_t i = 0; i < culvert_count; i++) {
     uint32_t inlet = culverts[i].inlet;
     bool is_taken = grids.flows[inlet] == drainage_into_culvert;
-    printf("culvert %s drains %" PRIu32 "\n", culvert_texts[i], is_taken ? grids.counts[inlet] : 0);
+    printf("culvert %s drains %" PRIu32, culvert_texts[i], is_taken ? grids.counts[inlet] : 0);
+    float ground = terrain.elevations.data[inlet], filled = grids.filled[inlet];
+    if (filled > ground) printf(", inlet raised from %.9g to %.9g", ground, filled);
+    putchar('\n');
   }
 
   if (ferror(stdout) || fclose(stdout)) quit("standard output", strerror(errno));
