@@ -368,6 +368,19 @@ class DrainAsc(unittest.TestCase):
             self.drain(around("-inf", "-9999")), (1, "drain_asc: in.asc: an elevation is infinite\n")
         )
 
+    def test_a_no_data_value_beyond_a_float_is_written_as_the_largest(self):
+        summary = (0, "cells raised: 0, outlets: 6, cells drained: 8\n")
+        for no_data, written in [
+            ("-1.7976931348623157e+308", "-3.40282347e+38"),
+            ("-inf", "-3.40282347e+38"),
+            ("1e39", "3.40282347e+38"),
+            ("nan", "nan"),
+        ]:
+            with self.subTest(no_data):
+                self.assertEqual(self.drain(around(no_data, no_data)), summary)
+                self.assertEqual(self.lines("filled")[5:8], [f"NODATA_value {written}", "9 9 9", f"9 {written} 9"])
+                self.assertEqual(self.run_with("out_filled.asc", "again"), summary)
+
     def test_the_no_data_value_has_esris_default(self):
         self.assertEqual(
             self.drain(VALLEY.replace("NODATA_value -9999\n", "")),
