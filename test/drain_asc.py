@@ -413,6 +413,25 @@ class DrainAsc(unittest.TestCase):
                 for layer in LAYERS:
                     self.assertEqual(self.gaps(layer), [missing, False, missing])
 
+    def test_a_filled_layer_holds_no_infinity_and_drains_again_with_the_same_gaps(self):
+        for no_data in NUMBERS:
+            # The middle row has every number that's accepted under this header, so the low ones are raised.
+            row = [cell for cell in NUMBERS if is_gap(cell, no_data) or math.isfinite(as_float(cell))]
+            wall = ["8"] * len(row)
+            cells = wall + row + wall
+            text = f"ncols {len(row)} nrows 3 NODATA_value {no_data} " + " ".join(cells)
+            with self.subTest(no_data):
+                self.assertEqual(self.drain(text, "--around-gaps")[0], 0)
+                filled = self.lines("filled")
+                words = " ".join(filled).split()
+                numbers = words[1:12:2] + words[12:]
+                self.assertEqual([number for number in numbers if math.isinf(as_float(number))], [])
+
+                self.assertEqual(self.drain("\n".join(filled), "--around-gaps")[0], 0)
+                self.assertEqual(self.lines("filled"), filled)
+                for layer in LAYERS:
+                    self.assertEqual(self.gaps(layer), [is_gap(cell, no_data) for cell in cells])
+
     def test_a_damaged_number_is_read_whole_or_refused(self):
         for form, read_back in [
             ("ncols 1 nrows 1 cellsize {} 7", lambda lines: lines[4].split()[1]),
