@@ -1,7 +1,9 @@
 # Notes
 
 ## Open questions about the spec
-None.
+1. What should become of a file whose origin or cellsize is infinite, as in `cellsize inf`? The layers
+   repeat it, as they always have, so that's the one way for a filled layer to hold an infinity. To keep
+   rule 14 there too, the small caller would have to refuse the file or invent a place on the map.
 
 ## Rules that must always hold
 1. No cell is lowered. That's judged in 32-bit floats, also in the small caller's files.
@@ -25,6 +27,8 @@ None.
 12. A job that doesn't set `around_gaps` builds unchanged, and gets the answers that it got before
     there was a switch, in about the same time and memory.
 13. A run of the small caller that's refused writes no layers.
+14. A filled layer holds no infinity in its cells or its no-data value, and when I drain it again it
+    has the same gaps.
 
 ## Other rules
 - Elevations are 32-bit floats, and cells are square, with eight neighbors each.
@@ -96,5 +100,7 @@ None.
 - A number is *huge* if it's 1e30 or more in size as a 32-bit float, or infinite. If a file's no-data
   value is huge, the small caller takes every huge cell of the same sign for a gap, and writes it as it
   does any other. Any other no-data value has to match exactly, as a 32-bit float.
+- The small caller writes a no-data value that's beyond a 32-bit float, or infinite, as the largest
+  32-bit float of its sign: `-3.40282347e+38` or `3.40282347e+38`. NaN stays NaN.
 - If a file has no NODATA_value, the small caller uses Esri's default of -9999. If it has no origin
   or cellsize, the layers get 0, 0 and 1.

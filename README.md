@@ -187,4 +187,6 @@ what they do above. From the second rule on, heights are those of the filled gri
   six minutes, and 9 GB.
 - The C interface, including a call that runs out of memory, and on x86-64, a job that takes tiny
   floats for 0.
-- The small caller, and the five examples above.
+- The small caller, and the five examples above. That includes which cells it takes for gaps, that a
+  refused run writes no layers, and that a filled layer has no infinite cell or no-data value, and keeps
+  its gaps when it's drained again.

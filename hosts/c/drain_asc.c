@@ -2,6 +2,7 @@
 #include "drainage.h"
 #include <ctype.h>
 #include <errno.h>
+#include <float.h>
 #include <inttypes.h>
 #include <math.h>
 #include <stdio.h>
@@ -28,6 +29,13 @@ static int64_t parse_side(const char *path, double value) {
     quit(path, "ncols and nrows have to be whole numbers, from 1 to 4,294,967,295");
   }
   return (int64_t)value;
+}
+
+// This is read as the cells are, since going by way of a double can give another float. The filled layer
+// needs a number, so the largest float stands for anything beyond it. Both are huge, so the gaps are the same.
+static float parse_no_data(const char *number) {
+  float value = strtof(number, NULL);
+  return isinf(value) ? copysignf(FLT_MAX, value) : value;
 }
 
 // This has room for any double that's printed with %f, as some no-data values are.
@@ -79,8 +87,7 @@ static drainage_Terrain read_terrain(const char *path, Placement *place) {
     if (!strcasecmp(word, "ncols")) terrain.width = parse_side(path, value);
     else if (!strcasecmp(word, "nrows")) terrain.height = parse_side(path, value);
     else if (!strcasecmp(word, "cellsize")) place->cell_size = value;
-    // This is read as the cells are, since going by way of a double can give another float.
-    else if (!strcasecmp(word, "nodata_value")) terrain.no_data = (drainage_F32OrNone){true, strtof(number, NULL)};
+    else if (!strcasecmp(word, "nodata_value")) terrain.no_data.value = parse_no_data(number);
     else if (!strcasecmp(word, "xllcorner") || !strcasecmp(word, "xllcenter")) place->x = value, strcpy(place->x_key, word);
     else if (!strcasecmp(word, "yllcorner") || !strcasecmp(word, "yllcenter")) place->y = value, strcpy(place->y_key, word);
     else quit(word, "unknown header line");
