@@ -21,7 +21,7 @@ Everything ran against the release built for C.
 
 ### For the owner to decide
 These follow the rules as they're written, but could hurt a user. Only the failed write gives a warning.
-1. **With `around_gaps`, a gap can still swallow a river on land that's cut off** (NOTES.md, question 1).
+1. **With `around_gaps`, a gap can still swallow a river on land that's cut off** (since settled as built).
    - Put the ticket's first case inside a moat:
      `999999999/9.......9/9.99999.9/9.99699.9/9.85.21.9/9.99999.9/9.......9/999999999`.
      The river ends at its dropout, where 4,3 counts 6, and its mouth counts 11 and not 17.
