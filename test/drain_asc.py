@@ -1,4 +1,4 @@
-"""Tests the small caller, whose path is the only argument. hosts.sh runs this."""
+"""Tests the small caller, whose path is the only argument. caller.sh runs this."""
 
 import ctypes
 import itertools

@@ -1,5 +1,5 @@
 #!/bin/sh
-# Builds the library for C, and runs the C programs that call it. It runs in the package's folder.
+# Builds the library for C, and runs the C programs that test it. It runs in the package's folder.
 set -eu
 
 work=$(mktemp -d)
@@ -12,11 +12,6 @@ compile() {
 
 compile test/api_test.c api_test
 "$work/api_test"
-
-compile hosts/c/drain_asc.c drain_asc
-python3 -B test/drain_asc.py "$work/drain_asc"
-
-python3 -B test/readme.py "$work"
 
 # Set SIDE to time a larger grid.
 compile test/large_test.c large_test

@@ -1,4 +1,4 @@
-"""Runs the examples in README.md, and checks that they print what it says. hosts.sh runs this."""
+"""Runs the examples in README.md, and checks that they print what it says. caller.sh runs this."""
 
 import re
 import shutil
@@ -33,7 +33,7 @@ class Readme(unittest.TestCase):
         script, printed = map(textwrap.dedent, re.findall(r"(?m)(?:^    .*\n)+", section("Try it")))
         release, *commands = script.splitlines()
 
-        # The library that hosts.sh built stands in for a release, which would run the gate again.
+        # The library that caller.sh built stands in for a release, which would run the gate again.
         self.assertEqual(release, "stet release --lib c drainage.stet -o dist")
         self.assertEqual(self.output_of(*commands), printed)
         self.assertCountEqual(
