@@ -76,6 +76,7 @@ on the 8, and to `9 9 9` by a culvert to mainland at 9.
   numbers differ and both are over 1.
 - A file that's truly wrapped in that swapped shape is refused too. Wrap it any other way.
 - A file that's cut inside its last number is accepted, since a whole file may lack its last newline too.
+- A file's origin and cellsize are repeated in the layers unchecked, even if they're infinite.
 
 ## Call it
 ```c
