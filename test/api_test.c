@@ -194,6 +194,29 @@ static void test_a_job_can_survive_running_out_of_memory(void) {
   test_false_pits_are_filled();
 }
 
+static drainage_TryStatus drain_hollow_on(drainage_Heap *heap) {
+  static const float hollow[12] = {9, 9, 9, 9,
+                                   9, 1, 4, 3,
+                                   9, 9, 9, 9};
+  drainage_Terrain terrain = {.width = 4, .height = 3, .elevations = {hollow, 12}};
+  return drainage_TRY(heap, drainage_drain(
+      &terrain, (drainage_MutableF32Slice){filled, 12}, (drainage_MutableBytes){flows, 12},
+      (drainage_MutableU32Slice){counts, 12}, (drainage_MutableU32Slice){outlets, 12}));
+}
+
+static void test_a_heap_that_has_run_out_is_lost_and_a_new_one_works(void) {
+  drainage_Heap heap = {.limit = 1};
+  assert(drain_hollow_on(&heap) == drainage_OUT_OF_MEMORY);
+  heap.limit = 0;
+  assert(drain_hollow_on(&heap) == drainage_HEAP_LOST);
+  drainage_free_heap(&heap);
+  assert(drain_hollow_on(&heap) == drainage_HEAP_LOST);
+
+  drainage_Heap new_heap = {0};
+  assert(drain_hollow_on(&new_heap) == drainage_RETURNED);
+  assert(filled[5] == 4 && outlets[5] == 7 && counts[7] == 12);
+}
+
 // A job that's built with -ffast-math takes the smallest floats for 0. The proofs don't.
 static void test_a_jobs_floating_point_mode_changes_nothing(void) {
 #ifdef __SSE2__
@@ -219,6 +242,7 @@ int main(void) {
   test_overlapping_grids_stop_the_call();
   test_no_output_may_overlap_anything();
   test_a_job_can_survive_running_out_of_memory();
+  test_a_heap_that_has_run_out_is_lost_and_a_new_one_works();
   test_a_jobs_floating_point_mode_changes_nothing();
   puts("api: passed");
 }

@@ -518,6 +518,60 @@ class DrainAsc(unittest.TestCase):
                 self.assertEqual(self.drain(text, *sinks), (1, f"drain_asc: {complaint}\n"))
                 self.assertEqual(list(self.folder.glob("out*")), [])
 
+    def test_a_header_may_be_in_capitals_and_in_any_order(self):
+        header = ["NROWS 1", "NCOLS 2", "XLLCENTER 10", "YLLCENTER 20", "CELLSIZE 5", "NODATA_VALUE 0"]
+        filled = ["ncols 2", "nrows 1", "XLLCENTER 10", "YLLCENTER 20", "cellsize 5", "NODATA_value 0", "0 2"]
+        for lines in itertools.permutations(header):
+            with self.subTest(lines):
+                self.assertEqual(
+                    self.drain("\n".join([*lines, "0 2"])), (0, "cells raised: 0, outlets: 1, cells drained: 1\n")
+                )
+                self.assertEqual(self.lines("filled"), filled)
+
+    def test_the_place_on_the_map_has_a_default_and_is_repeated_unchecked(self):
+        for line in ["", "cellsize inf", "cellsize -1"]:
+            with self.subTest(line):
+                self.assertEqual(self.drain(f"ncols 2\nnrows 1\n{line}\n1 2\n")[0], 0)
+                for layer in LAYERS:
+                    self.assertEqual(self.lines(layer)[2:5], ["xllcorner 0", "yllcorner 0", line or "cellsize 1"])
+
+    def test_a_bad_header_is_refused(self):
+        bad_side = "in.asc: ncols and nrows have to be whole numbers, from 1 to 4,294,967,295"
+        for header, complaint in [
+            *[(f"ncols {side}\nnrows 1", bad_side) for side in ["0", "2.5", "-3", "4294967296"]],
+            ("ncols 2\nnrows 1\nxdim 5", "xdim: unknown header line"),
+        ]:
+            with self.subTest(header):
+                self.assertEqual(self.outcome(f"{header}\n1 2\n"), ((1, f"drain_asc: {complaint}\n"), {}))
+
+    def test_swapped_sides_are_blamed_before_a_bad_argument(self):
+        self.assertEqual(self.outcome(wrapped(3, 4, HOLLOW, [4, 4, 4]), "junk", "50,50"), (SWAPPED, {}))
+
+    def test_a_sink_that_is_malformed_or_outside_is_blamed_before_an_earlier_refused_culvert(self):
+        for sink, complaint in [("9,9", "that sink is outside the grid"), ("1,x", "a sink is written as ROW,COLUMN")]:
+            with self.subTest(sink):
+                self.assertEqual(self.outcome(ROAD, "1,2:1,2", sink), ((1, f"drain_asc: {sink}: {complaint}\n"), {}))
+
+    def test_a_tile_may_be_all_sea(self):
+        for switch in [[], ["--around-gaps"]]:
+            with self.subTest(switch):
+                self.assertEqual(
+                    self.drain(drawn("..", ".."), *switch), (0, "cells raised: 0, outlets: 0, cells drained: 0\n")
+                )
+                for layer in LAYERS:
+                    self.assertEqual(self.gaps(layer), [True] * 4)
+
+    def test_a_huge_cell_is_a_gap_to_the_switch_and_to_a_sink(self):
+        bridge = f"NODATA_value {LOWEST_FLOAT} " + BRIDGE.replace("-9999", "-3.402823e+38")
+        self.assertEqual(
+            self.outcome(bridge, "1,3"), ((1, "drain_asc: in.asc: a sink is on a cell that has no data\n"), {})
+        )
+        self.assertEqual(
+            self.drain(bridge, "--around-gaps", "1,2:1,4"),
+            (0, "cells raised: 0, outlets: 1, cells drained: 20\nculvert 1,2:1,4 drains 9\n"),
+        )
+        self.assertEqual(self.lines("counts")[7], "1 6 9 -1 14 17 20")
+
     def test_a_failed_read_or_write_is_reported(self):
         (self.folder / "in.asc").write_text(VALLEY)
         full = "No space left on device"
