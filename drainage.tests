@@ -1,6 +1,6 @@
 import random
 import ./src/grid { southeast }
-import ./src/model { Relief, Sample, Survey, drawn }
+import ./src/model { Relief, Sample, Survey, arrows, drawn }
 import ./src/rivers { no_outlet }
 import ./src/slopes { into_sink, no_flow, off_edge }
 
@@ -92,7 +92,8 @@ test "a terrain that has been filled drains as it did before" (sample: Sample) {
 
 // Draws the directions of the cells that aren't on the border.
 fn inner_arrows(survey: Survey) -> List<Text> {
-  survey.draw(drained(survey).flows)[1..survey.height - 1].map(row => row[1..row.size - 1])
+  rows = drained(survey).flows.chunks(survey.width).map(row => arrows(row[1..row.size - 1]))
+  copy rows[1..survey.height - 1]
 }
 
 fn column(survey: Survey, grid: [u32], index: Int) -> List<u32> {
@@ -100,7 +101,7 @@ fn column(survey: Survey, grid: [u32], index: Int) -> List<u32> {
 }
 
 test "water takes the steepest drop after filling, and not the one into the deepest pit" {
-  expect inner_arrows(drawn(["99999", "44817", "99999"])) == ["446"]
+  expect inner_arrows(drawn(["99999", "44817", "99999"])) == ["←←→"]
 }
 
 test "of two equally steep ways, water takes the first clockwise from east" {
@@ -120,8 +121,8 @@ test "water takes the lower of two neighbors, even if the drops to them round to
   (speck, corner) = (F32(1e-16), each(F32(9), F32.nan()))
   sides = Survey { width: 3, height: 3, elevations: [corner, 9, 9, 9, 3, speck, 9, 0, 9] }
   corners = Survey { width: 3, height: 3, elevations: [corner, 9, 9, 9, 3, 9, 0, 9, speck] }
-  expect inner_arrows(sides) == ["2"]
-  expect inner_arrows(corners) == ["1"]
+  expect inner_arrows(sides) == ["↓"]
+  expect inner_arrows(corners) == ["↙"]
 }
 
 // Returns the arrow of a cell whose only ways down are east and northwest.
@@ -134,9 +135,9 @@ fn side_or_corner(level: F32, side: F32, corner: F32) -> Text {
 // The ratios of these drops are within 1e-11 of √2, on either side, which 32 bits couldn't tell
 // apart. In the last, the slopes round to one 64-bit number, and that counts as a tie.
 test side_or_corner {
-  275_807.0, 80_782.0, 0.0      => "6"
-  665_857.0, 195_025.0, 0.0     => "7"
-  665_857.0, 195_025.0, 7.51e-7 => "6"
+  275_807.0, 80_782.0, 0.0      => "→"
+  665_857.0, 195_025.0, 0.0     => "↖"
+  665_857.0, 195_025.0, 7.51e-7 => "→"
 }
 
 test "of a side and a corner whose slopes round to one number, water takes the first" {
@@ -153,7 +154,7 @@ const open_valley: List<Str> = ["99999", "95555", "95555", "95555", "99999"]
 
 test "water leaves a level valley by the outlet in its middle" {
   survey = drawn(open_valley)
-  expect inner_arrows(survey).map(row => row[2..]) == ["3", "6", "9"]
+  expect inner_arrows(survey) == ["↘↘↘", "→→→", "↗↗↗"]
   expect column(survey, drained(survey).counts, 4)[1..4] == [2, 21, 2]
 }
 
@@ -165,35 +166,35 @@ test "a filled hollow drains as a level valley does" {
 
 test "water leaves a terrace by the way down in its middle" {
   survey = drawn(["999999", "955554", "955554", "955554", "999999"])
-  expect inner_arrows(survey).map(row => row[2..]) == ["36", "66", "96"]
+  expect inner_arrows(survey) == ["↘↘↘→", "→→→→", "↗↗↗→"]
   expect column(survey, drained(survey).counts, 5)[1..4] == [4, 22, 4]
 }
 
 test "of two sinks, water takes the one farther from higher ground" {
   basin = drawn(["9999999", "9555559", "9555559", "9555559", "9999999"])
   survey = Survey { ..basin, sinks: [1 * 7 + 3, 2 * 7 + 3] }
-  expect inner_arrows(survey)[0][1..4] == "3S1"
+  expect inner_arrows(survey)[0] == "↘↘o↙↙"
   expect column(survey, drained(survey).counts, 3)[1..3] == [2, 33]
 }
 
 test "the distance from higher ground is measured over outlets too" {
   survey = drawn(["111", "111", "212"])
-  expect inner_arrows(survey) == ["8"]
+  expect inner_arrows(survey) == ["↑"]
   expect drained(survey).counts[1] == 2
 }
 
 test "the border isn't higher ground, and no distance is measured across it" {
-  expect inner_arrows(drawn(["55555", "55555", "55555", "55555", "55559"])) == ["488", "449", "411"]
+  expect inner_arrows(drawn(["55555", "55555", "55555", "55555", "55559"])) == ["←↑↑", "←←↗", "←↙↙"]
 }
 
 test "a gap isn't higher ground, even if its no-data value is high" {
   survey = drawn(["5555.", "55555", "55555", "95555"], no_data: 9999.0)
-  expect inner_arrows(survey) == ["86E", "336"]
+  expect inner_arrows(survey) == ["↑→x", "↘↘→"]
   expect drained(survey).counts[1 * 5 + 3] == 2
 }
 
 test "with no higher ground, water takes a side before a corner, clockwise from east" {
-  expect inner_arrows(drawn(["55555", "55555", "55555", "55555", "55555"])) == ["486", "466", "226"]
+  expect inner_arrows(drawn(["55555", "55555", "55555", "55555", "55555"])) == ["←↑→", "←→→", "↓↓→"]
 }
 
 test "a refused terrain leaves the grids as they were" {
@@ -293,29 +294,27 @@ fn valley(row: Str, ends: [(Int, Int)]) -> Survey {
     .with_culverts(ends.map(((inlet, exit)) => (row.size + inlet, row.size + exit)))
 }
 
-// Checks every rule, and returns the middle row's levels, flows and counts. In the flows, C is an
-// inlet that takes its culvert, O is an outlet at an edge and K is one at a sink.
+// Checks every rule, and returns the middle row's levels, flows and counts.
 fn middle_row(survey: Survey) -> Text {
   expect_every_rule(survey)
   Grids { filled, flows, counts, .. } = drained(survey)
   cells = List.filled_by(survey.width, column => survey.width + column)
   levels = cells.map(cell => if survey.is_valid(cell) { "{filled[cell]}" } else { "." }).join("")
-  letters = cells.map(cell => "E?S?W?N?OK.C"[flows[cell]..flows[cell] + 1]).join("")
   totals = cells.map(cell => "{counts[cell]}").join(" ")
-  "{levels} {letters} {totals}"
+  "{levels} {survey.draw(flows)[1]} {totals}"
 }
 
 test "a culvert comes before a steeper neighbor" {
-  expect middle_row(valley("47860", [(2, 1)])) == "47860 OWCEO 7 2 1 3 8"
+  expect middle_row(valley("47860", [(2, 1)])) == "47860 x←c→x 7 2 1 3 8"
 }
 
 test "a culvert carries a river over a gap in the survey" {
-  expect middle_row(valley("965.321", [])) == "965.321 EEO.EEO 1 6 9 0 5 8 11"
-  expect middle_row(valley("965.321", [(2, 4)])) == "965.321 EEC.EEO 1 6 9 0 14 17 20"
+  expect middle_row(valley("965.321", [])) == "965.321 →→x.→→x 1 6 9 0 5 8 11"
+  expect middle_row(valley("965.321", [(2, 4)])) == "965.321 →→c.→→x 1 6 9 0 14 17 20"
 }
 
 test "a sink keeps its water, even at an inlet" {
-  expect middle_row(Survey { ..road([(2, 4)]), sinks: [9] }) == "9548321 EEKEEEO 1 6 9 1 6 9 12"
+  expect middle_row(Survey { ..road([(2, 4)]), sinks: [9] }) == "9548321 →→o→→→x 1 6 9 1 6 9 12"
 }
 
 test "any number of culverts may share an exit" {
@@ -330,9 +329,9 @@ fn ditch(ends: [(Int, Int)]) -> Text { middle_row(valley("5555555", ends)) }
 
 // A level culvert is taken if it ties or is shorter, and can shorten a neighbor's way too.
 test ditch {
-  []       => "5555555 OWWEEEO 9 6 3 3 6 9 12"
-  [(2, 5)] => "5555555 OWCEEEO 6 3 3 3 6 12 15"
-  [(2, 6)] => "5555555 OWCWEEO 6 3 6 3 3 6 15"
+  []       => "5555555 x←←→→→x 9 6 3 3 6 9 12"
+  [(2, 5)] => "5555555 x←c→→→x 6 3 3 3 6 12 15"
+  [(2, 6)] => "5555555 x←c←→→x 6 3 6 3 3 6 15"
 }
 
 test "a level culvert changes nothing if it's the longer way, or starts at an outlet" {
@@ -342,8 +341,8 @@ test "a level culvert changes nothing if it's the longer way, or starts at an ou
 fn road(ends: [(Int, Int)]) -> Survey { valley("9548321", ends) }
 
 test "a culvert keeps a road from being a dam" {
-  expect middle_row(road([])) == "9888321 EEEEEEO 1 6 9 10 15 18 21"
-  expect middle_row(road([(2, 4)])) == "9548321 EECEEEO 1 6 9 1 15 18 21"
+  expect middle_row(road([])) == "9888321 →→→→→→x 1 6 9 10 15 18 21"
+  expect middle_row(road([(2, 4)])) == "9548321 →→c→→→x 1 6 9 1 15 18 21"
   expect drained(road([(2, 4)])).outlets.all(outlet => outlet == 13)
 }
 
@@ -353,22 +352,22 @@ test "a culvert that's entered backwards, or again, changes nothing" {
 }
 
 test "a hollow below an inlet is filled up to the inlet" {
-  expect middle_row(valley("9528321", [(1, 4)])) == "9558321 ECWEEEO 1 9 3 1 15 18 21"
+  expect middle_row(valley("9528321", [(1, 4)])) == "9558321 →c←→→→x 1 9 3 1 15 18 21"
 }
 
 test "a hollow at an exit backs the water up through the culvert" {
   survey = valley("9528341", [(2, 4)])
-  expect middle_row(survey) == "9548441 EECEEEO 1 6 10 1 15 16 21"
+  expect middle_row(survey) == "9548441 →→c→→→x 1 6 10 1 15 16 21"
   expect drained(valley("9528341", [(2, 4), (4, 2)])) == drained(survey)
 }
 
 test "two hollows drain to a shared exit" {
-  expect middle_row(valley("9586831", [(1, 5), (3, 5)])) == "9586831 ECWCEEO 1 9 1 3 1 18 21"
+  expect middle_row(valley("9586831", [(1, 5), (3, 5)])) == "9586831 →c←c→→x 1 9 1 3 1 18 21"
 }
 
 test "water leaves a ring of culverts without going round it" {
   ring = valley("9182837", [(1, 3), (3, 5), (5, 1)])
-  expect middle_row(ring) == "9787877 ECECEEO 1 7 1 13 1 18 21"
+  expect middle_row(ring) == "9787877 →c→c→→x 1 7 1 13 1 18 21"
 }
 
 test "every way to join four cells by culverts keeps every rule" {
@@ -422,11 +421,7 @@ fn raised_cells(survey: Survey) -> List<Text> {
     .map(cell => "{cell / survey.width},{cell % survey.width} to {filled[cell]}")
 }
 
-// Returns a row's flows, in the ticket's letters.
-fn row_flows(survey: Survey, row: Size) -> Text {
-  names = ["E", "SE", "S", "SW", "W", "NW", "N", "NE", "O", "K", ".", "C"]
-  drained(survey).flows[row * survey.width..][..survey.width].map(flow => names[flow]).join(" ")
-}
+fn row_flows(survey: Survey, row: Size) -> Text { survey.draw(drained(survey).flows)[row] }
 
 fn row_counts(survey: Survey, row: Size) -> List<u32> {
   copy drained(survey).counts[row * survey.width..][..survey.width]
@@ -436,35 +431,35 @@ const dropout = "99999/99699/85.21/99999"
 
 test "a dropout swallows a river, unless water is sent round it" {
   survey = switched_off(gappy(dropout))
-  expect raised_cells(survey) == [] and row_flows(survey, 2) == "E O . E O"
+  expect raised_cells(survey) == [] and row_flows(survey, 2) == "→x.→x"
   expect row_counts(survey, 2)[1] == 6 and row_counts(survey, 2)[4] == 11
 }
 
 test "a river rises to get round a dropout" {
   survey = gappy(dropout)
   expect raised_cells(survey) == ["2,1 to 6"]
-  expect row_flows(survey, 2) == "E NE . E O" and row_counts(survey, 2) == [1, 5, 0, 14, 17]
+  expect row_flows(survey, 2) == "→↗.→x" and row_counts(survey, 2) == [1, 5, 0, 14, 17]
   expect drained(survey).flows[1 * 5 + 2] == southeast and row_counts(survey, 1)[2] == 10
 }
 
 test "a gap that a side or a corner joins to the border isn't gone round" {
   survey = gappy(each("99999/99699/85.21/99.99", "99999/99699/85.21/999.9"))
   expect_same_bits(drained(survey), drained(switched_off(survey)))
-  expect raised_cells(survey) == [] and row_flows(survey, 2) == "E O . E O"
+  expect raised_cells(survey) == [] and row_flows(survey, 2) == "→x.→x"
   expect row_counts(survey, 2)[1] == 6 and row_counts(survey, 2)[4] == 10
 }
 
 test "a cell beside both kinds of gap is an edge" {
   survey = gappy("9999999/9969999/85.2.../9999999")
   expect raised_cells(survey) == ["2,1 to 6"]
-  expect row_flows(survey, 2) == "E NE . O . . ." and row_counts(survey, 2)[3] == 16
+  expect row_flows(survey, 2) == "→↗.x..." and row_counts(survey, 2)[3] == 16
 }
 
 test "a gap across a valley is a dam, which a culvert or a sink relieves" {
   dam = gappy(bridge.join("/"))
   expect middle_row(dam).starts_with("999.321 ") and row_counts(dam, 1)[6] == 11
-  expect middle_row(dam.with_culverts([(9, 11)])) == "965.321 EEC.EEO 1 6 9 0 14 17 20"
-  expect middle_row(Survey { ..dam, sinks: [9] }) == "965.321 EEK.EEO 1 6 9 0 5 8 11"
+  expect middle_row(dam.with_culverts([(9, 11)])) == "965.321 →→c.→→x 1 6 9 0 14 17 20"
+  expect middle_row(Survey { ..dam, sinks: [9] }) == "965.321 →→o.→→x 1 6 9 0 5 8 11"
 }
 
 test "a sink or a culvert's end on an inland gap is still refused" {
@@ -477,8 +472,7 @@ test "a sink or a culvert's end on an inland gap is still refused" {
 test "water parts round a building on level ground, which isn't higher ground" {
   survey = gappy("999999/955559/95.554/955559/999999")
   expect raised_cells(survey) == []
-  expect [1, 2, 3].map(row => row_flows(survey, row))
-    == ["E E SE E SE S", "E SE . E E O", "E E NE E NE N"]
+  expect [1, 2, 3].map(row => row_flows(survey, row)) == ["→→↘→↘↓", "→↘.→→x", "→→↗→↗↑"]
   expect row_counts(survey, 2)[5] == 29
 }
 
@@ -500,39 +494,39 @@ const lake = "999999999/9.......9/9.53.42.9/9.......9/969999999/999999991"
 
 fn islands(survey: Survey) -> Text {
   expect_every_rule(survey)
-  row_flows(survey, 2)[4..13]
+  arrows(drained(survey).flows[20..=24])
 }
 
 test "an island with no way out keeps its edges, and the shore facing it doesn't" {
   survey = gappy(lake)
-  expect islands(survey) == "E O . E O" and raised_cells(survey) == ["4,1 to 9"]
+  expect islands(survey) == "→x.→x" and raised_cells(survey) == ["4,1 to 9"]
   expect row_counts(survey, 2)[2..7] == [1, 2, 0, 1, 2]
 }
 
 test "an island that has a sink has no edges" {
   survey = Survey { ..gappy(lake), sinks: [20] }
-  expect islands(survey) == "K W . E O" and raised_cells(survey) == ["2,3 to 5", "4,1 to 9"]
+  expect islands(survey) == "o←.→x" and raised_cells(survey) == ["2,3 to 5", "4,1 to 9"]
 }
 
 test "an island drains by culverts that lead to the mainland, even by way of another" {
-  expect islands(gappy(lake).with_culverts([(20, 53)])) == "C W . E O"
-  expect islands(gappy(lake).with_culverts([(21, 23), (24, 53)])) == "E C . E C"
+  expect islands(gappy(lake).with_culverts([(20, 53)])) == "c←.→x"
+  expect islands(gappy(lake).with_culverts([(21, 23), (24, 53)])) == "→c.→c"
 }
 
 test "an island is raised to the level of its only way out" {
   survey = gappy(lake).with_culverts([(21, 0)])
-  expect islands(survey) == "E C . E O"
+  expect islands(survey) == "→c.→x"
   expect raised_cells(survey) == ["2,2 to 9", "2,3 to 9", "4,1 to 9"]
 }
 
 test "culverts between islands are no way out, even in a ring" {
-  expect islands(gappy(lake).with_culverts([(21, 23)])) == "E O . E O"
-  expect islands(gappy(lake).with_culverts([(21, 23), (24, 20)])) == "E O . E O"
+  expect islands(gappy(lake).with_culverts([(21, 23)])) == "→x.→x"
+  expect islands(gappy(lake).with_culverts([(21, 23), (24, 20)])) == "→x.→x"
 }
 
 test "a hollow on the mainland may drain to an island that's cut off" {
   survey = gappy(lake).with_culverts([(37, 20)])
-  expect islands(survey) == "E O . E O" and raised_cells(survey) == []
+  expect islands(survey) == "→x.→x" and raised_cells(survey) == []
   expect drained(survey).outlets[37] == 21
 }
 

@@ -17,27 +17,29 @@ fn route(survey: Survey) -> Routed {
   Routed { filled, before, after: flows }
 }
 
-fn arrows(rows: [Str]) -> List<Text> { drawn(rows).draw(route(drawn(rows)).after) }
+fn flow_picture(rows: [Str]) -> List<Text> { drawn(rows).draw(route(drawn(rows)).after) }
 
 test "a flat with two outfalls is split between them" {
-  expect arrows(["999999", "555555", "999999"])[1] == "E4466E"
+  expect flow_picture(["999999", "555555", "999999"])[1] == "x←←→→x"
 }
 
 test "water crosses a filled hollow, whatever the shape of its old floor" {
-  expect arrows(["999999", "912345", "999999"])[1] == "66666E"
+  expect flow_picture(["999999", "912345", "999999"])[1] == "→→→→→x"
 }
 
 test "water follows a level channel around its bend" {
-  expect arrows(["99999", "55559", "99959", "95559", "99999"])[1..4] == ["E4444", "82674", "66984"]
+  expect flow_picture(["99999", "55559", "99959", "95559", "99999"])[1..4]
+    == ["x←←←←", "↑↓→↖←", "→→↗↑←"]
 }
 
 test "a level floor drains to its sink" {
-  expect arrows(["99999", "90009", "90o09", "90009", "99999"])[1..4] == ["63214", "66S44", "69874"]
+  expect flow_picture(["99999", "90009", "90o09", "90009", "99999"])[1..4]
+    == ["→↘↓↙←", "→→o←←", "→↗↑↖←"]
 }
 
 test "streams join in the middle of a level valley" {
   rows = ["99999999", "95555559", "95555559", "95555555", "95555559", "95555559", "99999999"]
-  expect arrows(rows)[1..6] == ["63333324", "66336632", "6666666E", "66996694", "69999984"]
+  expect flow_picture(rows)[1..6] == ["→↘↘↘↘↘↓←", "→→↘↘→→↘↓", "→→→→→→→x", "→→↗↗→→↗←", "→↗↗↗↗↗↑←"]
 }
 
 test "each flat cell leaves its flat in the fewest steps, and no other changes" (sample: Sample) {

@@ -335,8 +335,11 @@ pub fn Survey.crossings(self, levels: [F32]) -> List<(Int, Int)> {
   })
 }
 
-// Draws directions as on a numeric keypad, where 8 is north and 3 is southeast. E is an outlet on
-// an edge, S is a sink, C is an inlet that takes its culvert and `.` is a gap.
-pub fn Survey.draw(self, flows: [u8]) -> List<Text> {
-  flows.chunks(@width).map(row => row.map(flow => "63214789ES.C?"[flow..flow + 1]).join(""))
+// Draws flows as arrows, with north at the top. `x` is an outlet at an edge, `o` is a sink, `.` is
+// a gap, `c` is an inlet that takes its culvert, and `?` is on a flat that hasn't been crossed yet.
+pub fn arrows(flows: [u8]) -> Text {
+  symbols = "→↘↓↙←↖↑↗xo.c?".char_list()
+  flows.map(flow => "{symbols[flow]}").join("")
 }
+
+pub fn Survey.draw(self, flows: [u8]) -> List<Text> { flows.chunks(@width).map(row => arrows(row)) }

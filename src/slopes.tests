@@ -6,24 +6,24 @@ fn flows_of(survey: Survey) -> List<u8> {
   flows
 }
 
-fn arrows(rows: [Str]) -> List<Text> { drawn(rows).draw(flows_of(drawn(rows))) }
+fn flow_picture(rows: [Str]) -> List<Text> { drawn(rows).draw(flows_of(drawn(rows))) }
 
 test "a corner has to be lower by more than its extra distance" {
-  expect arrows(["999", "996", "995"])[1] == "E62"
-  expect arrows(["999", "996", "994"])[1] == "E32"
+  expect flow_picture(["999", "996", "995"])[1] == "x→↓"
+  expect flow_picture(["999", "996", "994"])[1] == "x↘↓"
 }
 
 test "a tie goes to the first direction clockwise from east" {
-  expect arrows(["919", "151", "919"]) == ["6E2", "E6E", "6E4"]
+  expect flow_picture(["919", "151", "919"]) == ["→x↓", "x→x", "→x←"]
 }
 
 test "a river along an edge leaves at its lowest cell, and not into a gap's no-data value" {
-  expect arrows(["4321."]) == ["666E."]
+  expect flow_picture(["4321."]) == ["→→→x."]
 }
 
 test "a sink keeps its water, even above lower ground" {
   survey = Survey { ..drawn(["321"]), sinks: [1] }
-  expect survey.draw(flows_of(survey)) == ["6SE"]
+  expect survey.draw(flows_of(survey)) == ["→ox"]
 }
 
 test "no neighbor is steeper than the one that's taken" (sample: Sample) {
