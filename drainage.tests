@@ -404,10 +404,9 @@ test "culverts never leave a cell higher than it is without them" (sample: Sampl
   expect survey.valid_cells().all(cell => piped.filled[cell] <= dammed.filled[cell])
 }
 
-// Reads rows that have slashes between them, and sends water round their gaps.
-fn gappy(picture: Str) -> Survey {
-  drawn(picture.split('/').list(), no_data: each(F32(-9999), F32(9999), F32.nan()))
-    .going_round_gaps()
+// Sends water round the gaps in a picture, with each kind of no-data value in turn.
+fn gappy(rows: [Str]) -> Survey {
+  drawn(rows, no_data: each(F32(-9999), F32(9999), F32.nan())).going_round_gaps()
 }
 
 fn switched_off(survey: Survey) -> Survey { Survey { ..survey, around_gaps: false } }
@@ -427,7 +426,7 @@ fn row_counts(survey: Survey, row: Size) -> List<u32> {
   copy drained(survey).counts[row * survey.width..][..survey.width]
 }
 
-const dropout = "99999/99699/85.21/99999"
+const dropout: List<Str> = ["99999", "99699", "85.21", "99999"]
 
 test "a dropout swallows a river, unless water is sent round it" {
   survey = switched_off(gappy(dropout))
@@ -443,41 +442,41 @@ test "a river rises to get round a dropout" {
 }
 
 test "a gap that a side or a corner joins to the border isn't gone round" {
-  survey = gappy(each("99999/99699/85.21/99.99", "99999/99699/85.21/999.9"))
+  survey = gappy(["99999", "99699", "85.21", each("99.99", "999.9")])
   expect_same_bits(drained(survey), drained(switched_off(survey)))
   expect raised_cells(survey) == [] and row_flows(survey, 2) == "→x.→x"
   expect row_counts(survey, 2)[1] == 6 and row_counts(survey, 2)[4] == 10
 }
 
 test "a cell beside both kinds of gap is an edge" {
-  survey = gappy("9999999/9969999/85.2.../9999999")
+  survey = gappy(["9999999", "9969999", "85.2...", "9999999"])
   expect raised_cells(survey) == ["2,1 to 6"]
   expect row_flows(survey, 2) == "→↗.x..." and row_counts(survey, 2)[3] == 16
 }
 
 test "a gap across a valley is a dam, which a culvert or a sink relieves" {
-  dam = gappy(bridge.join("/"))
+  dam = gappy(bridge)
   expect middle_row(dam).starts_with("999.321 ") and row_counts(dam, 1)[6] == 11
   expect middle_row(dam.with_culverts([(9, 11)])) == "965.321 →→c.→→x 1 6 9 0 14 17 20"
   expect middle_row(Survey { ..dam, sinks: [9] }) == "965.321 →→o.→→x 1 6 9 0 5 8 11"
 }
 
 test "a sink or a culvert's end on an inland gap is still refused" {
-  dam = gappy(bridge.join("/"))
+  dam = gappy(bridge)
   expect refusal(Survey { ..dam, sinks: [10] }.terrain(), 21) == :sink_without_data(10)
   expect refusal(dam.with_culverts([each((9, 10), (10, 9))]).terrain(), 21)
     == :culvert_without_data(0)
 }
 
 test "water parts round a building on level ground, which isn't higher ground" {
-  survey = gappy("999999/955559/95.554/955559/999999")
+  survey = gappy(["999999", "955559", "95.554", "955559", "999999"])
   expect raised_cells(survey) == []
   expect [1, 2, 3].map(row => row_flows(survey, row)) == ["→→↘→↘↓", "→↘.→→x", "→→↗→↗↑"]
   expect row_counts(survey, 2)[5] == 29
 }
 
 test "water passes between two missing cells that meet at a corner" {
-  survey = gappy("99999/93.99/9.599/99949")
+  survey = gappy(["99999", "93.99", "9.599", "99949"])
   Grids { flows, counts, .. } = drained(survey)
   expect raised_cells(survey) == ["1,1 to 5"]
   expect [flows[6], flows[12], flows[18]] == [southeast, southeast, off_edge] and counts[18] == 14
@@ -490,7 +489,9 @@ test "a generated terrain keeps every rule when water goes round its gaps" (samp
 
 // Cells 20 and 21 are an island in an inland gap, and cells 23 and 24 are another. On the mainland,
 // cell 37 is a pit beside the gap, and cell 53 is the lowest on the border.
-const lake = "999999999/9.......9/9.53.42.9/9.......9/969999999/999999991"
+const lake: List<Str> = [
+  "999999999", "9.......9", "9.53.42.9", "9.......9", "969999999", "999999991",
+]
 
 fn islands(survey: Survey) -> Text {
   expect_every_rule(survey)
@@ -531,7 +532,10 @@ test "a hollow on the mainland may drain to an island that's cut off" {
 }
 
 test "an island that's cut off drains as it does with the switch off" {
-  survey = gappy("999999999/9.......9/9.77777.9/9.71777.9/9.777.6.9/9.77777.9/9.......9/999999999")
+  survey = gappy([
+    "999999999", "9.......9", "9.77777.9", "9.71777.9", "9.777.6.9", "9.77777.9", "9.......9",
+    "999999999",
+  ])
   expect raised_cells(survey) == ["3,3 to 7"]
   expect [2, 3, 4, 5].all(row => row_flows(survey, row) == row_flows(switched_off(survey), row))
 }
