@@ -1,68 +1,11 @@
 import random
+import ./src/answers {
+  Grids, column_counts, drained, expect_every_rule, expect_same_bits, inner_arrows, middle_row,
+  raised_cells, refusal, row_counts, row_flows,
+}
 import ./src/grid { southeast }
 import ./src/model { Relief, Sample, Survey, arrows, drawn }
-import ./src/rivers { no_outlet }
-import ./src/slopes { into_sink, no_flow, off_edge }
-
-data Grids { filled: List<F32>, flows: List<u8>, counts: List<u32>, outlets: List<u32> }
-
-// The grids start full of junk, as they may in C.
-fn Grids.new(size: Size) -> Grids {
-  Grids {
-    filled: List.filled(size, F32(77)),
-    flows: List.filled(size, u8(77)),
-    counts: List.filled(size, u32(77)),
-    outlets: List.filled(size, u32(77)),
-  }
-}
-
-fn Grids.drain(edit self, terrain: Terrain) {
-  drain(terrain, edit @filled, edit @flows, edit @counts, edit @outlets)
-}
-
-fn drained(survey: Survey) -> Grids {
-  var grids = Grids(survey.elevations.size)
-  grids.drain(survey.terrain())
-  grids
-}
-
-// Lets a drop of rain fall on each valid cell, and follows it to its outlet.
-fn expect_every_rule(survey: Survey) {
-  Grids { filled, flows, counts, outlets } = drained(survey)
-  (valid, exits, spill_levels) = (survey.valid_cells(), survey.exits(), survey.spill_levels())
-
-  var drops = List.filled(flows.size, u32(0))
-  for source in valid {
-    expect filled[source] >= survey.elevations[source] and filled[source] == spill_levels[source]
-    if not survey.sinks.has(u32(source))
-        and survey.way_down(spill_levels, source) is some(direction) {
-      expect flows[source] == direction
-    }
-
-    var cell = source, steps = 0
-    while survey.destination(cell, flows[cell]) is some(next) {
-      expect filled[next] <= filled[cell] and steps < valid.size
-      drops[cell] += 1
-      (cell, steps) = (next, steps + 1)
-    }
-
-    drops[cell] += 1
-    expect exits.has(cell) and outlets[source] == cell
-    expect flows[cell] == if survey.sinks.has(u32(cell)) { into_sink } else { off_edge }
-  }
-
-  for (cell, direction) in survey.crossings(spill_levels) { expect flows[cell] == direction }
-
-  expect counts == drops
-  expect valid.filter(cell => outlets[cell] == cell).sum(cell => Int(counts[cell])) == valid.size
-  expect survey.sinks.all(sink => outlets[sink] == sink)
-
-  for cell, elevation in survey.elevations {
-    if survey.is_valid(cell) { continue }
-    expect filled[cell].bits() == elevation.bits()
-    expect flows[cell] == no_flow and outlets[cell] == no_outlet
-  }
-}
+import ./src/slopes { off_edge }
 
 test "a generated terrain keeps every rule" (sample: Sample) { expect_every_rule(sample.survey()) }
 
@@ -88,16 +31,6 @@ test "a terrain that has been filled drains as it did before" (sample: Sample) {
   again = drained(Survey { ..survey, elevations: grids.filled })
   expect again.filled.map(level => level.bits()) == grids.filled.map(level => level.bits())
   expect again.flows == grids.flows
-}
-
-// Draws the directions of the cells that aren't on the border.
-fn inner_arrows(survey: Survey) -> List<Text> {
-  rows = drained(survey).flows.chunks(survey.width).map(row => arrows(row[1..row.size - 1]))
-  copy rows[1..survey.height - 1]
-}
-
-fn column(survey: Survey, grid: [u32], index: Int) -> List<u32> {
-  grid.chunks(survey.width).map(row => row[index])
 }
 
 test "water takes the steepest drop after filling, and not the one into the deepest pit" {
@@ -155,7 +88,7 @@ const open_valley: List<Str> = ["99999", "95555", "95555", "95555", "99999"]
 test "water leaves a level valley by the outlet in its middle" {
   survey = drawn(open_valley)
   expect inner_arrows(survey) == ["↘↘↘", "→→→", "↗↗↗"]
-  expect column(survey, drained(survey).counts, 4)[1..4] == [2, 21, 2]
+  expect column_counts(survey, 4)[1..4] == [2, 21, 2]
 }
 
 test "a filled hollow drains as a level valley does" {
@@ -167,14 +100,14 @@ test "a filled hollow drains as a level valley does" {
 test "water leaves a terrace by the way down in its middle" {
   survey = drawn(["999999", "955554", "955554", "955554", "999999"])
   expect inner_arrows(survey) == ["↘↘↘→", "→→→→", "↗↗↗→"]
-  expect column(survey, drained(survey).counts, 5)[1..4] == [4, 22, 4]
+  expect column_counts(survey, 5)[1..4] == [4, 22, 4]
 }
 
 test "of two sinks, water takes the one farther from higher ground" {
   basin = drawn(["9999999", "9555559", "9555559", "9555559", "9999999"])
   survey = Survey { ..basin, sinks: [1 * 7 + 3, 2 * 7 + 3] }
   expect inner_arrows(survey)[0] == "↘↘o↙↙"
-  expect column(survey, drained(survey).counts, 3)[1..3] == [2, 33]
+  expect column_counts(survey, 3)[1..3] == [2, 33]
 }
 
 test "the distance from higher ground is measured over outlets too" {
@@ -215,16 +148,6 @@ test "each of the grids has to be the terrain's size" {
   var grids = copy before
   expect grids.drain(drawn(["12"]).terrain()) fails :wrong_grid_size
   expect grids == before
-}
-
-fn refusal(terrain: Terrain, grid_size: Size) -> Problem? {
-  var grids = Grids(grid_size)
-  grids.drain(terrain) catch problem {
-    expect grids == Grids(grid_size)
-    return problem
-  }
-
-  none
 }
 
 test "as a terrain's faults are mended one by one, each refusal names the next" {
@@ -292,16 +215,6 @@ fn valley(row: Str, ends: [(Int, Int)]) -> Survey {
   wall = "9".repeat(row.size)
   drawn([wall, row, wall])
     .with_culverts(ends.map(((inlet, exit)) => (row.size + inlet, row.size + exit)))
-}
-
-// Checks every rule, and returns the middle row's levels, flows and counts.
-fn middle_row(survey: Survey) -> Text {
-  expect_every_rule(survey)
-  Grids { filled, flows, counts, .. } = drained(survey)
-  cells = List.filled_by(survey.width, column => survey.width + column)
-  levels = cells.map(cell => if survey.is_valid(cell) { "{filled[cell]}" } else { "." }).join("")
-  totals = cells.map(cell => "{counts[cell]}").join(" ")
-  "{levels} {survey.draw(flows)[1]} {totals}"
 }
 
 test "a culvert comes before a steeper neighbor" {
@@ -376,11 +289,6 @@ test "every way to join four cells by culverts keeps every rule" {
   expect_every_rule(valley(each("9182837", "5555555", "9383831", "2484849"), ends))
 }
 
-fn expect_same_bits(first: Grids, second: Grids) {
-  expect first.filled.map(level => level.bits()) == second.filled.map(level => level.bits())
-  expect (first.flows, first.counts, first.outlets) == (second.flows, second.counts, second.outlets)
-}
-
 test "neither the order of the culverts nor a repeat changes any bit" (sample: Sample) {
   survey = sample.survey()
   var rng = random.new(sample.seed)
@@ -410,21 +318,6 @@ fn gappy(rows: [Str]) -> Survey {
 }
 
 fn switched_off(survey: Survey) -> Survey { Survey { ..survey, around_gaps: false } }
-
-// Checks every rule, and returns each cell that's raised, as "row,column to level".
-fn raised_cells(survey: Survey) -> List<Text> {
-  expect_every_rule(survey)
-  filled = drained(survey).filled
-  survey.valid_cells()
-    .filter(cell => filled[cell] != survey.elevations[cell])
-    .map(cell => "{cell / survey.width},{cell % survey.width} to {filled[cell]}")
-}
-
-fn row_flows(survey: Survey, row: Size) -> Text { survey.draw(drained(survey).flows)[row] }
-
-fn row_counts(survey: Survey, row: Size) -> List<u32> {
-  copy drained(survey).counts[row * survey.width..][..survey.width]
-}
 
 const dropout: List<Str> = ["99999", "99699", "85.21", "99999"]
 
