@@ -21,8 +21,52 @@ static void *allocate(size_t count, size_t item_size) {
   return items;
 }
 
-// The header's lines that put the grid on the map, which each output repeats.
-typedef struct { double x, y, cell_size; char x_key[16], y_key[16]; } Placement;
+// ---- Reading the terrain ----
+
+// This has room for any double that's printed with %f, as some no-data values are.
+typedef char Word[512];
+
+// A file, and the word in it that's being looked at. That word is empty at the end of the file.
+typedef struct {
+  const char *path;
+  FILE *file;
+  Word word;
+  bool starts_line;  // A line has ended since the word before.
+} Reader;
+
+// Moves on to the next word.
+static void advance(Reader *reader) {
+  FILE *file = reader->file;
+  reader->starts_line = false;
+  int byte = getc(file);
+  for (; isspace(byte); byte = getc(file)) reader->starts_line |= byte == '\n' || byte == '\r';
+
+  size_t size = 0;
+  for (; byte != EOF && !isspace(byte); byte = getc(file)) {
+    if (byte == 0) quit(reader->path, "a zero byte isn't text");
+    reader->word[size++] = (char)byte;
+    if (size == sizeof(Word) - 1) quit(reader->path, "a word is too long");
+  }
+
+  if (ferror(file)) quit(reader->path, strerror(errno));
+  ungetc(byte, file);  // If it ends the line, the next call has to see it.
+  reader->word[size] = 0;
+}
+
+static bool is_at_end(const Reader *reader) { return reader->word[0] == 0; }
+
+// The width and the height, and what the layers repeat: the no-data value and the grid's place on the map.
+typedef struct {
+  int64_t width, height;
+  float no_data;
+  char x_key[16], y_key[16];
+  double x, y, cell_size;
+} Header;
+
+// Every key begins with one of these letters. So does "nan", which is an elevation.
+static bool is_at_key(const Reader *reader) {
+  return !is_at_end(reader) && strchr("ncxyNCXY", reader->word[0]) && strncasecmp(reader->word, "nan", 3) != 0;
+}
 
 static int64_t parse_side(const char *path, double value) {
   if (!(value >= 1 && value <= drainage_max_cells) || value != floor(value)) {
@@ -38,26 +82,43 @@ static float parse_no_data(const char *number) {
   return isinf(value) ? copysignf(FLT_MAX, value) : value;
 }
 
-// This has room for any double that's printed with %f, as some no-data values are.
-typedef char Word[512];
+static void read_header_line(Reader *reader, Header *header) {
+  Word key;
+  strcpy(key, reader->word);
+  advance(reader);
 
-// Returns false at the end of the file. Sets `starts_line` if a line ended since the word before.
-static bool read_word(FILE *file, const char *path, Word word, bool *starts_line) {
-  *starts_line = false;
-  int byte = getc(file);
-  for (; isspace(byte); byte = getc(file)) *starts_line |= byte == '\n' || byte == '\r';
+  char *end;
+  double value = strtod(reader->word, &end);
+  if (is_at_end(reader) || *end) quit(reader->path, "a header line has no number");
 
-  size_t size = 0;
-  for (; byte != EOF && !isspace(byte); byte = getc(file)) {
-    if (byte == 0) quit(path, "a zero byte isn't text");
-    word[size++] = (char)byte;
-    if (size == sizeof(Word) - 1) quit(path, "a word is too long");
+  if (!strcasecmp(key, "ncols")) {
+    header->width = parse_side(reader->path, value);
+  } else if (!strcasecmp(key, "nrows")) {
+    header->height = parse_side(reader->path, value);
+  } else if (!strcasecmp(key, "nodata_value")) {
+    header->no_data = parse_no_data(reader->word);
+  } else if (!strcasecmp(key, "xllcorner") || !strcasecmp(key, "xllcenter")) {
+    strcpy(header->x_key, key);
+    header->x = value;
+  } else if (!strcasecmp(key, "yllcorner") || !strcasecmp(key, "yllcenter")) {
+    strcpy(header->y_key, key);
+    header->y = value;
+  } else if (!strcasecmp(key, "cellsize")) {
+    header->cell_size = value;
+  } else {
+    quit(key, "unknown header line");
   }
+  advance(reader);
+}
 
-  if (ferror(file)) quit(path, strerror(errno));
-  ungetc(byte, file);  // If it ends the line, the next call has to see it.
-  word[size] = 0;
-  return size > 0;
+static Header read_header(Reader *reader) {
+  // -9999 is the format's default, for a header that has no NODATA_value.
+  Header header = {.no_data = -9999, .x_key = "xllcorner", .y_key = "yllcorner", .cell_size = 1};
+  while (is_at_key(reader)) read_header_line(reader, &header);
+
+  if (!header.width || !header.height) quit(reader->path, "the header needs ncols and nrows");
+  if (header.width > drainage_max_cells / header.height) quit(reader->path, "too many cells");
+  return header;
 }
 
 // A huge no-data value is often printed to fewer digits in one place than in another. So it stands for
@@ -67,54 +128,58 @@ static bool are_huge_alike(float a, float b) {
   return (a >= huge && b >= huge) || (a <= -huge && b <= -huge);
 }
 
-static drainage_Terrain read_terrain(const char *path, Placement *place) {
-  FILE *file = fopen(path, "r");
-  if (!file) quit(path, strerror(errno));
-
-  // This is the format's default, for a header that has no NODATA_value.
-  drainage_Terrain terrain = {.no_data = {true, -9999}};
-
-  // Every key begins with one of these letters. So does "nan", which ends the header.
-  Word word, number;
+static float parse_elevation(const char *word, float no_data) {
   char *end;
-  bool has_word, starts_line;
-  while ((has_word = read_word(file, path, word, &starts_line)) && strchr("ncxyNCXY", word[0]) &&
-         strncasecmp(word, "nan", 3) != 0) {
-    if (!read_word(file, path, number, &starts_line)) quit(path, "a header line has no number");
-    double value = strtod(number, &end);
-    if (*end) quit(path, "a header line has no number");
+  float elevation = strtof(word, &end);
+  if (*end) quit(word, "not an elevation");
+  return are_huge_alike(elevation, no_data) ? no_data : elevation;
+}
 
-    if (!strcasecmp(word, "ncols")) terrain.width = parse_side(path, value);
-    else if (!strcasecmp(word, "nrows")) terrain.height = parse_side(path, value);
-    else if (!strcasecmp(word, "cellsize")) place->cell_size = value;
-    else if (!strcasecmp(word, "nodata_value")) terrain.no_data.value = parse_no_data(number);
-    else if (!strcasecmp(word, "xllcorner") || !strcasecmp(word, "xllcenter")) place->x = value, strcpy(place->x_key, word);
-    else if (!strcasecmp(word, "yllcorner") || !strcasecmp(word, "yllcenter")) place->y = value, strcpy(place->y_key, word);
-    else quit(word, "unknown header line");
+// How many lines have elevations, and how many are on the last of them and on the longest.
+typedef struct { int64_t count, last, longest; } Lines;
+
+static void count_elevation(Lines *lines, bool starts_line) {
+  if (starts_line || lines->count == 0) {
+    lines->count++;
+    lines->last = 0;
   }
+  if (++lines->last > lines->longest) lines->longest = lines->last;
+}
 
-  if (!terrain.width || !terrain.height) quit(path, "the header needs ncols and nrows");
-  if (terrain.width > drainage_max_cells / terrain.height) quit(path, "too many cells");
+// Rows may be wrapped in any way but one: as ncols lines, with nrows elevations on each. If that many lines
+// hold the whole grid and none is longer, then none is shorter.
+static bool looks_swapped(const Header *header, Lines lines) {
+  return header->width != header->height && header->width > 1 && header->height > 1 &&
+         lines.count == header->width && lines.longest == header->height;
+}
 
-  // Rows may be wrapped in any way but one: as ncols lines, with nrows elevations on each.
-  bool looks_swapped = terrain.width != terrain.height && terrain.width > 1 && terrain.height > 1;
-
-  size_t size = (size_t)(terrain.width * terrain.height);
+static drainage_F32Slice read_elevations(Reader *reader, const Header *header) {
+  size_t size = (size_t)(header->width * header->height);
   float *elevations = allocate(size, sizeof *elevations);
+  Lines lines = {0};
   for (size_t cell = 0; cell < size; cell++) {
-    if (!has_word) quit(path, "too few elevations");
-    elevations[cell] = strtof(word, &end);
-    if (*end) quit(word, "not an elevation");
-    if (are_huge_alike(elevations[cell], terrain.no_data.value)) elevations[cell] = terrain.no_data.value;
-    if (looks_swapped && cell > 0) looks_swapped = starts_line == (cell % (size_t)terrain.height == 0);
-    has_word = read_word(file, path, word, &starts_line);
+    if (is_at_end(reader)) quit(reader->path, "too few elevations");
+    elevations[cell] = parse_elevation(reader->word, header->no_data);
+    count_elevation(&lines, reader->starts_line);
+    advance(reader);
   }
 
-  if (has_word) quit(path, "too many elevations");
-  if (looks_swapped) quit(path, "ncols and nrows look swapped");
-  fclose(file);
-  terrain.elevations = (drainage_F32Slice){elevations, size};
-  return terrain;
+  if (!is_at_end(reader)) quit(reader->path, "too many elevations");
+  if (looks_swapped(header, lines)) quit(reader->path, "ncols and nrows look swapped");
+  return (drainage_F32Slice){elevations, size};
+}
+
+// Returns a terrain with no sinks or culverts, and sets `header` to the file's.
+static drainage_Terrain read_terrain(const char *path, Header *header) {
+  Reader reader = {.path = path, .file = fopen(path, "r")};
+  if (!reader.file) quit(path, strerror(errno));
+  advance(&reader);
+
+  *header = read_header(&reader);
+  drainage_F32Slice elevations = read_elevations(&reader, header);
+  fclose(reader.file);
+  return (drainage_Terrain){
+      .width = header->width, .height = header->height, .elevations = elevations, .no_data = {true, header->no_data}};
 }
 
 // No grid has a cell with this number.
@@ -176,7 +241,7 @@ typedef struct { float *filled; uint8_t *flows; uint32_t *counts, *outlets; } Gr
 typedef enum { filled_layer, flows_layer, counts_layer, outlets_layer, layer_count } Layer;
 
 static void write_layer(const char *prefix, Layer layer, const drainage_Terrain *terrain,
-                        const Placement *place, const Grids *grids) {
+                        const Header *header, const Grids *grids) {
   static const char *const names[] = {"filled", "flows", "counts", "outlets"};
   char *path = allocate(strlen(prefix) + sizeof "_outlets.asc", 1);
   sprintf(path, "%s_%s.asc", prefix, names[layer]);
@@ -185,8 +250,8 @@ static void write_layer(const char *prefix, Layer layer, const drainage_Terrain 
 
   float no_data = layer == filled_layer ? terrain->no_data.value : -1;
   fprintf(file, "ncols %" PRId64 "\nnrows %" PRId64 "\n", terrain->width, terrain->height);
-  fprintf(file, "%s %.17g\n%s %.17g\n", place->x_key, place->x, place->y_key, place->y);
-  fprintf(file, "cellsize %.17g\nNODATA_value %.9g\n", place->cell_size, no_data);
+  fprintf(file, "%s %.17g\n%s %.17g\n", header->x_key, header->x, header->y_key, header->y);
+  fprintf(file, "cellsize %.17g\nNODATA_value %.9g\n", header->cell_size, no_data);
 
   for (size_t cell = 0; cell < terrain->elevations.size; cell++) {
     uint8_t flow = grids->flows[cell];
@@ -211,8 +276,8 @@ int main(int argc, char **argv) {
     return 2;
   }
 
-  Placement place = {.cell_size = 1, .x_key = "xllcorner", .y_key = "yllcorner"};
-  drainage_Terrain terrain = read_terrain(argv[1], &place);
+  Header header;
+  drainage_Terrain terrain = read_terrain(argv[1], &header);
 
   size_t size = terrain.elevations.size, sink_count = 0, culvert_count = 0;
   uint32_t *sinks = allocate((size_t)argc, sizeof *sinks);
@@ -244,7 +309,7 @@ int main(int argc, char **argv) {
     return 1;
   }
 
-  for (Layer layer = 0; layer < layer_count; layer++) write_layer(argv[2], layer, &terrain, &place, &grids);
+  for (Layer layer = 0; layer < layer_count; layer++) write_layer(argv[2], layer, &terrain, &header, &grids);
 
   size_t raised = 0, outlets = 0, drained = 0;
   for (size_t cell = 0; cell < size; cell++) {
