@@ -182,48 +182,92 @@ static drainage_Terrain read_terrain(const char *path, Header *header) {
       .width = header->width, .height = header->height, .elevations = elevations, .no_data = {true, header->no_data}};
 }
 
+// ---- Reading the arguments ----
+
+// A row and a column as they were written, which may be outside the grid.
+typedef struct { long long row, column; } Position;
+
+// Reads ROW,COLUMN and then the character `ending`. Returns false if the text doesn't begin that way.
+static bool parse_position(const char *text, char ending, Position *position) {
+  char *comma, *end;
+  position->row = strtoll(text, &comma, 10);
+  if (comma == text || *comma != ',') return false;
+  position->column = strtoll(comma + 1, &end, 10);
+  return end != comma + 1 && *end == ending;
+}
+
+typedef struct {
+  enum { switch_form, sink_form, culvert_form, no_form } form;
+  Position sink, inlet, exit;
+} Argument;
+
+static Argument parse_argument(const char *text) {
+  if (!strcmp(text, "--around-gaps")) return (Argument){.form = switch_form};
+
+  Position first, second;
+  if (parse_position(text, 0, &first)) return (Argument){.form = sink_form, .sink = first};
+  if (parse_position(text, ':', &first) && parse_position(strchr(text, ':') + 1, 0, &second)) {
+    return (Argument){.form = culvert_form, .inlet = first, .exit = second};
+  }
+  return (Argument){.form = no_form};
+}
+
 // No grid has a cell with this number.
 static const uint32_t outside_grid = UINT32_MAX;
 
-// Reads ROW,COLUMN and then the character `ending`. Returns false if the text doesn't begin that way.
-static bool parse_cell(const char *text, char ending, const drainage_Terrain *terrain, uint32_t *cell) {
-  char *comma, *end;
-  long long row = strtoll(text, &comma, 10);
-  if (comma == text || *comma != ',') return false;
-  long long column = strtoll(comma + 1, &end, 10);
-  if (end == comma + 1 || *end != ending) return false;
-  bool is_inside = row >= 0 && row < terrain->height && column >= 0 && column < terrain->width;
-  *cell = is_inside ? (uint32_t)(row * terrain->width + column) : outside_grid;
-  return true;
+static uint32_t cell_at(const drainage_Terrain *terrain, Position at) {
+  bool is_inside = at.row >= 0 && at.row < terrain->height && at.column >= 0 && at.column < terrain->width;
+  return is_inside ? (uint32_t)(at.row * terrain->width + at.column) : outside_grid;
 }
 
-static uint32_t parse_sink(const char *text, const drainage_Terrain *terrain) {
-  uint32_t sink;
-  if (!parse_cell(text, 0, terrain, &sink)) quit(text, "a sink is written as ROW,COLUMN");
-  if (sink == outside_grid) quit(text, "that sink is outside the grid");
-  return sink;
+// Gives the terrain its sinks, its culverts and the switch. Returns the text of each culvert.
+static const char **apply_arguments(drainage_Terrain *terrain, char **texts, size_t count) {
+  uint32_t *sinks = allocate(count, sizeof *sinks);
+  drainage_Culvert *culverts = allocate(count, sizeof *culverts);
+  const char **culvert_texts = allocate(count, sizeof *culvert_texts);
+  size_t sink_count = 0, culvert_count = 0;
+
+  for (size_t i = 0; i < count; i++) {
+    Argument argument = parse_argument(texts[i]);
+    switch (argument.form) {
+      case switch_form:
+        terrain->around_gaps = true;
+        break;
+      case sink_form:
+        sinks[sink_count] = cell_at(terrain, argument.sink);
+        if (sinks[sink_count] == outside_grid) quit(texts[i], "that sink is outside the grid");
+        sink_count++;
+        break;
+      case culvert_form:
+        // An end that's outside the grid is left for the library to refuse, so that it names the first bad culvert.
+        culverts[culvert_count] = (drainage_Culvert){cell_at(terrain, argument.inlet), cell_at(terrain, argument.exit)};
+        culvert_texts[culvert_count++] = texts[i];
+        break;
+      case no_form:
+        quit(texts[i], strchr(texts[i], ':') ? "a culvert is written as ROW,COLUMN:ROW,COLUMN"
+                                             : "a sink is written as ROW,COLUMN");
+    }
+  }
+
+  terrain->sinks = (drainage_U32Slice){sinks, sink_count};
+  terrain->culverts = (drainage_CulvertSlice){culverts, culvert_count};
+  return culvert_texts;
 }
 
-// Reads ROW,COLUMN:ROW,COLUMN. Returns false if the text is anything else.
-static bool parse_ends(const char *text, const drainage_Terrain *terrain, drainage_Culvert *culvert) {
-  return parse_cell(text, ':', terrain, &culvert->inlet) && parse_cell(strchr(text, ':') + 1, 0, terrain, &culvert->exit);
+// ---- Calling the library ----
+
+typedef struct { size_t size; float *filled; uint8_t *flows; uint32_t *counts, *outlets; } Grids;
+
+static Grids allocate_grids(size_t size) {
+  return (Grids){size, allocate(size, sizeof(float)), allocate(size, sizeof(uint8_t)),
+                 allocate(size, sizeof(uint32_t)), allocate(size, sizeof(uint32_t))};
 }
 
-// An end that's outside the grid is left for the library to refuse, so that it names the first bad culvert.
-static drainage_Culvert parse_culvert(const char *text, const drainage_Terrain *terrain) {
-  drainage_Culvert culvert;
-  if (!parse_ends(text, terrain, &culvert)) quit(text, "a culvert is written as ROW,COLUMN:ROW,COLUMN");
-  return culvert;
-}
-
-static bool is_switch(const char *text) { return !strcmp(text, "--around-gaps"); }
-
-// Says whether the text is the switch, or has the form of a sink or a culvert, whatever the grid.
-static bool belongs_after_prefix(const char *text) {
-  const drainage_Terrain no_grid = {0};
-  uint32_t sink;
-  drainage_Culvert culvert;
-  return is_switch(text) || parse_cell(text, 0, &no_grid, &sink) || parse_ends(text, &no_grid, &culvert);
+static drainage_NothingOrProblem drain(const drainage_Terrain *terrain, const Grids *grids) {
+  size_t size = grids->size;
+  return drainage_drain(
+      terrain, (drainage_MutableF32Slice){grids->filled, size}, (drainage_MutableBytes){grids->flows, size},
+      (drainage_MutableU32Slice){grids->counts, size}, (drainage_MutableU32Slice){grids->outlets, size});
 }
 
 // Returns the argument that a refusal is about.
@@ -237,23 +281,30 @@ static const char *blamed(const drainage_Problem *problem, const char *path, con
   }
 }
 
-typedef struct { float *filled; uint8_t *flows; uint32_t *counts, *outlets; } Grids;
+static _Noreturn void quit_refused(const drainage_Problem *problem, const char *path, const char **culvert_texts) {
+  // The message has no zero byte at its end, so it's printed by its size.
+  drainage_Str message = drainage_Problem_message(problem);
+  fprintf(stderr, "drain_asc: %s: %.*s\n", blamed(problem, path, culvert_texts), (int)message.size, message.data);
+  exit(1);
+}
+
+// ---- Writing the answers ----
+
 typedef enum { filled_layer, flows_layer, counts_layer, outlets_layer, layer_count } Layer;
 
-static void write_layer(const char *prefix, Layer layer, const drainage_Terrain *terrain,
-                        const Header *header, const Grids *grids) {
+static void write_layer(const char *prefix, Layer layer, const Header *header, const Grids *grids) {
   static const char *const names[] = {"filled", "flows", "counts", "outlets"};
   char *path = allocate(strlen(prefix) + sizeof "_outlets.asc", 1);
   sprintf(path, "%s_%s.asc", prefix, names[layer]);
   FILE *file = fopen(path, "w");
   if (!file) quit(path, strerror(errno));
 
-  float no_data = layer == filled_layer ? terrain->no_data.value : -1;
-  fprintf(file, "ncols %" PRId64 "\nnrows %" PRId64 "\n", terrain->width, terrain->height);
+  float no_data = layer == filled_layer ? header->no_data : -1;
+  fprintf(file, "ncols %" PRId64 "\nnrows %" PRId64 "\n", header->width, header->height);
   fprintf(file, "%s %.17g\n%s %.17g\n", header->x_key, header->x, header->y_key, header->y);
   fprintf(file, "cellsize %.17g\nNODATA_value %.9g\n", header->cell_size, no_data);
 
-  for (size_t cell = 0; cell < terrain->elevations.size; cell++) {
+  for (size_t cell = 0; cell < grids->size; cell++) {
     uint8_t flow = grids->flows[cell];
     if (flow == drainage_no_flow) fprintf(file, "%.9g", no_data);
     else if (layer == filled_layer) fprintf(file, "%.9g", grids->filled[cell]);
@@ -261,72 +312,57 @@ static void write_layer(const char *prefix, Layer layer, const drainage_Terrain 
     else if (layer == flows_layer && flow == drainage_into_culvert) fputs("256", file);
     else if (layer == flows_layer) fprintf(file, "%d", flow <= drainage_northeast ? 1 << flow : 0);
     else fprintf(file, "%" PRIu32, layer == counts_layer ? grids->counts[cell] : grids->outlets[cell]);
-    fputc((cell + 1) % (size_t)terrain->width ? ' ' : '\n', file);
+    fputc((cell + 1) % (size_t)header->width ? ' ' : '\n', file);
   }
 
   if (ferror(file) || fclose(file)) quit(path, strerror(errno));
   free(path);
 }
 
+static void print_totals(const drainage_Terrain *terrain, const Grids *grids) {
+  size_t raised = 0, outlets = 0, drained = 0;
+  for (size_t cell = 0; cell < grids->size; cell++) {
+    raised += grids->filled[cell] > terrain->elevations.data[cell];
+    if (grids->outlets[cell] == cell) outlets++, drained += grids->counts[cell];
+  }
+
+  printf("cells raised: %zu, outlets: %zu, cells drained: %zu\n", raised, outlets, drained);
+}
+
+static void print_culverts(const drainage_Terrain *terrain, const char **culvert_texts, const Grids *grids) {
+  for (size_t i = 0; i < terrain->culverts.size; i++) {
+    uint32_t inlet = terrain->culverts.data[i].inlet;
+    bool is_taken = grids->flows[inlet] == drainage_into_culvert;
+    printf("culvert %s drains %" PRIu32, culvert_texts[i], is_taken ? grids->counts[inlet] : 0);
+    float ground = terrain->elevations.data[inlet], filled = grids->filled[inlet];
+    if (filled > ground) printf(", inlet raised from %.9g to %.9g", ground, filled);
+    putchar('\n');
+  }
+}
+
+// ---- The job ----
+
 int main(int argc, char **argv) {
-  if (argc < 3 || belongs_after_prefix(argv[2])) {
+  // A sink, a culvert or the switch in the prefix's place means that the prefix was forgotten.
+  if (argc < 3 || parse_argument(argv[2]).form != no_form) {
     fputs("usage: drain_asc TERRAIN.asc OUTPUT_PREFIX [SINK | CULVERT | --around-gaps ...]\n"
           "A sink is ROW,COLUMN. A culvert is ROW,COLUMN:ROW,COLUMN, with its inlet first.\n"
           "--around-gaps sends water round the gaps that don't reach the border.\n", stderr);
     return 2;
   }
 
+  const char *path = argv[1], *prefix = argv[2];
   Header header;
-  drainage_Terrain terrain = read_terrain(argv[1], &header);
+  drainage_Terrain terrain = read_terrain(path, &header);
+  const char **culvert_texts = apply_arguments(&terrain, argv + 3, (size_t)argc - 3);
 
-  size_t size = terrain.elevations.size, sink_count = 0, culvert_count = 0;
-  uint32_t *sinks = allocate((size_t)argc, sizeof *sinks);
-  drainage_Culvert *culverts = allocate((size_t)argc, sizeof *culverts);
-  const char **culvert_texts = allocate((size_t)argc, sizeof *culvert_texts);
-  for (int i = 3; i < argc; i++) {
-    if (is_switch(argv[i])) {
-      terrain.around_gaps = true;
-    } else if (strchr(argv[i], ':')) {
-      culvert_texts[culvert_count] = argv[i];
-      culverts[culvert_count++] = parse_culvert(argv[i], &terrain);
-    } else {
-      sinks[sink_count++] = parse_sink(argv[i], &terrain);
-    }
-  }
+  Grids grids = allocate_grids(terrain.elevations.size);
+  drainage_NothingOrProblem result = drain(&terrain, &grids);
+  if (result.kind == drainage_NothingOrProblem_failed) quit_refused(&result.failed, path, culvert_texts);
 
-  terrain.sinks = (drainage_U32Slice){sinks, sink_count};
-  terrain.culverts = (drainage_CulvertSlice){culverts, culvert_count};
-
-  Grids grids = {allocate(size, sizeof(float)), allocate(size, sizeof(uint8_t)),
-                 allocate(size, sizeof(uint32_t)), allocate(size, sizeof(uint32_t))};
-  drainage_NothingOrProblem result = drainage_drain(
-      &terrain, (drainage_MutableF32Slice){grids.filled, size}, (drainage_MutableBytes){grids.flows, size},
-      (drainage_MutableU32Slice){grids.counts, size}, (drainage_MutableU32Slice){grids.outlets, size});
-  if (result.kind == drainage_NothingOrProblem_failed) {
-    drainage_Str message = drainage_Problem_message(&result.failed);
-    const char *subject = blamed(&result.failed, argv[1], culvert_texts);
-    fprintf(stderr, "drain_asc: %s: %.*s\n", subject, (int)message.size, message.data);
-    return 1;
-  }
-
-  for (Layer layer = 0; layer < layer_count; layer++) write_layer(argv[2], layer, &terrain, &header, &grids);
-
-  size_t raised = 0, outlets = 0, drained = 0;
-  for (size_t cell = 0; cell < size; cell++) {
-    raised += grids.filled[cell] > terrain.elevations.data[cell];
-    if (grids.outlets[cell] == cell) outlets++, drained += grids.counts[cell];
-  }
-
-  printf("cells raised: %zu, outlets: %zu, cells drained: %zu\n", raised, outlets, drained);
-  for (size_t i = 0; i < culvert_count; i++) {
-    uint32_t inlet = culverts[i].inlet;
-    bool is_taken = grids.flows[inlet] == drainage_into_culvert;
-    printf("culvert %s drains %" PRIu32, culvert_texts[i], is_taken ? grids.counts[inlet] : 0);
-    float ground = terrain.elevations.data[inlet], filled = grids.filled[inlet];
-    if (filled > ground) printf(", inlet raised from %.9g to %.9g", ground, filled);
-    putchar('\n');
-  }
-
+  for (Layer layer = 0; layer < layer_count; layer++) write_layer(prefix, layer, &header, &grids);
+  print_totals(&terrain, &grids);
+  print_culverts(&terrain, culvert_texts, &grids);
   if (ferror(stdout) || fclose(stdout)) quit("standard output", strerror(errno));
   return 0;
 }
