@@ -43,7 +43,8 @@ pub fn refusal(terrain: Terrain, grid_size: Size) -> Problem? {
 // Lets a drop of rain fall on each valid cell, and follows it to its outlet.
 pub fn expect_every_rule(survey: Survey) {
   Grids { filled, flows, counts, outlets } = drained(survey)
-  (valid, exits, spill_levels) = (survey.valid_cells(), survey.exits(), survey.spill_levels())
+  (valid, spill_levels) = (survey.valid_cells(), survey.spill_levels())
+  sinks_and_edges = survey.sinks_and_edges()
 
   var drops = List.filled(flows.size, u32(0))
   for source in valid {
@@ -61,7 +62,7 @@ pub fn expect_every_rule(survey: Survey) {
     }
 
     drops[cell] += 1
-    expect exits.has(cell) and outlets[source] == cell
+    expect sinks_and_edges.has(cell) and outlets[source] == cell
     expect flows[cell] == if survey.sinks.has(u32(cell)) { into_sink } else { off_edge }
   }
 

@@ -223,12 +223,12 @@ pub fn Survey.land_with_way_out(self) -> Set<Int> {
 
 // Returns the sinks and the edges. An inland gap that water goes round makes no edge, except on
 // land that has no way out.
-pub fn Survey.exits(self) -> Set<Int> {
-  exits = @valid_cells().filter(cell => @sinks.has(u32(cell)) or @neighbors(cell).size < 8)
-  if not @around_gaps { return Set.of(exits) }
+pub fn Survey.sinks_and_edges(self) -> Set<Int> {
+  without_switch = @valid_cells().filter(cell => @sinks.has(u32(cell)) or @neighbors(cell).size < 8)
+  if not @around_gaps { return Set.of(without_switch) }
 
   (outer_gaps, drained) = (@outer_gaps(), @land_with_way_out())
-  Set.of(exits.filter(cell => {
+  Set.of(without_switch.filter(cell => {
     @sinks.has(u32(cell)) or @is_on_border_or_beside(cell, outer_gaps) or not drained.has(cell)
   }))
 }
@@ -236,8 +236,8 @@ pub fn Survey.exits(self) -> Set<Int> {
 // Drowns all of the land, and then lets the water run off until no more will.
 pub fn Survey.spill_levels(self) -> List<F32> {
   var levels = copy @elevations, is_draining = true
-  exits = @exits()
-  inland = @valid_cells().filter(cell => not exits.has(cell))
+  sinks_and_edges = @sinks_and_edges()
+  inland = @valid_cells().filter(cell => not sinks_and_edges.has(cell))
   for cell in inland { levels[cell] = F32.infinity() }
 
   while is_draining {
@@ -310,8 +310,10 @@ pub fn Survey.steps_to(self, levels: [F32], is_goal: fn(Int) -> Bool) -> List<In
 
 // Returns each cell that's on a flat, with the way that the rule for flats names.
 pub fn Survey.crossings(self, levels: [F32]) -> List<(Int, Int)> {
-  exits = @exits()
-  to_outfall = @steps_to(levels, cell => { exits.has(cell) or @way_down(levels, cell) is not none })
+  sinks_and_edges = @sinks_and_edges()
+  to_outfall = @steps_to(levels, cell => {
+    sinks_and_edges.has(cell) or @way_down(levels, cell) is not none
+  })
 
   to_bank = @with_culverts([]).steps_to(levels, cell => {
     @neighbors(cell).any(neighbor => levels[neighbor] > levels[cell])

@@ -28,7 +28,7 @@ test "a sink keeps its water, even above lower ground" {
 
 test "no neighbor is steeper than the one that's taken" (sample: Sample) {
   survey = sample.survey()
-  exits = survey.exits()
+  sinks_and_edges = survey.sinks_and_edges()
   for cell, flow in flows_of(survey) {
     if not survey.is_valid(cell) {
       expect flow == no_flow
@@ -39,7 +39,7 @@ test "no neighbor is steeper than the one that's taken" (sample: Sample) {
       into_sink
     } else if survey.way_down(survey.elevations, cell) is some(direction) {
       u8(direction)
-    } else if exits.has(cell) {
+    } else if sinks_and_edges.has(cell) {
       off_edge
     } else {
       on_flat

@@ -20,7 +20,7 @@ pub data Terrain {
   sinks: [u32] = [],
   // The pipes that carry water under the ground, in any order. An inlet may have only one exit.
   culverts: [Culvert] = [],
-  // Sends water round the gaps that don't reach the border, so that their rims aren't edges. An
+  // Sends water round the gaps that don't reach the border, so that they make no edges. An
   // island in such a gap keeps its edges if no ground, culvert or sink can take its water.
   around_gaps: Bool = false,
 }
@@ -162,7 +162,7 @@ pub fn Land.new(terrain: Terrain) -> Land fails Problem {
   var kinds = List.filled(grid.size, Kind.inland)
   mark_border(grid, edit kinds)
   for cell, elevation in terrain.elevations {
-    // Each gap marks its own rim, so the edges are right for the gaps that have been seen.
+    // Each gap marks the edges beside it, so they're right for the gaps that have been seen.
     invariant kinds.size == grid.size and has_true_edges(grid, kinds)
     invariant every other, kind in kinds {
       (kind is :missing) == (other < cell and not rules.is_valid(terrain, other))

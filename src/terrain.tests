@@ -5,7 +5,7 @@ fn kinds_of(terrain: Terrain) -> List<Text> {
 
 fn level(size: Size) -> List<F32> { List.filled(size, F32(1)) }
 
-test "the border and the rim of a gap are edges" {
+test "the border and the cells beside a gap are edges" {
   var elevations = level(24)
   elevations[7] = each(F32.nan(), F32(-9999))
   expect kinds_of(Terrain { width: 6, height: 4, elevations, no_data: -9999.0 })

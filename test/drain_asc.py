@@ -26,7 +26,7 @@ def between_walls(row):
     return drawn(wall, row, wall)
 
 
-def around(middle, no_data):
+def basin_with(middle, no_data):
     """Returns 999/9X9/995, where X is the given word."""
     return f"ncols 3\nnrows 3\nNODATA_value {no_data}\n9 9 9\n9 {middle} 9\n9 9 5\n"
 
@@ -340,7 +340,7 @@ class DrainAsc(unittest.TestCase):
         for middle in ["-3.402823e+38", "-3.403e+38", "-1e30", "-inf"]:
             with self.subTest(middle):
                 self.assertEqual(
-                    self.drain(around(middle, LOWEST_FLOAT)),
+                    self.drain(basin_with(middle, LOWEST_FLOAT)),
                     (0, "cells raised: 0, outlets: 6, cells drained: 8\n"),
                 )
                 self.assertEqual(self.lines("filled")[7], "9 -3.40282347e+38 9")
@@ -348,7 +348,7 @@ class DrainAsc(unittest.TestCase):
                     self.assertEqual(self.lines(layer)[7].split()[1], "-1")
 
         self.assertEqual(
-            self.drain(around(LOWEST_FLOAT, "-3.402823e+38")),
+            self.drain(basin_with(LOWEST_FLOAT, "-3.402823e+38")),
             (0, "cells raised: 0, outlets: 6, cells drained: 8\n"),
         )
 
@@ -356,16 +356,16 @@ class DrainAsc(unittest.TestCase):
         for middle, no_data in [("-9e29", LOWEST_FLOAT), ("-3.402823e+38", "-9999")]:
             with self.subTest(middle):
                 self.assertEqual(
-                    self.drain(around(middle, no_data)), (0, "cells raised: 1, outlets: 1, cells drained: 9\n")
+                    self.drain(basin_with(middle, no_data)), (0, "cells raised: 1, outlets: 1, cells drained: 9\n")
                 )
                 self.assertEqual(self.lines("filled")[7], "9 5 9")
 
         self.assertEqual(
-            self.drain(around("3.402823e+38", LOWEST_FLOAT)),
+            self.drain(basin_with("3.402823e+38", LOWEST_FLOAT)),
             (0, "cells raised: 0, outlets: 6, cells drained: 9\n"),
         )
         self.assertEqual(
-            self.drain(around("-inf", "-9999")), (1, "drain_asc: in.asc: an elevation is infinite\n")
+            self.drain(basin_with("-inf", "-9999")), (1, "drain_asc: in.asc: an elevation is infinite\n")
         )
 
     def test_a_no_data_value_beyond_a_float_is_written_as_the_largest(self):
@@ -377,7 +377,7 @@ class DrainAsc(unittest.TestCase):
             ("nan", "nan"),
         ]:
             with self.subTest(no_data):
-                self.assertEqual(self.drain(around(no_data, no_data)), summary)
+                self.assertEqual(self.drain(basin_with(no_data, no_data)), summary)
                 self.assertEqual(self.lines("filled")[5:8], [f"NODATA_value {written}", "9 9 9", f"9 {written} 9"])
                 self.assertEqual(self.run_with("out_filled.asc", "again"), summary)
 

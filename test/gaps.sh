@@ -8,6 +8,6 @@ trap 'rm -rf "$work"' EXIT
 
 stet build --lib c drainage.stet -o "$work"
 cc -O2 -Wall -Wextra -Werror -iquote "$work" test/large_test.c "$work/libdrainage.a" -lm -o "$work/large_test"
-for survey in dropouts lakes sieve rings; do
+for survey in dropouts lakes sieve moats; do
   "$work/large_test" "${SIDE:-2000}" "$survey"
 done

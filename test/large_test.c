@@ -50,7 +50,7 @@ static float maze(int64_t x, int64_t y) {
 }
 
 // Square moats lie one inside another, so the land between two has no way out but by culverts.
-static float rings(int64_t x, int64_t y) {
+static float moats(int64_t x, int64_t y) {
   int64_t to_border = fmin(fmin(x, width - 1 - x), fmin(y, height - 1 - y));
   return to_border % 8 == 7 ? NAN : rubble(x, y);
 }
@@ -90,7 +90,7 @@ static const Survey surveys[] = {
   // These gaps are just too few to join up across the grid, and they enclose many small islands.
   {.name = "sieve", .shape = rubble, .sink_share = 0.01, .gap_share = 0.4, .no_data = 2.5,
    .inlet_share = 0.2, .layout = nearby, .around_gaps = true},
-  {.name = "rings", .shape = rings, .inlet_share = 0.0002, .layout = nearby, .around_gaps = true},
+  {.name = "moats", .shape = moats, .inlet_share = 0.0002, .layout = nearby, .around_gaps = true},
 };
 
 static drainage_Terrain terrain;
