@@ -160,11 +160,11 @@ export fn drain(
     fail :wrong_grid_size
   }
 
-  depths = fill_hollows(land, edit filled)
+  order = fill_hollows(land, edit filled)
   follow_slopes(land, filled, edit flows)
   spec sloped = flows
   ranks =
-    cross_flats(land, filled, depths, edit flows, to_outfall: edit counts, to_bank: edit outlets)
+    cross_flats(land, filled, order, edit flows, to_outfall: edit counts, to_bank: edit outlets)
   proof flats_are_crossed_by_the_rule(terrain, land, filled, sloped, flows, counts, outlets)
   count_upstream(land.grid, land.culverts, flows, ranks, edit counts, awaited: edit outlets)
   find_outlets(land.grid, land.culverts, flows, ranks, edit outlets)

@@ -10,7 +10,7 @@
 
 part proofs/fill
 
-import ./grid { Cell, directions, opposite }
+import ./grid { Cell, VisitOrder, directions, opposite }
 import ./terrain { Land, has_ways_out }
 
 // A settled cell that holds the water back from lower ground until it has risen to the cell's
@@ -26,37 +26,33 @@ type Flood {
   // reached from below, so they only become dams if it's still unsettled when the front is empty.
   ridges: List<u32> = [],
   dams: Heap<Dam> = Heap(),
-  depths: ProofOnly<Depths>,
+  order: ProofOnly<VisitOrder>,
 }
-
-// A number for each cell, which grows at each step of a flood or a search.
-pub spec data Depths { of: List<Int> }
 
 // Says that each inland cell or rim has a valid neighbor or an exit that's no higher, and that the
 // flood got to first.
-pub spec fn has_no_hollows(land: Land, filled: [F32], depths: Depths) -> Bool {
+pub spec fn has_no_hollows(land: Land, filled: [F32], order: VisitOrder) -> Bool {
   filled.size == land.grid.size
-    and depths.of.size == land.grid.size
+    and order.of.size == land.grid.size
     and every cell, kind in land.kinds {
-      depths.of[cell] >= 0
-        and if kind is :inland | :rim { has_way_down(land, filled, depths, cell) }
+      order.of[cell] >= 0 and if kind is :inland | :rim { has_way_down(land, filled, order, cell) }
     }
 }
 
-pub spec fn has_way_down(land: Land, filled: [F32], depths: Depths, cell: Cell) -> Bool {
-  (land.culverts.exit_of(cell) is some(exit) and is_way_down(filled, depths, cell, exit))
+pub spec fn has_way_down(land: Land, filled: [F32], order: VisitOrder, cell: Cell) -> Bool {
+  (land.culverts.exit_of(cell) is some(exit) and is_way_down(filled, order, cell, exit))
     or any direction in 0..8 {
       next = cell + land.grid.offset(direction)
-      is_way_down(filled, depths, cell, next) and land.kinds[next] is not :missing
+      is_way_down(filled, order, cell, next) and land.kinds[next] is not :missing
     }
 }
 
-pub spec fn is_way_down(filled: [F32], depths: Depths, cell: Int, next: Int) -> Bool {
+pub spec fn is_way_down(filled: [F32], order: VisitOrder, cell: Int, next: Int) -> Bool {
   0 <= cell < filled.size
     and 0 <= next < filled.size
-    and depths.of.size == filled.size
+    and order.of.size == filled.size
     and filled[next] <= filled[cell]
-    and depths.of[next] < depths.of[cell]
+    and order.of[next] < order.of[cell]
 }
 
 // Says that only inland cells and rims are raised, and none above a valid neighbor or its exit.
@@ -76,9 +72,9 @@ pub spec fn is_least_raised(land: Land, filled: [F32]) -> Bool {
 
 // Writes each cell's spill level to `filled`. The result is for proofs, and shows that it all
 // drains.
-pub fn fill_hollows(land: Land, edit filled: [F32]) -> ignorable ProofOnly<Depths> {
+pub fn fill_hollows(land: Land, edit filled: [F32]) -> ignorable ProofOnly<VisitOrder> {
   require filled.size == land.grid.size
-  proved require has_ways_out(land.grid, land.culverts, land.kinds, land.depths)
+  proved require has_ways_out(land.grid, land.culverts, land.kinds, land.order)
 
   claim is_least_raised(land, filled) and has_no_hollows(land, filled, result)
 
@@ -100,7 +96,7 @@ pub fn fill_hollows(land: Land, edit filled: [F32]) -> ignorable ProofOnly<Depth
     nothing_is_left(flood, land, filled, cell)
   }
 
-  flood.depths
+  flood.order
 }
 
 fn Flood.new(land: Land) -> Flood {
@@ -122,7 +118,7 @@ fn Flood.new(land: Land) -> Flood {
   Flood {
     is_settled: land.kinds.map(kind => kind is not :inland | :rim),
     front,
-    depths: proof_only(Depths { of: land.kinds.map(_ => 0) }),
+    order: proof_only(VisitOrder { of: land.kinds.map(_ => 0) }),
   }
 }
 
@@ -219,7 +215,7 @@ inline fn Flood.settle(edit self, land: Land, cell: Cell, shore: Cell, edit fill
   if filled[cell] < filled[shore] { filled[cell] = filled[shore] }
   @is_settled[cell] = true
   @front.push_back(u32(cell))
-  @depths = proof_only(Depths { of: @depths.of.with_item_at(cell, @depths.of[shore] + 1) })
+  @order = proof_only(VisitOrder { of: @order.of.with_item_at(cell, @order.of[shore] + 1) })
 }
 
 fn Flood.build_dams(edit self, land: Land, filled: [F32]) {

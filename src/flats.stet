@@ -6,8 +6,8 @@
 
 part proofs/flats
 
-import ./fill { Depths, has_no_hollows, is_least_raised }
-import ./grid { Cell, Direction, Grid, directions, max_cells, opposite }
+import ./fill { has_no_hollows, is_least_raised }
+import ./grid { Cell, Direction, Grid, VisitOrder, directions, max_cells, opposite }
 import ./slopes { Ranks, downstream, into_culvert, is_loop_free, is_sloped, on_flat }
 import ./terrain { Land }
 
@@ -82,14 +82,14 @@ pub spec fn is_level_flow(land: Land, filled: [F32], cell: Cell, flow: u8) -> Bo
 pub fn cross_flats(
   land: Land,
   filled: [F32],
-  depths: ProofOnly<Depths>,
+  order: ProofOnly<VisitOrder>,
   edit flows: [u8],
   edit to_outfall: [u32],
   edit to_bank: [u32],
 ) -> ignorable ProofOnly<Ranks> {
   require filled.size == land.grid.size, flows.size == land.grid.size
   require to_outfall.size == land.grid.size, to_bank.size == land.grid.size
-  proved require is_least_raised(land, filled) and has_no_hollows(land, filled, depths)
+  proved require is_least_raised(land, filled) and has_no_hollows(land, filled, order)
   proved require every cell, flow in flows { is_sloped(land, filled, cell, flow) }
 
   claim never panics
@@ -124,7 +124,7 @@ pub fn cross_flats(
         or has_way_across(land, filled, to_outfall, cell)
     }
   } by {
-    flat_is_reached(land, filled, depths, flows, to_outfall, cell)
+    flat_is_reached(land, filled, order, flows, to_outfall, cell)
   }
 
   mark_feet_of_banks(land, filled, edit to_bank)

@@ -10,10 +10,10 @@ fn route(survey: Survey) -> Routed {
   var filled = List.filled(land.grid.size, F32(0)), flows = List.filled(land.grid.size, u8(0))
   var to_outfall = List.filled(land.grid.size, u32(7))
   var to_bank = List.filled(land.grid.size, u32(7))
-  depths = fill_hollows(land, edit filled)
+  order = fill_hollows(land, edit filled)
   follow_slopes(land, filled, edit flows)
   before = copy flows
-  cross_flats(land, filled, depths, edit flows, edit to_outfall, edit to_bank)
+  cross_flats(land, filled, order, edit flows, edit to_outfall, edit to_bank)
   Routed { filled, before, after: flows }
 }
 

@@ -3,8 +3,7 @@
 part proofs/gaps
 
 import ./culverts { Culverts }
-import ./fill { Depths }
-import ./grid { Cell, Grid, directions, opposite }
+import ./grid { Cell, Grid, VisitOrder, directions, opposite }
 import ./rules
 import ./terrain { Kind, Terrain, has_way_out, has_ways_out, is_surrounded, joins_valid_cells }
 
@@ -14,7 +13,7 @@ type Search {
   is_open: List<Bool>,
   // The open cells that the sweep has passed, and whose neighbors haven't been looked at yet.
   front: Deque<u32> = Deque(),
-  depths: ProofOnly<Depths>,
+  order: ProofOnly<VisitOrder>,
 }
 
 // Says that these are a terrain's grid and culverts, and its kinds before any rim is marked.
@@ -40,7 +39,7 @@ pub fn mark_rims(
   grid: Grid,
   culverts: Culverts,
   edit kinds: [Kind],
-) -> ProofOnly<Depths> {
+) -> ProofOnly<VisitOrder> {
   require kinds.size == grid.size
   proved require is_laid_out(terrain, grid, culverts, kinds)
 
@@ -87,7 +86,7 @@ pub fn mark_rims(
   }
 
   proof rims_have_ways_out(terrain, grid, culverts, old kinds, search, kinds)
-  search.depths
+  search.order
 }
 
 // Spreads from the border and the sinks, against the way that water drains. It passes from a gap to
@@ -102,7 +101,7 @@ fn find_open_cells(grid: Grid, culverts: Culverts, kinds: [Kind]) -> Search {
 
   var search = Search {
     is_open: List.filled_by(grid.size, cell => kinds[cell] is :sink or grid.is_on_border(cell)),
-    depths: proof_only(Depths { of: range_list(0, grid.size) }),
+    order: proof_only(VisitOrder { of: range_list(0, grid.size) }),
   }
 
   // On a large grid, sweeping the rows in order is over twice as fast as a queue alone.
@@ -186,5 +185,5 @@ inline fn Search.open(
 
   @is_open[cell] = true
   if cell < swept { @front.push_back(u32(cell)) }
-  @depths = proof_only(Depths { of: @depths.of.with_item_at(cell, @depths.of[from] + 1) })
+  @order = proof_only(VisitOrder { of: @order.of.with_item_at(cell, @order.of[from] + 1) })
 }

@@ -70,3 +70,7 @@ pub fn Grid.has_neighbor(self, cell: Cell, direction: Direction) -> Bool {
   if direction is 3 | 4 | 5 and column == 0 { return false }
   0 <= @step(cell, direction) < @size
 }
+
+// For proofs, each cell's place in the order in which a flood or a search gets to them. A cell
+// comes later than the one that it was reached from, and cells may share a place.
+pub spec data VisitOrder { of: List<Int> }

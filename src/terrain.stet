@@ -3,9 +3,8 @@
 part proofs/terrain
 
 import ./culverts { Culvert, Culverts, firsts_at_inlets }
-import ./fill { Depths }
 import ./gaps { mark_rims }
-import ./grid { Cell, Direction, Grid, directions, max_cells, opposite }
+import ./grid { Cell, Direction, Grid, VisitOrder, directions, max_cells, opposite }
 import ./rules
 
 // An elevation grid, with square cells.
@@ -74,7 +73,7 @@ pub type Land {
   pub readonly kinds: List<Kind>,
   pub readonly culverts: Culverts,
   // These are for `has_ways_out`, which shows that filling gets to every cell.
-  pub readonly depths: ProofOnly<Depths>,
+  pub readonly order: ProofOnly<VisitOrder>,
 }
   claim @elevations.size == @grid.size, @kinds.size == @grid.size
   claim every cell, kind in @kinds { kind is :missing or @elevations[cell].is_finite() }
@@ -96,12 +95,12 @@ pub spec fn joins_valid_cells(culverts: Culverts, kinds: [Kind]) -> Bool {
   }
 }
 
-// Says that each inland cell or rim has a valid neighbor or an exit of lower depth. So some route
-// leads from it to an edge or a sink.
-pub spec fn has_ways_out(grid: Grid, culverts: Culverts, kinds: [Kind], depths: Depths) -> Bool {
-  kinds.size == grid.size and depths.of.size == grid.size and every cell, kind in kinds {
-    depths.of[cell] >= 0
-      and if kind is :inland | :rim { has_way_out(grid, culverts, kinds, depths, cell) }
+// Says that each inland cell or rim has a valid neighbor or an exit that's earlier in the order. So
+// some route leads from it to an edge or a sink.
+pub spec fn has_ways_out(grid: Grid, culverts: Culverts, kinds: [Kind], order: VisitOrder) -> Bool {
+  kinds.size == grid.size and order.of.size == grid.size and every cell, kind in kinds {
+    order.of[cell] >= 0
+      and if kind is :inland | :rim { has_way_out(grid, culverts, kinds, order, cell) }
   }
 }
 
@@ -109,13 +108,13 @@ pub spec fn has_way_out(
   grid: Grid,
   culverts: Culverts,
   kinds: [Kind],
-  depths: Depths,
+  order: VisitOrder,
   cell: Cell,
 ) -> Bool {
-  (culverts.exit_of(cell) is some(exit) and depths.of[exit] < depths.of[cell])
+  (culverts.exit_of(cell) is some(exit) and order.of[exit] < order.of[cell])
     or any direction in 0..8 {
       next = cell + grid.offset(direction)
-      0 <= next < kinds.size and kinds[next] is not :missing and depths.of[next] < depths.of[cell]
+      0 <= next < kinds.size and kinds[next] is not :missing and order.of[next] < order.of[cell]
     }
 }
 
@@ -152,7 +151,7 @@ pub fn Land.new(terrain: Terrain) -> Land fails Problem {
   claim succeeds == rules.is_acceptable(terrain)
   claim if succeeds { result.describes(terrain) }
   claim if succeeds {
-    has_ways_out(result.grid, result.culverts, result.kinds, result.depths)
+    has_ways_out(result.grid, result.culverts, result.kinds, result.order)
   }
 
   claim if fails problem { rules.has_fault(terrain, problem) }
@@ -202,14 +201,14 @@ pub fn Land.new(terrain: Terrain) -> Land fails Problem {
   }
 
   culverts = check_culverts(terrain, kinds)
-  depths = if terrain.around_gaps {
+  order = if terrain.around_gaps {
     mark_rims(terrain, grid, culverts, edit kinds)
   } else {
     proof the_west_is_a_way_out(grid, culverts, kinds)
-    proof_only(Depths { of: range_list(0, grid.size) })
+    proof_only(VisitOrder { of: range_list(0, grid.size) })
   }
 
-  Land { grid, elevations: terrain.elevations, kinds, culverts, depths }
+  Land { grid, elevations: terrain.elevations, kinds, culverts, order }
 }
 
 // Returns the valid cell that a direction leads to, if there is one.

@@ -3,7 +3,7 @@ part of fill
 // What's true of the flood between any two of its steps.
 spec fn Flood.is_sound(self, land: Land, filled: [F32]) -> Bool {
   @has_true_levels(land, filled)
-    and @has_true_depths(land, filled)
+    and @has_true_order(land, filled)
     and @has_true_queues(land, filled)
 }
 
@@ -33,21 +33,21 @@ spec fn Flood.has_true_levels(self, land: Land, filled: [F32]) -> Bool {
 }
 
 // Each settled inland cell or rim has a way down to a valid cell that was settled before it.
-spec fn Flood.has_true_depths(self, land: Land, filled: [F32]) -> Bool {
+spec fn Flood.has_true_order(self, land: Land, filled: [F32]) -> Bool {
   filled.size == land.grid.size
     and @is_settled.size == land.grid.size
-    and @depths.of.size == land.grid.size
-    and every depth in @depths.of { depth >= 0 }
+    and @order.of.size == land.grid.size
+    and every place in @order.of { place >= 0 }
     and every cell, kind in land.kinds {
       if kind is :inland | :rim and @is_settled[cell] {
         (land.culverts.exit_of(cell) is some(exit)
             and @is_settled[exit]
-            and is_way_down(filled, @depths, cell, exit))
+            and is_way_down(filled, @order, cell, exit))
           or any direction in 0..8 {
             next = cell + land.grid.offset(direction)
             @is_settled[next]
               and land.kinds[next] is not :missing
-              and is_way_down(filled, @depths, cell, next)
+              and is_way_down(filled, @order, cell, next)
           }
       }
     }
@@ -106,31 +106,32 @@ spec fn Flood.work_left(self) -> Int {
     + @dams.size
 }
 
-// The waiting cell of least depth would have a settled neighbor or exit, which would be queued.
+// The earliest waiting cell in the land's order would have a settled neighbor or exit, which would
+// be queued.
 proof fn nothing_is_left(flood: Flood, land: Land, filled: [F32], cell: Int) {
   require flood.is_sound(land, filled) and flood.is_fenced(land, -1)
   require flood.front.size == 0, flood.ridges.size == 0, flood.dams.size == 0
-  require has_ways_out(land.grid, land.culverts, land.kinds, land.depths)
+  require has_ways_out(land.grid, land.culverts, land.kinds, land.order)
   require 0 <= cell < land.grid.size
-  decreases land.depths.of[cell]
+  decreases land.order.of[cell]
 
   claim flood.is_settled[cell]
 
   if land.kinds[cell] is not :inland | :rim { return }
 
-  if land.culverts.exit_of(cell) is some(exit) and land.depths.of[exit] < land.depths.of[cell] {
+  if land.culverts.exit_of(cell) is some(exit) and land.order.of[exit] < land.order.of[cell] {
     nothing_is_left(flood, land, filled, exit)
     return
   }
 
   prove every direction in 0..8 {
     next = cell + land.grid.offset(direction)
-    if land.kinds[next] is not :missing and land.depths.of[next] < land.depths.of[cell] {
+    if land.kinds[next] is not :missing and land.order.of[next] < land.order.of[cell] {
       flood.is_settled[cell]
     }
   } by {
     next = cell + land.grid.offset(direction)
-    if land.kinds[next] is not :missing and land.depths.of[next] < land.depths.of[cell] {
+    if land.kinds[next] is not :missing and land.order.of[next] < land.order.of[cell] {
       nothing_is_left(flood, land, filled, next)
       prove next + land.grid.offset(opposite(direction)) == cell
     }

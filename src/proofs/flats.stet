@@ -192,38 +192,38 @@ spec fn has_way_across(land: Land, filled: [F32], to_outfall: [u32], cell: Cell)
 proof fn flat_is_reached(
   land: Land,
   filled: [F32],
-  depths: Depths,
+  order: VisitOrder,
   flows: [u8],
   to_outfall: [u32],
   cell: Int,
 ) {
-  require has_no_hollows(land, filled, depths) and has_level_flats(land, filled, flows)
+  require has_no_hollows(land, filled, order) and has_level_flats(land, filled, flows)
   require is_measured(land, filled, :with_culverts, to_outfall)
   require every other, flow in flows { (to_outfall[other] == 0) == (flow != on_flat) }
   require 0 <= cell < land.grid.size and flows[cell] == on_flat
-  decreases depths.of[cell]
+  decreases order.of[cell]
 
   claim to_outfall[cell] != unreached
   claim has_closer_exit(land, filled, to_outfall, cell)
     or has_way_across(land, filled, to_outfall, cell)
 
-  if land.culverts.exit_of(cell) is some(exit) and fill.is_way_down(filled, depths, cell, exit) {
+  if land.culverts.exit_of(cell) is some(exit) and fill.is_way_down(filled, order, cell, exit) {
     if flows[exit] == on_flat {
-      flat_is_reached(land, filled, depths, flows, to_outfall, exit)
+      flat_is_reached(land, filled, order, flows, to_outfall, exit)
     }
   }
 
   prove every direction in 0..8 {
     next = cell + land.grid.offset(direction)
-    if land.kinds[next] is not :missing and fill.is_way_down(filled, depths, cell, next) {
+    if land.kinds[next] is not :missing and fill.is_way_down(filled, order, cell, next) {
       to_outfall[cell] != unreached
     }
   } by {
     next = cell + land.grid.offset(direction)
-    if land.kinds[next] is not :missing and fill.is_way_down(filled, depths, cell, next) {
+    if land.kinds[next] is not :missing and fill.is_way_down(filled, order, cell, next) {
       level_step_leads_back(land, filled, cell, direction)
       if flows[next] == on_flat {
-        flat_is_reached(land, filled, depths, flows, to_outfall, next)
+        flat_is_reached(land, filled, order, flows, to_outfall, next)
       }
     }
   }

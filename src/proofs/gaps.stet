@@ -13,7 +13,7 @@ spec fn leads_to(grid: Grid, culverts: Culverts, kinds: [Kind], cell: Cell, next
 }
 
 spec fn Search.is_earlier(self, next: Int, cell: Int) -> Bool {
-  @is_open.get(next) == true and @depths.of[next] < @depths.of[cell]
+  @is_open.get(next) == true and @order.of[next] < @order.of[cell]
 }
 
 // Says that an open cell leads to one that was opened before it.
@@ -24,16 +24,16 @@ spec fn Search.has_reason(self, grid: Grid, culverts: Culverts, kinds: [Kind], c
   }
 }
 
-// What's true of the search between any two of its steps. A cell's depth is its number until the
-// search opens it, so on an island that's cut off, depths fall to the west.
+// What's true of the search between any two of its steps. A cell's place in the order is its number
+// until the search opens it, so on an island that's cut off, the cell to the west is earlier.
 spec fn Search.is_sound(self, grid: Grid, culverts: Culverts, kinds: [Kind]) -> Bool {
   kinds.size == grid.size
     and @is_open.size == grid.size
-    and @depths.of.size == grid.size
-    and every depth in @depths.of { depth >= 0 }
+    and @order.of.size == grid.size
+    and every place in @order.of { place >= 0 }
     and every queued in @front.items() { @is_open.get(queued) == true }
     and every cell, is_open in @is_open {
-      is_open or (not is_start(grid, kinds, cell) and @depths.of[cell] == cell)
+      is_open or (not is_start(grid, kinds, cell) and @order.of[cell] == cell)
     }
     and every cell, is_open in @is_open {
       if is_open and not is_start(grid, kinds, cell) { @has_reason(grid, culverts, kinds, cell) }
@@ -111,7 +111,8 @@ proof fn openness_spreads(
   }
 }
 
-// A gap that joins the border is open, and an open one joins it within its depth.
+// A gap that joins the border is open, and an open one joins it in no more steps than its place in
+// the order.
 proof fn gap_is_searched(
   terrain: Terrain,
   grid: Grid,
@@ -126,7 +127,7 @@ proof fn gap_is_searched(
   decreases steps
 
   claim if rules.joins_border(terrain, cell, steps) { search.is_open[cell] }
-  claim if search.is_open[cell] and search.depths.of[cell] <= steps {
+  claim if search.is_open[cell] and search.order.of[cell] <= steps {
     rules.joins_border(terrain, cell, steps)
   }
 
@@ -135,7 +136,7 @@ proof fn gap_is_searched(
     prove every direction in 0..8 {
       next = cell + grid.offset(direction)
       (if rules.joins_border(terrain, next, steps - 1) { search.is_open[cell] })
-        and if kinds[next] is :missing and search.is_open[next] and search.depths.of[next] < steps {
+        and if kinds[next] is :missing and search.is_open[next] and search.order.of[next] < steps {
           rules.joins_border(terrain, next, steps - 1)
         }
     } by {
@@ -168,8 +169,8 @@ proof fn open_gap_is_outer(
       gap_is_searched(terrain, grid, culverts, kinds, search, cell, steps.count)
     }
 
-    depth = rules.Steps { count: search.depths.of[cell] }
-    gap_is_searched(terrain, grid, culverts, kinds, search, cell, depth.count)
+    place = rules.Steps { count: search.order.of[cell] }
+    gap_is_searched(terrain, grid, culverts, kinds, search, cell, place.count)
   }
 }
 
@@ -197,7 +198,8 @@ proof fn coast_is_outer_edge(
   }
 }
 
-// Land that leads out is open, and open land leads out within its depth.
+// Land that leads out is open, and open land leads out in no more steps than its place in the
+// order.
 proof fn land_is_searched(
   terrain: Terrain,
   grid: Grid,
@@ -212,7 +214,7 @@ proof fn land_is_searched(
   decreases steps
 
   claim if rules.leads_out(terrain, cell, steps) { search.is_open[cell] }
-  claim if search.is_open[cell] and search.depths.of[cell] <= steps {
+  claim if search.is_open[cell] and search.order.of[cell] <= steps {
     rules.leads_out(terrain, cell, steps)
   }
 
@@ -236,7 +238,7 @@ proof fn land_is_searched(
       (if rules.leads_out(terrain, next, steps - 1) { search.is_open[cell] })
         and if kinds[next] is not :missing
             and search.is_open[next]
-            and search.depths.of[next] < steps {
+            and search.order.of[next] < steps {
               rules.leads_out(terrain, next, steps - 1)
             }
     } by {
@@ -272,8 +274,8 @@ proof fn rims_are_as_defined(
       land_is_searched(terrain, grid, culverts, kinds, search, cell, steps.count)
     }
 
-    depth = rules.Steps { count: search.depths.of[cell] }
-    land_is_searched(terrain, grid, culverts, kinds, search, cell, depth.count)
+    place = rules.Steps { count: search.order.of[cell] }
+    land_is_searched(terrain, grid, culverts, kinds, search, cell, place.count)
   }
 }
 
@@ -291,10 +293,10 @@ proof fn rims_have_ways_out(
     marked[cell] == if search.is_rim(grid, kinds, cell) { Kind.rim } else { kind }
   }
 
-  claim has_ways_out(grid, culverts, marked, search.depths)
+  claim has_ways_out(grid, culverts, marked, search.order)
 
   prove every cell, kind in marked {
-    if kind is :inland | :rim { has_way_out(grid, culverts, marked, search.depths, cell) }
+    if kind is :inland | :rim { has_way_out(grid, culverts, marked, search.order, cell) }
   } by {
     openness_spreads(grid, culverts, kinds, search, cell, 4)
   }

@@ -29,7 +29,7 @@ proof fn the_west_is_a_way_out(grid: Grid, culverts: Culverts, kinds: [Kind]) {
     kind is not :rim and if kind is :inland { is_surrounded(grid, kinds, cell) }
   }
 
-  claim has_ways_out(grid, culverts, kinds, Depths { of: range_list(0, grid.size) })
+  claim has_ways_out(grid, culverts, kinds, VisitOrder { of: range_list(0, grid.size) })
 
   prove every cell, kind in kinds {
     if kind is :inland { kinds[cell + grid.offset(4)] is not :missing }
