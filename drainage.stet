@@ -4,13 +4,14 @@ part src/proofs/drainage
 
 import ./src/fill { fill_hollows, is_least_raised }
 import ./src/flats { cross_flats, is_best_way, is_measured, unreached }
+import ./src/flows { Ranks, downstream, into_culvert, is_loop_free, no_flow, on_flat }
 import ./src/rivers { count_upstream, find_outlets, no_outlet }
 import ./src/rules {
   Landmark, Steps, is_nearer, is_within, ends_at, has_fault, has_lower_exit, has_no_fault_before,
   is_acceptable, is_at, is_best_crossing, is_escape, is_held_up_to, is_outlet, is_right_flow,
   is_sink, is_steepest, is_valid, reaches, tributary_total,
 }
-import ./src/slopes { Ranks, follow_slopes, into_culvert, is_loop_free, no_flow }
+import ./src/slopes { follow_slopes }
 import ./src/terrain { Land, Problem, Terrain }
 
 // Drains a terrain into four grids, each of width * height cells. They needn't be initialized, and

@@ -6,9 +6,9 @@ import ./src/answers {
   Grids, column_counts, drained, expect_every_rule, expect_same_bits, inner_arrows, middle_row,
   raised_cells, refusal, row_counts, row_flows,
 }
+import ./src/flows { off_edge }
 import ./src/grid { southeast }
 import ./src/model { Relief, Sample, Survey, arrows, drawn }
-import ./src/slopes { off_edge }
 
 // ---- The terrains and helpers that are used below ----
 

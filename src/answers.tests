@@ -2,9 +2,9 @@
 // parts of them as text. `arrows` in model.tests explains how flows are drawn.
 
 import /drainage { drain }
+import ./flows { into_sink, no_flow, off_edge }
 import ./model { Survey, arrows }
 import ./rivers { no_outlet }
-import ./slopes { into_sink, no_flow, off_edge }
 import ./terrain { Problem, Terrain }
 
 pub data Grids { filled: List<F32>, flows: List<u8>, counts: List<u32>, outlets: List<u32> }

@@ -7,8 +7,9 @@
 part proofs/flats
 
 import ./fill { has_no_hollows, is_least_raised }
+import ./flows { Ranks, downstream, into_culvert, is_loop_free, on_flat }
 import ./grid { Cell, Direction, Grid, VisitOrder, directions, max_cells, opposite }
-import ./slopes { Ranks, downstream, into_culvert, is_loop_free, is_sloped, on_flat }
+import ./slopes { is_sloped }
 import ./terrain { Land }
 
 // Of two ways that take as many steps, one across a side is shorter.

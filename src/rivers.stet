@@ -3,8 +3,8 @@
 part proofs/rivers
 
 import ./culverts { Culverts }
+import ./flows { Ranks, downstream, into_culvert, is_loop_free, no_flow }
 import ./grid { Cell, Grid, max_cells }
-import ./slopes { Ranks, downstream, into_culvert, is_loop_free, no_flow }
 
 // What the outlet grid holds for a cell that has no data.
 export const no_outlet: u32 = max_cells

@@ -1,5 +1,5 @@
+import ./flows { into_sink, off_edge }
 import ./grid { east, north, northwest, south, west }
-import ./slopes { into_sink, off_edge }
 
 const two_basins = [
   south,

@@ -1,7 +1,7 @@
 // The words in which `drain` states its promises. They're written in rows and columns, from the
 // spec, and call none of the code that they judge.
 
-import ./slopes { into_culvert, into_sink, off_edge }
+import ./flows { into_culvert, into_sink, off_edge }
 import ./terrain { Problem, Terrain }
 
 pub spec fn is_valid(terrain: Terrain, cell: Int) -> Bool {

@@ -63,7 +63,7 @@ proof fn flow_is_right(
   require land.describes(terrain), filled.size == land.grid.size, is_valid(terrain, cell)
   require slopes.is_sloped(land, filled, cell, sloped)
   require slopes.is_best_descent(land, filled, cell, sloped)
-  require if sloped == slopes.on_flat {
+  require if sloped == on_flat {
     flats.is_level_flow(land, filled, cell, flow)
   } else {
     flow == sloped
@@ -227,9 +227,9 @@ proof fn flats_are_crossed_by_the_rule(
     is_measured(land, filled, :overland, to_bank)
   require every cell, flow in sloped {
     slopes.is_sloped(land, filled, cell, flow)
-      and (to_outfall[cell] == 0) == (flow != slopes.on_flat)
+      and (to_outfall[cell] == 0) == (flow != on_flat)
       and (to_bank[cell] == 0) == (flats.bank_mark(land, filled, cell) == 0)
-      and if flow == slopes.on_flat {
+      and if flow == on_flat {
         is_best_way(land, filled, to_outfall, to_bank, cell, flows[cell])
       }
   }
@@ -263,8 +263,7 @@ spec fn is_linked(terrain: Terrain, land: Land, flows: [u8]) -> Bool {
   flows.size == land.grid.size and every cell, flow in flows {
     flow <= into_culvert
       and (flow == no_flow) == (not is_valid(terrain, cell))
-      and rules.destination(terrain, cell, flow)
-        == slopes.downstream(land.grid, land.culverts, cell, flow)
+      and rules.destination(terrain, cell, flow) == downstream(land.grid, land.culverts, cell, flow)
   }
 }
 
@@ -282,7 +281,7 @@ spec fn steps_to_outlet(
   require every other, flow in flows {
     flow == no_flow
       or outlets[other]
-        == if slopes.downstream(land.grid, land.culverts, other, flow) is some(next) {
+        == if downstream(land.grid, land.culverts, other, flow) is some(next) {
           outlets[next]
         } else {
           other
@@ -294,7 +293,7 @@ spec fn steps_to_outlet(
 
   claim result >= 0 and ends_at(terrain, flows, cell, result, outlets[cell])
 
-  next = slopes.downstream(land.grid, land.culverts, cell, flows[cell]) else return 0
+  next = downstream(land.grid, land.culverts, cell, flows[cell]) else return 0
   1 + steps_to_outlet(terrain, land, flows, ranks, outlets, next)
 }
 
