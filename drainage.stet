@@ -2,8 +2,9 @@
 
 part src/proofs/drainage
 
+import ./src/distances { is_measured, level_step_leads_back, unreached }
 import ./src/fill { fill_hollows, is_least_raised }
-import ./src/flats { cross_flats, is_best_way, is_measured, unreached }
+import ./src/flats { cross_flats, is_best_way }
 import ./src/flows { Ranks, downstream, into_culvert, is_loop_free, no_flow, on_flat }
 import ./src/rivers { count_upstream, find_outlets, no_outlet }
 import ./src/rules {

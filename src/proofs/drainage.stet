@@ -135,7 +135,7 @@ proof fn distance_is_fewest_steps(
     } by {
       if rules.level_neighbor(terrain, filled, cell, direction) is some(next) {
         distance_is_fewest_steps(terrain, land, filled, landmark, distances, next, steps - 1)
-        flats.level_step_leads_back(land, filled, cell, direction)
+        level_step_leads_back(land, filled, cell, direction)
       }
     }
   }
