@@ -160,46 +160,8 @@ pub fn Land.new(terrain: Terrain) -> Land fails Problem {
   grid = terrain.grid()
   var kinds = List.filled(grid.size, Kind.inland)
   mark_border(grid, edit kinds)
-  for cell, elevation in terrain.elevations {
-    // Each gap marks the edges beside it, so they're right for the gaps that have been seen.
-    invariant kinds.size == grid.size and has_true_edges(grid, kinds)
-    invariant every other, kind in kinds {
-      (kind is :missing) == (other < cell and not rules.is_valid(terrain, other))
-    }
-
-    invariant every other in 0..cell {
-      terrain.elevations[other].is_finite() or not rules.is_valid(terrain, other)
-    }
-
-    if terrain.is_missing(cell) {
-      mark_gap(grid, cell, edit kinds)
-    } else if not elevation.is_finite() {
-      fail :infinite_elevation(u32(cell))
-    }
-  }
-
-  spec unmarked = kinds
-  prove every cell, kind in unmarked {
-    if kind is not :missing { (kind is :edge) == rules.lacks_neighbor(terrain, cell) }
-  } by {
-    edges_are_as_defined(terrain, grid, unmarked, cell)
-  }
-
-  for index, sink in terrain.sinks {
-    invariant every earlier in 0..index {
-      rules.is_valid(terrain, terrain.sinks[earlier]) and kinds[terrain.sinks[earlier]] is :sink
-    }
-
-    invariant every cell, kind in kinds {
-      kind == unmarked[cell]
-        or (kind is :sink and unmarked[cell] is not :missing and rules.is_sink(terrain, cell))
-    }
-
-    if sink >= grid.size { fail :sink_outside_grid(sink) }
-    if kinds[sink] is :missing { fail :sink_without_data(sink) }
-    kinds[sink] = :sink
-  }
-
+  mark_gaps(terrain, grid, edit kinds)
+  mark_sinks(terrain, edit kinds)
   culverts = check_culverts(terrain, kinds)
   order = if terrain.around_gaps {
     mark_rims(terrain, grid, culverts, edit kinds)
@@ -233,36 +195,6 @@ fn Terrain.is_missing(self, cell: Cell) -> Bool {
   @elevations[cell].is_nan() or @no_data == @elevations[cell]
 }
 
-fn check_culverts(terrain: Terrain, kinds: [Kind]) -> Culverts fails Problem {
-  proved require kinds.size == terrain.elevations.size and kinds.size <= max_cells
-  proved require kinds.size == terrain.width * terrain.height
-  proved require every cell, kind in kinds {
-    (kind is :missing) == not rules.is_valid(terrain, cell)
-  }
-
-  claim succeeds == are_good_up_to(terrain, terrain.culverts.size)
-  claim if succeeds {
-    joins_valid_cells(result, kinds)
-      and every cell in 0..kinds.size { result.exit_of(cell) == rules.exit_of(terrain, cell) }
-  }
-
-  claim if fails problem { is_first_culvert_fault(terrain, problem) }
-
-  firsts = firsts_at_inlets(terrain.culverts)
-  for index, culvert in terrain.culverts {
-    // The earlier culverts agree on each inlet's exit, so the first of them speaks for them all.
-    invariant are_good_up_to(terrain, index)
-
-    Culvert { inlet, exit } = culvert
-    if max(inlet, exit) >= kinds.size { fail :culvert_outside_grid(index) }
-    if kinds[inlet] is :missing or kinds[exit] is :missing { fail :culvert_without_data(index) }
-    if inlet == exit { fail :culvert_to_itself(index) }
-    if terrain.culverts[firsts[index]].exit != exit { fail :culvert_with_second_exit(index) }
-  }
-
-  Culverts(terrain.culverts)
-}
-
 fn mark_border(grid: Grid, edit kinds: [Kind]) {
   require kinds.size == grid.size
   proved require every kind in kinds { kind is :inland }
@@ -273,6 +205,53 @@ fn mark_border(grid: Grid, edit kinds: [Kind]) {
 
   for cell in 0..grid.size {
     if grid.is_on_border(cell) { kinds[cell] = :edge }
+  }
+}
+
+// Marks the cells that have no data, and the edges beside them. Any other has to be finite.
+fn mark_gaps(terrain: Terrain, grid: Grid, edit kinds: [Kind]) fails Problem {
+  proved require grid.width == terrain.width and grid.size == terrain.width * terrain.height
+  proved require kinds.size == grid.size and terrain.elevations.size == grid.size
+  proved require every cell, kind in kinds {
+    kind == if grid.is_on_border(cell) { Kind.edge } else { Kind.inland }
+  }
+
+  claim succeeds == are_finite_up_to(terrain, grid.size)
+  claim if succeeds { has_true_edges(grid, kinds) }
+  claim if succeeds {
+    every cell, kind in kinds { (kind is :missing) == not rules.is_valid(terrain, cell) }
+  }
+
+  claim if succeeds {
+    every cell, kind in kinds {
+      if kind is not :missing { (kind is :edge) == rules.lacks_neighbor(terrain, cell) }
+    }
+  }
+
+  claim if fails problem {
+    problem is :infinite_elevation(cell)
+      and rules.has_fault(terrain, problem)
+      and are_finite_up_to(terrain, cell)
+  }
+
+  for cell, elevation in terrain.elevations {
+    // Each gap marks the edges beside it, so they're right for the gaps that have been seen.
+    invariant has_true_edges(grid, kinds) and are_finite_up_to(terrain, cell)
+    invariant every other, kind in kinds {
+      (kind is :missing) == (other < cell and not rules.is_valid(terrain, other))
+    }
+
+    if terrain.is_missing(cell) {
+      mark_gap(grid, cell, edit kinds)
+    } else if not elevation.is_finite() {
+      fail :infinite_elevation(u32(cell))
+    }
+  }
+
+  prove every cell, kind in kinds {
+    if kind is not :missing { (kind is :edge) == rules.lacks_neighbor(terrain, cell) }
+  } by {
+    edges_are_as_defined(terrain, grid, kinds, cell)
   }
 }
 
@@ -305,4 +284,66 @@ fn mark_gap(grid: Grid, cell: Cell, edit kinds: [Kind]) {
   prove every way in 0..8 { kinds.get(cell - grid.offset(way)) != :inland } by {
     prove grid.offset(opposite(way)) == -grid.offset(way)
   }
+}
+
+fn mark_sinks(terrain: Terrain, edit kinds: [Kind]) fails Problem {
+  proved require kinds.size == terrain.elevations.size
+  proved require kinds.size == terrain.width * terrain.height
+  proved require every cell, kind in kinds {
+    (kind is :missing) == not rules.is_valid(terrain, cell)
+  }
+
+  claim succeeds == every sink in terrain.sinks { rules.is_valid(terrain, sink) }
+  claim if succeeds {
+    every cell, kind in old kinds {
+      kinds[cell] == if rules.is_sink(terrain, cell) { Kind.sink } else { kind }
+    }
+  }
+
+  claim if fails problem { is_first_sink_fault(terrain, problem) }
+
+  for index, sink in terrain.sinks {
+    invariant every earlier in 0..index {
+      rules.is_valid(terrain, terrain.sinks[earlier]) and kinds[terrain.sinks[earlier]] is :sink
+    }
+
+    invariant every cell, kind in old kinds {
+      kinds[cell] == kind
+        or (kinds[cell] is :sink and kind is not :missing and rules.is_sink(terrain, cell))
+    }
+
+    if sink >= kinds.size { fail :sink_outside_grid(sink) }
+    if kinds[sink] is :missing { fail :sink_without_data(sink) }
+    kinds[sink] = :sink
+  }
+}
+
+fn check_culverts(terrain: Terrain, kinds: [Kind]) -> Culverts fails Problem {
+  proved require kinds.size == terrain.elevations.size and kinds.size <= max_cells
+  proved require kinds.size == terrain.width * terrain.height
+  proved require every cell, kind in kinds {
+    (kind is :missing) == not rules.is_valid(terrain, cell)
+  }
+
+  claim succeeds == are_good_up_to(terrain, terrain.culverts.size)
+  claim if succeeds {
+    joins_valid_cells(result, kinds)
+      and every cell in 0..kinds.size { result.exit_of(cell) == rules.exit_of(terrain, cell) }
+  }
+
+  claim if fails problem { is_first_culvert_fault(terrain, problem) }
+
+  firsts = firsts_at_inlets(terrain.culverts)
+  for index, culvert in terrain.culverts {
+    // The earlier culverts agree on each inlet's exit, so the first of them speaks for them all.
+    invariant are_good_up_to(terrain, index)
+
+    Culvert { inlet, exit } = culvert
+    if max(inlet, exit) >= kinds.size { fail :culvert_outside_grid(index) }
+    if kinds[inlet] is :missing or kinds[exit] is :missing { fail :culvert_without_data(index) }
+    if inlet == exit { fail :culvert_to_itself(index) }
+    if terrain.culverts[firsts[index]].exit != exit { fail :culvert_with_second_exit(index) }
+  }
+
+  Culverts(terrain.culverts)
 }

@@ -36,6 +36,26 @@ proof fn the_west_is_a_way_out(grid: Grid, culverts: Culverts, kinds: [Kind]) {
   }
 }
 
+// Says that no valid cell before `end` is infinite.
+spec fn are_finite_up_to(terrain: Terrain, end: Int) -> Bool {
+  end <= terrain.elevations.size and every cell in 0..end {
+    terrain.elevations[cell].is_finite() or not rules.is_valid(terrain, cell)
+  }
+}
+
+spec fn names_sink(problem: Problem) -> Bool {
+  problem is :sink_outside_grid(_) | :sink_without_data(_)
+}
+
+// Says that a problem is true of a sink, and that no sink has one that comes before it.
+spec fn is_first_sink_fault(terrain: Terrain, problem: Problem) -> Bool {
+  names_sink(problem) and rules.has_fault(terrain, problem) and every other: Problem {
+    if names_sink(other) and rules.has_fault(terrain, other) {
+      rules.precedence(terrain, problem) <= rules.precedence(terrain, other)
+    }
+  }
+}
+
 spec fn are_good_up_to(terrain: Terrain, count: Int) -> Bool {
   every index in 0..count { rules.is_good_culvert(terrain, index) }
 }
