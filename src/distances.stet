@@ -90,7 +90,7 @@ fn search_outward(
   edit distances: [u32],
 ) {
   require filled.size == land.grid.size, distances.size == land.grid.size
-  proved require is_searching(land, filled, ways, distances, queue.items(), -1)
+  proved require is_searching(land, filled, ways, distances, queue.items(), apart_from: none)
 
   claim never panics
   claim is_measured(land, filled, ways, distances)
@@ -100,12 +100,12 @@ fn search_outward(
   offsets = directions.map(direction => land.grid.step(0, direction))
   while queue.pop_front() is some(cell) {
     // The queue is in order of distance, so the first way that's found to a cell is a shortest one.
-    invariant is_searching(land, filled, ways, distances, queue.items(), -1)
+    invariant is_searching(land, filled, ways, distances, queue.items(), apart_from: none)
     decreases distances.count_of(unreached) + queue.size
 
     spec work = distances.count_of(unreached) + queue.size
     for done, direction in directions {
-      invariant is_searching(land, filled, ways, distances, queue.items(), cell)
+      invariant is_searching(land, filled, ways, distances, queue.items(), apart_from: cell)
       invariant is_next(land, distances, queue.items(), cell)
       invariant every way in 0..done {
         if is_level_step(land, filled, cell, way) {
@@ -145,11 +145,18 @@ fn reach_inlets(
   edit distances: [u32],
 ) {
   require filled.size == land.grid.size, distances.size == land.grid.size
-  proved require is_searching(land, filled, :with_culverts, distances, queue.items(), cell)
+  proved require is_searching(
+    land,
+    filled,
+    :with_culverts,
+    distances,
+    queue.items(),
+    apart_from: cell,
+  )
   proved require is_next(land, distances, queue.items(), cell)
     and is_spread_overland(land, filled, distances, cell)
 
-  claim is_searching(land, filled, :with_culverts, distances, queue.items(), -1)
+  claim is_searching(land, filled, :with_culverts, distances, queue.items(), apart_from: none)
   claim every other, distance in distances { (distance == 0) == ((old distances)[other] == 0) }
   claim distances.count_of(unreached) + queue.size
     == (old distances).count_of(unreached) + (old queue).size
@@ -157,7 +164,7 @@ fn reach_inlets(
   spec work = distances.count_of(unreached) + queue.size
   culverts = land.culverts.ending_at(cell)
   for done, culvert in culverts {
-    invariant is_searching(land, filled, :with_culverts, distances, queue.items(), cell)
+    invariant is_searching(land, filled, :with_culverts, distances, queue.items(), apart_from: cell)
     invariant is_next(land, distances, queue.items(), cell)
     invariant is_spread_overland(land, filled, distances, cell)
     invariant every earlier in 0..done {

@@ -83,7 +83,7 @@ pub fn fill_hollows(land: Land, edit filled: [F32]) -> ignorable ProofOnly<Visit
   loop {
     // Every way from a settled cell to a waiting one starts at a queued cell that's not under
     // water. So a cell that's raised to the water's level has no lower way out.
-    invariant flood.is_sound(land, filled) and flood.is_fenced(land, -1)
+    invariant flood.is_sound(land, filled) and flood.is_fenced(land, apart_from: none)
     decreases flood.work_left()
 
     flood.empty_front(land, edit filled)
@@ -100,7 +100,7 @@ pub fn fill_hollows(land: Land, edit filled: [F32]) -> ignorable ProofOnly<Visit
 }
 
 fn Flood.new(land: Land) -> Flood {
-  claim result.is_sound(land, land.elevations) and result.is_fenced(land, -1)
+  claim result.is_sound(land, land.elevations) and result.is_fenced(land, apart_from: none)
 
   var front = Deque<u32>()
   for cell, kind in land.kinds {
@@ -123,13 +123,13 @@ fn Flood.new(land: Land) -> Flood {
 }
 
 fn Flood.empty_front(edit self, land: Land, edit filled: [F32]) {
-  proved require @is_sound(land, filled) and @is_fenced(land, -1)
+  proved require @is_sound(land, filled) and @is_fenced(land, apart_from: none)
 
-  claim @is_sound(land, filled) and @is_fenced(land, -1)
+  claim @is_sound(land, filled) and @is_fenced(land, apart_from: none)
   claim @front.size == 0 and @work_left() <= (old self).work_left()
 
   while @front.pop_front() is some(cell) {
-    invariant @is_sound(land, filled) and @is_fenced(land, -1)
+    invariant @is_sound(land, filled) and @is_fenced(land, apart_from: none)
     decreases @work_left()
 
     @spread_from(land, cell, edit filled)
@@ -140,10 +140,10 @@ fn Flood.empty_front(edit self, land: Land, edit filled: [F32]) {
 // under water.
 inline fn Flood.spread_from(edit self, land: Land, cell: Cell, edit filled: [F32]) {
   proved require @is_sound(land, filled)
-    and @is_fenced(land, cell)
+    and @is_fenced(land, apart_from: cell)
     and @is_shore(land, filled, cell)
 
-  claim @is_sound(land, filled) and @is_fenced(land, -1)
+  claim @is_sound(land, filled) and @is_fenced(land, apart_from: none)
   claim @work_left() <= (old self).work_left() + if (old filled)[cell] > old @water { 2 } else { 0 }
 
   level = filled[cell]
@@ -193,14 +193,14 @@ inline fn Flood.spread_from(edit self, land: Land, cell: Cell, edit filled: [F32
 // one's level.
 inline fn Flood.settle(edit self, land: Land, cell: Cell, shore: Cell, edit filled: [F32]) {
   proved require @is_sound(land, filled)
-    and @is_fenced(land, shore)
+    and @is_fenced(land, apart_from: shore)
     and @is_shore(land, filled, shore)
   proved require @is_waiting(cell)
   proved require land.culverts.exit_of(cell) == shore
     or any way in 0..8 { cell + land.grid.offset(way) == shore }
   proved require filled[cell] >= filled[shore] or filled[shore] <= @water
 
-  claim @is_sound(land, filled) and @is_fenced(land, shore)
+  claim @is_sound(land, filled) and @is_fenced(land, apart_from: shore)
   claim identical(filled[shore], (old filled)[shore]) and identical(@water, old @water)
   claim @is_settled == (old @is_settled).with_item_at(cell, true)
   claim @work_left() < (old self).work_left()
@@ -219,15 +219,15 @@ inline fn Flood.settle(edit self, land: Land, cell: Cell, shore: Cell, edit fill
 }
 
 fn Flood.build_dams(edit self, land: Land, filled: [F32]) {
-  proved require @is_sound(land, filled) and @is_fenced(land, -1)
+  proved require @is_sound(land, filled) and @is_fenced(land, apart_from: none)
 
-  claim @is_sound(land, filled) and @is_fenced(land, -1)
+  claim @is_sound(land, filled) and @is_fenced(land, apart_from: none)
   claim @front.size == old @front.size
     and @ridges.size == 0
     and @work_left() <= (old self).work_left()
 
   while @ridges.pop() is some(cell) {
-    invariant @is_sound(land, filled) and @is_fenced(land, -1)
+    invariant @is_sound(land, filled) and @is_fenced(land, apart_from: none)
 
     if directions.any(direction => @is_waiting(land.grid.step(cell, direction)))
         or land.culverts.ending_at(cell).any(culvert => @is_waiting(culvert.inlet)) {
@@ -238,10 +238,10 @@ fn Flood.build_dams(edit self, land: Land, filled: [F32]) {
 
 // Raises the water to the lowest dam, and returns its cell.
 fn Flood.rise(edit self, land: Land, filled: [F32]) -> Cell? {
-  proved require @is_sound(land, filled) and @is_fenced(land, -1)
+  proved require @is_sound(land, filled) and @is_fenced(land, apart_from: none)
   proved require @front.size == 0 and @ridges.size == 0
 
-  claim @is_sound(land, filled) and @is_fenced(land, result else -1)
+  claim @is_sound(land, filled) and @is_fenced(land, apart_from: result)
   claim if result is some(cell) {
     @is_shore(land, filled, cell)
       and filled[cell] <= @water

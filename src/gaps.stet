@@ -107,14 +107,15 @@ fn find_open_cells(grid: Grid, culverts: Culverts, kinds: [Kind]) -> Search {
   // On a large grid, sweeping the rows in order is over twice as fast as a queue alone.
   for swept in 0..grid.size {
     invariant search.is_sound(grid, culverts, kinds) and search.front.size == 0
-    invariant search.is_fenced(grid, culverts, kinds, swept, -1)
+    invariant search.is_fenced(grid, culverts, kinds, swept, apart_from: none)
 
     if not search.is_open[swept] { continue }
 
     search.front.push_back(u32(swept))
     while search.front.pop_front() is some(cell) {
       invariant search.is_sound(grid, culverts, kinds)
-      invariant search.is_fenced(grid, culverts, kinds, swept + 1, -1) and search.is_open[swept]
+      invariant search.is_fenced(grid, culverts, kinds, swept + 1, apart_from: none)
+        and search.is_open[swept]
       decreases search.work_left()
 
       search.spread_from(grid, culverts, kinds, cell, swept)
@@ -133,10 +134,11 @@ inline fn Search.spread_from(
   swept: Cell,
 ) {
   proved require joins_valid_cells(culverts, kinds) and @is_sound(grid, culverts, kinds)
-  proved require @is_fenced(grid, culverts, kinds, swept + 1, cell)
+  proved require @is_fenced(grid, culverts, kinds, swept + 1, apart_from: cell)
   proved require @is_open.get(cell) == true and @is_open.get(swept) == true
 
-  claim @is_sound(grid, culverts, kinds) and @is_fenced(grid, culverts, kinds, swept + 1, -1)
+  claim @is_sound(grid, culverts, kinds)
+    and @is_fenced(grid, culverts, kinds, swept + 1, apart_from: none)
   claim @is_open[swept] and @work_left() <= (old self).work_left()
 
   // A step across the border lands out of range or on the opposite border, which is already open.
@@ -173,13 +175,14 @@ inline fn Search.open(
   swept: Cell,
 ) {
   proved require @is_sound(grid, culverts, kinds)
-    and @is_fenced(grid, culverts, kinds, swept + 1, from)
+    and @is_fenced(grid, culverts, kinds, swept + 1, apart_from: from)
   proved require @is_open.get(cell) == false
     and @is_open.get(from) == true
     and @is_open.get(swept) == true
   proved require leads_to(grid, culverts, kinds, cell, from)
 
-  claim @is_sound(grid, culverts, kinds) and @is_fenced(grid, culverts, kinds, swept + 1, from)
+  claim @is_sound(grid, culverts, kinds)
+    and @is_fenced(grid, culverts, kinds, swept + 1, apart_from: from)
   claim @is_open == (old @is_open).with_item_at(cell, true)
   claim @work_left() <= (old self).work_left()
 

@@ -89,14 +89,15 @@ spec fn is_next(land: Land, distances: [u32], queue: [u32], cell: Int) -> Bool {
     and every distance in distances { distance == unreached or distance <= distances[cell] + 1 }
 }
 
-// Says that the cells that have yet to spread are queued in order, apart from `current` (or -1).
+// Says that the cells that have yet to spread are queued in order, apart from any that's spreading
+// now.
 spec fn is_searching(
   land: Land,
   filled: [F32],
   ways: Ways,
   distances: [u32],
   queue: [u32],
-  current: Int,
+  apart_from: Int?,
 ) -> Bool {
   distances.size == land.grid.size
     and has_room(distances)
@@ -113,7 +114,7 @@ spec fn is_searching(
     })
     and every cell in 0..land.grid.size { is_explained(land, filled, ways, distances, cell) }
     and every cell in 0..land.grid.size {
-      cell == current
+      cell == apart_from
         or is_spread(land, filled, ways, distances, cell)
         or any queued in queue { queued == cell }
     }
@@ -128,7 +129,7 @@ proof fn reaching_keeps_the_search(
   cell: Int,
   next: Int,
 ) {
-  require is_searching(land, filled, ways, distances, queue, cell),
+  require is_searching(land, filled, ways, distances, queue, apart_from: cell),
     is_next(land, distances, queue, cell)
   require 0 <= next < land.grid.size, distances[next] == unreached
   require level_exit(land, filled, ways, next) == cell or any direction in 0..8 {
@@ -138,6 +139,6 @@ proof fn reaching_keeps_the_search(
   spec after = distances.with_item_at(next, u32(distances[cell] + 1))
 
   claim distances[cell] + 1 < unreached
-  claim is_searching(land, filled, ways, after, queue + [u32(next)], cell)
+  claim is_searching(land, filled, ways, after, queue + [u32(next)], apart_from: cell)
   claim is_next(land, after, queue + [u32(next)], cell)
 }

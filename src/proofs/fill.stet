@@ -78,12 +78,12 @@ spec fn Flood.is_queued(self, cell: Int) -> Bool {
     or any dam in @dams.items() { dam.cell == cell }
 }
 
-// Says that each settled valid cell with a waiting neighbor or inlet is queued, apart from
-// `current`, which is -1 when no cell is being looked at.
-spec fn Flood.is_fenced(self, land: Land, current: Int) -> Bool {
+// Says that each settled valid cell with a waiting neighbor or inlet is queued, apart from any
+// that's being looked at.
+spec fn Flood.is_fenced(self, land: Land, apart_from: Int?) -> Bool {
   @is_settled.size == land.grid.size and every cell, is_settled in @is_settled {
     if is_settled
-        and cell != current
+        and cell != apart_from
         and land.kinds[cell] is not :missing
         and @leads_to_waiting(land, cell) {
       @is_queued(cell)
@@ -109,7 +109,7 @@ spec fn Flood.work_left(self) -> Int {
 // The earliest waiting cell in the land's order would have a settled neighbor or exit, which would
 // be queued.
 proof fn nothing_is_left(flood: Flood, land: Land, filled: [F32], cell: Int) {
-  require flood.is_sound(land, filled) and flood.is_fenced(land, -1)
+  require flood.is_sound(land, filled) and flood.is_fenced(land, apart_from: none)
   require flood.front.size == 0, flood.ridges.size == 0, flood.dams.size == 0
   require has_ways_out(land.grid, land.culverts, land.kinds, land.order)
   require 0 <= cell < land.grid.size

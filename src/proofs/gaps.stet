@@ -47,17 +47,18 @@ spec fn Search.is_spread(self, grid: Grid, culverts: Culverts, kinds: [Kind], ce
     }
 }
 
-// Says that each open cell before `end` has spread or is queued, apart from `current` (or -1).
+// Says that each open cell before `end` has spread or is queued, apart from any that's spreading
+// now.
 spec fn Search.is_fenced(
   self,
   grid: Grid,
   culverts: Culverts,
   kinds: [Kind],
   end: Int,
-  current: Int,
+  apart_from: Int?,
 ) -> Bool {
   kinds.size == grid.size and @is_open.size == grid.size and every cell, is_open in @is_open {
-    if is_open and cell < end and cell != current {
+    if is_open and cell < end and cell != apart_from {
       @is_spread(grid, culverts, kinds, cell) or any queued in @front.items() { queued == cell }
     }
   }
