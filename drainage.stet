@@ -165,6 +165,10 @@ export fn drain(
   order = fill_hollows(land, edit filled)
   follow_slopes(land, filled, edit flows)
   spec sloped = flows
+
+  // The next two stages need scratch grids, which would take 8 bytes a cell to allocate. So they
+  // borrow `counts` and `outlets`, which haven't got their answers yet. That's also why the outlets
+  // are found last, once the counting has no more use for their grid.
   ranks =
     cross_flats(land, filled, order, edit flows, to_outfall: edit counts, to_bank: edit outlets)
   proof flats_are_crossed_by_the_rule(terrain, land, filled, sloped, flows, counts, outlets)
