@@ -28,7 +28,7 @@ SIZES = """0 1 9999 9999.001 9e29 9.999999e29 9.9999999e29 1e30 1.70141e38 3.402
 NUMBERS = [sign + size for sign in "+-" for size in SIZES]
 
 
-class DrainAsc(unittest.TestCase):
+class Layers(unittest.TestCase):
     def test_both_hollows_are_filled(self):
         run = drain(VALLEY)
         self.assertEqual(run.answer, (0, "cells raised: 6, outlets: 1, cells drained: 39\n"))
@@ -56,6 +56,25 @@ class DrainAsc(unittest.TestCase):
         run = drain("ncols 3 nrows 2  6 5 4  3 2 1", "0,1", "1,0")
         self.assertEqual((run.status, run.layer("outlets").rows), (0, ["3 1 5", "3 5 5"]))
 
+    def test_every_layer_keeps_its_place_on_the_map_and_its_gaps(self):
+        header = ["ncols 3", "nrows 1", "xllcenter -500000.125", "yllcenter 4100000.75", "cellsize 0.5"]
+        run = drain("\n".join([*header, "NODATA_value 0", "1234.56787 0 -1"]))
+        self.assertEqual(run.status, 0)
+        for layer, no_data, row in [
+            ("filled", 0, "1234.56787 0 -1"),
+            ("flows", -1, "0 -1 0"),
+            ("counts", -1, "1 -1 1"),
+            ("outlets", -1, "0 -1 2"),
+        ]:
+            with self.subTest(layer):
+                self.assertEqual(run.layer(layer).lines, [*header, f"NODATA_value {no_data}", row])
+
+    def test_older_layers_are_overwritten_even_if_one_is_the_input(self):
+        older = {f"out_{layer}.asc": VALLEY for layer in LAYERS}
+        self.assertEqual(run_among(older, "out_filled.asc", "out"), drain(VALLEY))
+
+
+class Culverts(unittest.TestCase):
     def test_a_culvert_carries_water_under_a_road(self):
         run = drain(ROAD, "1,2:1,4")
         self.assertEqual(run.answer, (0, "cells raised: 0, outlets: 1, cells drained: 21\nculvert 1,2:1,4 drains 9\n"))
@@ -122,23 +141,8 @@ class DrainAsc(unittest.TestCase):
 
         self.assertEqual(len(kinds_seen), 4)
 
-    def test_a_bad_culvert_is_quoted(self):
-        malformed = "a culvert is written as ROW,COLUMN:ROW,COLUMN"
-        outside = "a culvert has an end outside the grid"
-        for culvert, complaint in [
-            *[(text, malformed) for text in ["1,2:", ":1,4", ":", "1:1,4", "1,2:1", "1,2:1,4:1,5", "1,2:1,4x"]],
-            *[(text, outside) for text in ["1,2:0,7", "3,0:1,2", "1,2:2,-1", "1,2:4294967297,4", "1,3:0,7"]],
-            ("1,2:1,3", "a culvert has an end on a cell that has no data"),
-            ("1,2:1,2", "a culvert has both ends in one cell"),
-            ("1,1:1,5", "a culvert gives its inlet a second exit"),
-        ]:
-            with self.subTest(culvert):
-                run = drain(BRIDGE, "0,0", "1,1:1,4", "0,1", culvert, "2,2:9,9")
-                self.assertEqual(run, refusal(f"{culvert}: {complaint}"))
 
-    def test_a_bad_sink_is_blamed_before_a_refused_culvert(self):
-        self.assertEqual(drain(BRIDGE, "1,2:0,7", "1,3"), refusal("in.asc: a sink is on a cell that has no data"))
-
+class AroundGaps(unittest.TestCase):
     def test_water_goes_round_a_dropout_only_if_asked(self):
         dropout = drawn("99999", "99699", "85.21", "99999")
         off, on = drain(dropout), drain(dropout, "--around-gaps")
@@ -181,6 +185,8 @@ class DrainAsc(unittest.TestCase):
             with self.subTest(place):
                 self.assertEqual(drain(BRIDGE, "--around-gaps", place), refusal(complaint))
 
+
+class Prefix(unittest.TestCase):
     def test_a_forgotten_prefix_gives_the_usage(self):
         usage = run_among({})
         self.assertEqual(usage, Run(2, usage.printed, {}))
@@ -215,18 +221,34 @@ class DrainAsc(unittest.TestCase):
                 renamed = {name.replace("out", word, 1): text for name, text in plain.files.items()}
                 self.assertEqual(drain(ROAD, prefix=word), Run(*plain.answer, renamed) if is_malformed else usage)
 
-    def test_every_layer_keeps_its_place_on_the_map_and_its_gaps(self):
-        header = ["ncols 3", "nrows 1", "xllcenter -500000.125", "yllcenter 4100000.75", "cellsize 0.5"]
-        run = drain("\n".join([*header, "NODATA_value 0", "1234.56787 0 -1"]))
-        self.assertEqual(run.status, 0)
-        for layer, no_data, row in [
-            ("filled", 0, "1234.56787 0 -1"),
-            ("flows", -1, "0 -1 0"),
-            ("counts", -1, "1 -1 1"),
-            ("outlets", -1, "0 -1 2"),
+
+class HeaderAndNumbers(unittest.TestCase):
+    def test_a_header_may_be_in_capitals_and_in_any_order(self):
+        header = ["NROWS 1", "NCOLS 2", "XLLCENTER 10", "YLLCENTER 20", "CELLSIZE 5", "NODATA_VALUE 0"]
+        filled = ["ncols 2", "nrows 1", "XLLCENTER 10", "YLLCENTER 20", "cellsize 5", "NODATA_value 0", "0 2"]
+        for lines in itertools.permutations(header):
+            with self.subTest(lines):
+                run = drain("\n".join([*lines, "0 2"]))
+                self.assertEqual(run.answer, (0, "cells raised: 0, outlets: 1, cells drained: 1\n"))
+                self.assertEqual(run.layer("filled").lines, filled)
+
+    def test_the_place_on_the_map_has_a_default_and_is_repeated_unchecked(self):
+        for line in ["", "cellsize inf", "cellsize -1"]:
+            with self.subTest(line):
+                run = drain(f"ncols 2\nnrows 1\n{line}\n1 2\n")
+                self.assertEqual(run.status, 0)
+                for layer in LAYERS:
+                    _ncols, _nrows, *place, _no_data = run.layer(layer).header
+                    self.assertEqual(place, ["xllcorner 0", "yllcorner 0", line or "cellsize 1"])
+
+    def test_a_bad_header_is_refused(self):
+        bad_side = "in.asc: ncols and nrows have to be whole numbers, from 1 to 4,294,967,295"
+        for header, complaint in [
+            *[(f"ncols {side}\nnrows 1", bad_side) for side in ["0", "2.5", "-3", "4294967296"]],
+            ("ncols 2\nnrows 1\nxdim 5", "xdim: unknown header line"),
         ]:
-            with self.subTest(layer):
-                self.assertEqual(run.layer(layer).lines, [*header, f"NODATA_value {no_data}", row])
+            with self.subTest(header):
+                self.assertEqual(drain(f"{header}\n1 2\n"), refusal(complaint))
 
     def test_the_first_elevation_may_be_nan(self):
         run = drain("ncols 2 nrows 1 nan 4")
@@ -245,11 +267,53 @@ class DrainAsc(unittest.TestCase):
                 first, second = run.layer("filled").rows[0].split()
                 self.assertEqual((run.status, first), (0, second))
 
+    def test_a_damaged_number_is_read_whole_or_refused(self):
+        for form, read_back in [
+            ("ncols 1 nrows 1 cellsize {} 7", lambda layer: layer.fields["cellsize"]),
+            ("ncols 1 nrows 1 {}", lambda layer: layer.rows[0]),
+        ]:
+            for place, byte in itertools.product(range(3), range(256)):
+                word = "123"[:place] + chr(byte) + "123"[place + 1 :]
+                is_number = re.fullmatch(r"\s*[-+]?[\d.]+([eE]\d)?\s*", word, re.ASCII)
+                with self.subTest(text=form.format(word)):
+                    run = drain(form.format(word))
+                    self.assertEqual(run.status, 0 if is_number else 1)
+                    if is_number:
+                        self.assertAlmostEqual(float(read_back(run.layer("filled"))), float(word), 6)
+
+    def test_a_file_that_is_cut_inside_its_last_number_is_accepted(self):
+        run = drain("ncols 2\nnrows 1\n109 105\n"[:-2])
+        self.assertEqual((run.status, run.layer("filled").rows), (0, ["109 10"]))
+
+
+class NoData(unittest.TestCase):
+    def test_the_no_data_value_has_esris_default(self):
+        run = drain(VALLEY.replace("NODATA_value -9999\n", ""))
+        self.assertEqual(run.answer, (0, "cells raised: 6, outlets: 1, cells drained: 39\n"))
+
     def test_a_cell_that_repeats_the_no_data_value_is_a_gap(self):
         for no_data in ["-3.4028235e+38", "7.038531e-26", f"{-sys.float_info.max:f}"]:
             with self.subTest(no_data):
                 run = drain(f"ncols 2 nrows 1 NODATA_value {no_data} {no_data} 3")
                 self.assertEqual(run.answer, (0, "cells raised: 0, outlets: 1, cells drained: 1\n"))
+
+    def test_every_layer_has_just_the_gaps_that_the_header_defines(self):
+        cells = ["-9999", "-9998", "-1", "0", "9999", "nan"]
+        for declared in [None, *cells]:
+            with self.subTest(declared):
+                line = f"NODATA_value {declared}" if declared else ""
+                run = drain(" ".join(["ncols 6 nrows 1", line, *cells]))
+                self.assertEqual(run.status, 0)
+                for layer in LAYERS:
+                    self.assertEqual(run.layer(layer).gaps, [cell in ["nan", declared or "-9999"] for cell in cells])
+
+    def test_a_tile_may_be_all_sea(self):
+        for switch in [[], ["--around-gaps"]]:
+            with self.subTest(switch):
+                run = drain(drawn("..", ".."), *switch)
+                self.assertEqual(run.answer, (0, "cells raised: 0, outlets: 0, cells drained: 0\n"))
+                for layer in LAYERS:
+                    self.assertEqual(run.layer(layer).gaps, [True] * 4)
 
     def test_a_huge_no_data_value_may_be_printed_to_fewer_digits(self):
         summary = (0, "cells raised: 0, outlets: 6, cells drained: 8\n")
@@ -274,6 +338,13 @@ class DrainAsc(unittest.TestCase):
         self.assertEqual(run.answer, (0, "cells raised: 0, outlets: 6, cells drained: 9\n"))
         self.assertEqual(drain(basin_with("-inf", "-9999")), refusal("in.asc: an elevation is infinite"))
 
+    def test_a_huge_cell_is_a_gap_to_the_switch_and_to_a_sink(self):
+        bridge = f"NODATA_value {LOWEST_FLOAT} " + BRIDGE.replace("-9999", "-3.402823e+38")
+        run = drain(bridge, "--around-gaps", "1,2:1,4")
+        self.assertEqual(run.answer, (0, "cells raised: 0, outlets: 1, cells drained: 20\nculvert 1,2:1,4 drains 9\n"))
+        self.assertEqual(run.layer("counts").rows[1], "1 6 9 -1 14 17 20")
+        self.assertEqual(drain(bridge, "1,3"), refusal("in.asc: a sink is on a cell that has no data"))
+
     def test_a_no_data_value_beyond_a_float_is_written_as_the_largest(self):
         summary = (0, "cells raised: 0, outlets: 6, cells drained: 8\n")
         for no_data, written in [
@@ -288,20 +359,6 @@ class DrainAsc(unittest.TestCase):
                 self.assertEqual(run.answer, summary)
                 self.assertEqual((filled.no_data, filled.rows[:2]), (written, ["9 9 9", f"9 {written} 9"]))
                 self.assertEqual(drain(filled.text).answer, summary)
-
-    def test_the_no_data_value_has_esris_default(self):
-        run = drain(VALLEY.replace("NODATA_value -9999\n", ""))
-        self.assertEqual(run.answer, (0, "cells raised: 6, outlets: 1, cells drained: 39\n"))
-
-    def test_every_layer_has_just_the_gaps_that_the_header_defines(self):
-        cells = ["-9999", "-9998", "-1", "0", "9999", "nan"]
-        for declared in [None, *cells]:
-            with self.subTest(declared):
-                line = f"NODATA_value {declared}" if declared else ""
-                run = drain(" ".join(["ncols 6 nrows 1", line, *cells]))
-                self.assertEqual(run.status, 0)
-                for layer in LAYERS:
-                    self.assertEqual(run.layer(layer).gaps, [cell in ["nan", declared or "-9999"] for cell in cells])
 
     def test_any_number_under_any_no_data_value_is_a_gap_or_ground_or_refused_by_the_rule(self):
         for no_data, cell in itertools.product(NUMBERS, repeat=2):
@@ -335,23 +392,15 @@ class DrainAsc(unittest.TestCase):
                 for layer in LAYERS:
                     self.assertEqual(again.layer(layer).gaps, [is_gap(cell, no_data) for cell in cells])
 
-    def test_a_damaged_number_is_read_whole_or_refused(self):
-        for form, read_back in [
-            ("ncols 1 nrows 1 cellsize {} 7", lambda layer: layer.fields["cellsize"]),
-            ("ncols 1 nrows 1 {}", lambda layer: layer.rows[0]),
-        ]:
-            for place, byte in itertools.product(range(3), range(256)):
-                word = "123"[:place] + chr(byte) + "123"[place + 1 :]
-                is_number = re.fullmatch(r"\s*[-+]?[\d.]+([eE]\d)?\s*", word, re.ASCII)
-                with self.subTest(text=form.format(word)):
-                    run = drain(form.format(word))
-                    self.assertEqual(run.status, 0 if is_number else 1)
-                    if is_number:
-                        self.assertAlmostEqual(float(read_back(run.layer("filled"))), float(word), 6)
 
-    def test_a_file_that_is_cut_inside_its_last_number_is_accepted(self):
-        run = drain("ncols 2\nnrows 1\n109 105\n"[:-2])
-        self.assertEqual((run.status, run.layer("filled").rows), (0, ["109 10"]))
+class LineEnds(unittest.TestCase):
+    def test_rows_may_be_wrapped(self):
+        for lengths in [[4, 4, 4], [6, 6], [12], [1] * 12]:
+            with self.subTest(lengths):
+                run = drain(wrapped(4, 3, HOLLOW, lengths))
+                self.assertEqual(run.answer, (0, "cells raised: 1, outlets: 1, cells drained: 12\n"))
+
+        self.assertEqual(drain(wrapped(1, 3, "123", [3])).status, 0)
 
     def test_swapped_sides_are_refused(self):
         for text in [
@@ -363,14 +412,6 @@ class DrainAsc(unittest.TestCase):
         ]:
             with self.subTest(text):
                 self.assertEqual(drain(text), SWAPPED)
-
-    def test_rows_may_be_wrapped(self):
-        for lengths in [[4, 4, 4], [6, 6], [12], [1] * 12]:
-            with self.subTest(lengths):
-                run = drain(wrapped(4, 3, HOLLOW, lengths))
-                self.assertEqual(run.answer, (0, "cells raised: 1, outlets: 1, cells drained: 12\n"))
-
-        self.assertEqual(drain(wrapped(1, 3, "123", [3])).status, 0)
 
     def test_no_layout_matters_but_the_swapped_one(self):
         draw = random.Random(1)
@@ -393,6 +434,8 @@ class DrainAsc(unittest.TestCase):
                 self.assertEqual(drain("ncols 3 nrows 4" + rows), SWAPPED)
                 self.assertEqual(drain("ncols 4 nrows 3" + rows), plain)
 
+
+class Refusals(unittest.TestCase):
     def test_bad_input_is_refused(self):
         for text, sinks, complaint in [
             ("", [], "in.asc: the header needs ncols and nrows"),
@@ -416,32 +459,19 @@ class DrainAsc(unittest.TestCase):
             with self.subTest(complaint):
                 self.assertEqual(drain(text, *sinks), refusal(complaint))
 
-    def test_a_header_may_be_in_capitals_and_in_any_order(self):
-        header = ["NROWS 1", "NCOLS 2", "XLLCENTER 10", "YLLCENTER 20", "CELLSIZE 5", "NODATA_VALUE 0"]
-        filled = ["ncols 2", "nrows 1", "XLLCENTER 10", "YLLCENTER 20", "cellsize 5", "NODATA_value 0", "0 2"]
-        for lines in itertools.permutations(header):
-            with self.subTest(lines):
-                run = drain("\n".join([*lines, "0 2"]))
-                self.assertEqual(run.answer, (0, "cells raised: 0, outlets: 1, cells drained: 1\n"))
-                self.assertEqual(run.layer("filled").lines, filled)
-
-    def test_the_place_on_the_map_has_a_default_and_is_repeated_unchecked(self):
-        for line in ["", "cellsize inf", "cellsize -1"]:
-            with self.subTest(line):
-                run = drain(f"ncols 2\nnrows 1\n{line}\n1 2\n")
-                self.assertEqual(run.status, 0)
-                for layer in LAYERS:
-                    _ncols, _nrows, *place, _no_data = run.layer(layer).header
-                    self.assertEqual(place, ["xllcorner 0", "yllcorner 0", line or "cellsize 1"])
-
-    def test_a_bad_header_is_refused(self):
-        bad_side = "in.asc: ncols and nrows have to be whole numbers, from 1 to 4,294,967,295"
-        for header, complaint in [
-            *[(f"ncols {side}\nnrows 1", bad_side) for side in ["0", "2.5", "-3", "4294967296"]],
-            ("ncols 2\nnrows 1\nxdim 5", "xdim: unknown header line"),
+    def test_a_bad_culvert_is_quoted(self):
+        malformed = "a culvert is written as ROW,COLUMN:ROW,COLUMN"
+        outside = "a culvert has an end outside the grid"
+        for culvert, complaint in [
+            *[(text, malformed) for text in ["1,2:", ":1,4", ":", "1:1,4", "1,2:1", "1,2:1,4:1,5", "1,2:1,4x"]],
+            *[(text, outside) for text in ["1,2:0,7", "3,0:1,2", "1,2:2,-1", "1,2:4294967297,4", "1,3:0,7"]],
+            ("1,2:1,3", "a culvert has an end on a cell that has no data"),
+            ("1,2:1,2", "a culvert has both ends in one cell"),
+            ("1,1:1,5", "a culvert gives its inlet a second exit"),
         ]:
-            with self.subTest(header):
-                self.assertEqual(drain(f"{header}\n1 2\n"), refusal(complaint))
+            with self.subTest(culvert):
+                run = drain(BRIDGE, "0,0", "1,1:1,4", "0,1", culvert, "2,2:9,9")
+                self.assertEqual(run, refusal(f"{culvert}: {complaint}"))
 
     def test_swapped_sides_are_blamed_before_a_bad_argument(self):
         self.assertEqual(drain(wrapped(3, 4, HOLLOW, [4, 4, 4]), "junk", "50,50"), SWAPPED)
@@ -451,20 +481,8 @@ class DrainAsc(unittest.TestCase):
             with self.subTest(sink):
                 self.assertEqual(drain(ROAD, "1,2:1,2", sink), refusal(f"{sink}: {complaint}"))
 
-    def test_a_tile_may_be_all_sea(self):
-        for switch in [[], ["--around-gaps"]]:
-            with self.subTest(switch):
-                run = drain(drawn("..", ".."), *switch)
-                self.assertEqual(run.answer, (0, "cells raised: 0, outlets: 0, cells drained: 0\n"))
-                for layer in LAYERS:
-                    self.assertEqual(run.layer(layer).gaps, [True] * 4)
-
-    def test_a_huge_cell_is_a_gap_to_the_switch_and_to_a_sink(self):
-        bridge = f"NODATA_value {LOWEST_FLOAT} " + BRIDGE.replace("-9999", "-3.402823e+38")
-        run = drain(bridge, "--around-gaps", "1,2:1,4")
-        self.assertEqual(run.answer, (0, "cells raised: 0, outlets: 1, cells drained: 20\nculvert 1,2:1,4 drains 9\n"))
-        self.assertEqual(run.layer("counts").rows[1], "1 6 9 -1 14 17 20")
-        self.assertEqual(drain(bridge, "1,3"), refusal("in.asc: a sink is on a cell that has no data"))
+    def test_a_bad_sink_is_blamed_before_a_refused_culvert(self):
+        self.assertEqual(drain(BRIDGE, "1,2:0,7", "1,3"), refusal("in.asc: a sink is on a cell that has no data"))
 
     def test_a_failed_read_or_write_is_reported(self):
         full = "No space left on device"
@@ -476,10 +494,6 @@ class DrainAsc(unittest.TestCase):
             with self.subTest(command), folder_with({"in.asc": VALLEY}) as folder:
                 done = subprocess.run(["sh", "-c", command, PROGRAM], cwd=folder, capture_output=True, text=True)
                 self.assertEqual((done.returncode, done.stderr), (1, f"drain_asc: {complaint}\n"))
-
-    def test_older_layers_are_overwritten_even_if_one_is_the_input(self):
-        older = {f"out_{layer}.asc": VALLEY for layer in LAYERS}
-        self.assertEqual(run_among(older, "out_filled.asc", "out"), drain(VALLEY))
 
 
 unittest.main()
