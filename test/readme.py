@@ -17,6 +17,14 @@ def section(title):
     return README.split(f"\n## {title}\n")[1].split("\n## ")[0]
 
 
+def blocks(title):
+    """Returns a section's indented blocks, which are commands and what they print."""
+    return [textwrap.dedent(block) for block in re.findall(r"(?m)(?:^    .*\n)+", section(title))]
+
+
+BUILD_SMALL_CALLER = next(line for line in blocks("Try it")[0].splitlines() if line.startswith("cc "))
+
+
 class Readme(unittest.TestCase):
     def setUp(self):
         folder = tempfile.TemporaryDirectory()
@@ -30,7 +38,7 @@ class Readme(unittest.TestCase):
         return subprocess.check_output(["sh", "-ec", script], cwd=self.folder, text=True)
 
     def test_the_small_caller_runs_as_shown(self):
-        script, printed = map(textwrap.dedent, re.findall(r"(?m)(?:^    .*\n)+", section("Try it")))
+        script, printed = blocks("Try it")
         release, *commands = script.splitlines()
 
         # The library that caller.sh built stands in for a release, which would run the gate again.
@@ -42,19 +50,15 @@ class Readme(unittest.TestCase):
         )
 
     def test_the_culvert_runs_as_shown(self):
-        build = re.search(r"(?m)^    cc .*", section("Try it"))[0]
-        blocks = re.findall(r"(?m)(?:^    .*\n)+", section("Add a culvert"))
-        command, printed, short_command, short_printed = map(textwrap.dedent, blocks)
-        self.assertEqual(self.output_of(build, command), printed)
+        command, printed, short_command, short_printed = blocks("Add a culvert")
+        self.assertEqual(self.output_of(BUILD_SMALL_CALLER, command), printed)
         self.assertEqual(self.output_of(short_command), short_printed)
         self.assertRegex(self.output_of(command.rsplit(maxsplit=1)[0]), "^cells raised: 2,")
 
     def test_the_switch_runs_as_shown(self):
-        build = re.search(r"(?m)^    cc .*", section("Try it"))[0]
-        blocks = re.findall(r"(?m)(?:^    .*\n)+", section("Go round gaps"))
-        command, printed = map(textwrap.dedent, blocks)
+        command, printed = blocks("Go round gaps")
         mouth = "awk 'NR == 9 { print $5 }' dist/dropout_counts.asc"
-        self.assertEqual(self.output_of(build, command, mouth), printed + "17\n")
+        self.assertEqual(self.output_of(BUILD_SMALL_CALLER, command, mouth), printed + "17\n")
         self.assertRegex(self.output_of(command.rsplit(maxsplit=1)[0], mouth), "\n11\n$")
 
     def test_the_c_example_prints_what_its_comment_says(self):
