@@ -1,11 +1,7 @@
 #!/bin/sh
-# Builds the small caller, and runs its tests and README.md's examples. It runs in the package's folder.
-set -eu
+# Runs the small caller's tests, and README.md's examples.
+. test/build_for_c.sh
 
-work=$(mktemp -d)
-trap 'rm -rf "$work"' EXIT
-
-stet build --lib c drainage.stet -o "$work"
-cc -O2 -Wall -Wextra -Werror -iquote "$work" hosts/c/drain_asc.c "$work/libdrainage.a" -lm -o "$work/drain_asc"
+compile hosts/c/drain_asc.c
 python3 -B test/drain_asc.py "$work/drain_asc"
 python3 -B test/readme.py "$work"

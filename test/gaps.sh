@@ -1,13 +1,8 @@
 #!/bin/sh
-# Sends water round the gaps of large terrains, and checks every cell. It runs in the package's
-# folder. Set SIDE to time a larger grid.
-set -eu
+# Sends water round the gaps of large terrains, and checks every cell. Set SIDE to time a larger grid.
+. test/build_for_c.sh
 
-work=$(mktemp -d)
-trap 'rm -rf "$work"' EXIT
-
-stet build --lib c drainage.stet -o "$work"
-cc -O2 -Wall -Wextra -Werror -iquote "$work" test/large_test.c "$work/libdrainage.a" -lm -o "$work/large_test"
+compile test/large_test.c
 for survey in dropouts lakes sieve moats; do
   "$work/large_test" "${SIDE:-2000}" "$survey"
 done
