@@ -391,6 +391,7 @@ static double try_survey(const Survey *survey) {
 
 int main(int argc, char **argv) {
   assert(argc == 2 || argc == 3);
+  size_t tried = 0;
   for (size_t i = 0; i < sizeof surveys / sizeof *surveys; i++) {
     if (argc == 3 ? strcmp(argv[2], surveys[i].name) != 0 : surveys[i].around_gaps) continue;
 
@@ -405,5 +406,11 @@ int main(int argc, char **argv) {
     double seconds = try_survey(&surveys[i]);
     printf("%6.2f s, %3.0f ns a cell, %zu culverts, %zu edges cut off\n", seconds, seconds * 1e9 / (width * height),
            terrain.culverts.size, cut_off_edges);
+    tried++;
+  }
+
+  if (tried == 0) {
+    fputs("large_test: no survey has that name\n", stderr);
+    return 2;
   }
 }
