@@ -1,3 +1,8 @@
+// `stet test` prints two "MAY NOT TERMINATE" notes for this file, which are expected. It runs each
+// test again with its flows damaged, and some of those run in a loop, which `find_outlets` follows
+// forever. That breaks its `proved require` of `is_loop_free`, which a test isn't made to meet.
+// `drain` is proved to meet it, and to end, so no job can give it such flows.
+
 import ./flows { into_sink, off_edge }
 import ./grid { east, north, northwest, south, west }
 
