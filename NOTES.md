@@ -24,8 +24,6 @@ README.md explains the words that are used here, such as *edge*, *inland* and *c
     has the same gaps.
 
 ## Other rules of the library
-- Elevations are 32-bit floats, and cells are square, with eight neighbors each. A step across a corner
-  is √2 cells long. A gap is a group of cells with no data, joined by sides or corners.
 - A marked sink is never raised, and may be marked twice.
 - A culvert's ends may be any distance apart, and culverts may share an exit, or form chains or rings.
   A culvert makes no cell an edge, and the ground above it gains nothing from its water.
@@ -58,7 +56,8 @@ README.md explains the words that are used here, such as *edge*, *inland* and *c
   and `+1, 2` have it.
 - A refused run exits with 1. A fault in the file's form, such as swapped sides, comes first. Next is
   the first argument that's malformed or is a sink outside the grid, and last is a refusal from the
-  library. The message quotes such an argument, or a refused culvert, as it was given.
+  library. The message quotes such an argument, or a refused culvert, as it was given. For swapped sides,
+  it names the file.
 - A header's lines may be in any order, and in capitals. `ncols` and `nrows` have to be whole numbers
   from 1 to 4,294,967,295. With no `NODATA_value`, it uses Esri's default of -9999. With no origin or
   cellsize, the layers get 0, 0 and 1.

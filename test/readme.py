@@ -14,15 +14,16 @@ README = Path("README.md").read_text()
 
 
 def section(title):
-    return README.split(f"\n## {title}\n")[1].split("\n## ")[0]
+    return README.split(f"# {title}\n")[1].split("\n##")[0]
 
 
 def blocks(title):
     """Returns a section's indented blocks, which are commands and what they print."""
-    return [textwrap.dedent(block) for block in re.findall(r"(?m)(?:^    .*\n)+", section(title))]
+    return [textwrap.dedent(block) for block in re.findall(r"(?m)(?<=\n\n)(?:^    .*\n)+", section(title))]
 
 
-BUILD_SMALL_CALLER = next(line for line in blocks("Try it")[0].splitlines() if line.startswith("cc "))
+BUILD_SMALL_CALLER = blocks("The small caller")[0].splitlines()[0]
+EXAMPLE, CALL_IN_TRY = re.findall(r"(?s)```c\n(.*?)```", README)
 
 
 class Readme(unittest.TestCase):
@@ -37,16 +38,28 @@ class Readme(unittest.TestCase):
         script = "\n".join(commands)
         return subprocess.check_output(["sh", "-ec", script], cwd=self.folder, text=True)
 
-    def test_the_small_caller_runs_as_shown(self):
-        script, printed = blocks("Try it")
-        release, *commands = script.splitlines()
+    def assert_runs_as_the_example_does(self, source):
+        script, printed = blocks("Call it from C")
+        release, build, run = script.splitlines()
 
         # The library that caller.sh built stands in for a release, which would run the gate again.
         self.assertEqual(release, "stet release --lib c drainage.stet -o dist")
-        self.assertEqual(self.output_of(*commands), printed)
+        (self.folder / "example.c").write_text(source)
+        self.assertEqual(self.output_of(build + " -Wall -Wextra -Werror", run), printed)
+
+    def test_the_c_example_runs_as_shown(self):
+        self.assert_runs_as_the_example_does(EXAMPLE)
+
+    def test_the_call_inside_try_can_take_the_place_of_the_examples(self):
+        [call] = re.findall(r"(?s)  drainage_NothingOrProblem result = .*?;\n", EXAMPLE)
+        self.assert_runs_as_the_example_does(EXAMPLE.replace(call, CALL_IN_TRY))
+
+    def test_the_small_caller_runs_as_shown(self):
+        script, printed = blocks("The small caller")
+        self.assertEqual(self.output_of(script), printed)
         self.assertCountEqual(
             [path.name for path in self.folder.glob("dist/*.asc")],
-            re.findall(r"valley_\w+\.asc", section("Try it")),
+            re.findall(r"valley_\w+\.asc", section("The small caller")),
         )
 
     def test_the_culvert_runs_as_shown(self):
@@ -60,13 +73,6 @@ class Readme(unittest.TestCase):
         mouth = "awk 'NR == 9 { print $5 }' dist/dropout_counts.asc"
         self.assertEqual(self.output_of(BUILD_SMALL_CALLER, command, mouth), printed + "17\n")
         self.assertRegex(self.output_of(command.rsplit(maxsplit=1)[0], mouth), "\n11\n$")
-
-    def test_the_c_example_prints_what_its_comment_says(self):
-        [source] = re.findall(r"(?s)```c\n(.*?)```", README)
-        [printed] = re.findall(r'// Prints "(.*)"', source)
-        (self.folder / "example.c").write_text(source)
-        build = "cc -Wall -Wextra -Werror -iquote dist example.c dist/libdrainage.a -lm -o example"
-        self.assertEqual(self.output_of(build, "./example"), printed + "\n")
 
 
 unittest.main()
